@@ -1,0 +1,27 @@
+// Parses a line into a command.
+import ./names { Name }
+import ./refusal { Refusal }
+
+pub type Command = help | quit | new(Name)
+
+// Each command's first word, with what `help` says of it.
+pub table Verb | arguments: Str | purpose: Str {
+  new          | "NAME"         | "open a game, and get a code for others to join it by"
+  help         | ""             | "show this list"
+  quit         | ""             | "disconnect, and keep your seat"
+}
+
+// Capital letters and extra spaces are ignored.
+pub fn parse(line: [u8]) -> Command {
+  text = line.utf8_lossy().lower_ascii()
+  words = text.words().list()
+  verb = Verb.from_name(words.first() else "") else fail Refusal.unknown_command
+  match (verb, words[1..]) {
+    (:new, [name]) => :new(parse_name(name))
+    (:help, []) => :help
+    (:quit, []) => :quit
+    else => fail Refusal.bad_arguments
+  }
+}
+
+fn parse_name(word: Str) -> Name { Name.of(word) else fail Refusal.bad_name }
