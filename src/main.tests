@@ -1,5 +1,8 @@
 // These tests run the real main on a simulated network, disk and clock.
-import server/scenarios { checkpoint, send_sigterm, stored_rows, write_bytes }
+import tasks
+import server/scenarios {
+  checkpoint, count_writes_containing, power_loss, send_sigterm, start, stored_rows, write_bytes,
+}
 
 with scenarios
 
@@ -13,6 +16,25 @@ fn send(connection: Str, line: Str) -> Text {
 }
 
 fn receive(connection: Str) -> Text { write_bytes(connection, "", 1s).bytes().utf8_lossy() }
+
+// What a player needs to come back.
+data Pass { code: Text, key: Text }
+
+fn pass_in(welcome: Str) -> Pass {
+  line = welcome.lines().first_where(line => line.contains(": resume ")) else panic("no key")
+  [.., code, key] = line.words().list() else panic("no key")
+  Pass { code, key }
+}
+
+// Each of these uses a connection that's named after the player.
+fn open_game(name: Str) -> Pass { pass_in(send(name, "new {name}")) }
+
+fn join_game(host: Pass, name: Str) -> Pass { pass_in(send(name, "join {host.code} {name}")) }
+
+fn resume(connection: Str, pass: Pass) -> Text {
+  _ = receive(connection)
+  send(connection, "resume {pass.code} {pass.key}")
+}
 
 test "a player is greeted, and opens a game that is saved" {
   with_server(() => {
@@ -37,11 +59,49 @@ test "a client that doesn't open with a command is dropped, but a later slip is 
 
 test "a shutdown doesn't wait for an idle player" {
   with_server(() => {
-    _ = send("ann", "new ann")
+    _ = open_game("ann")
     since = checkpoint()
     send_sigterm()
     expect since.exit_codes() == [0]
     expect checkpoint().at - since.at < 1000
     expect receive("ann") == "The server is stopping. Games are saved.\n"
+  })
+}
+
+test "players hear who joins their own game, and not another" {
+  with_server(() => {
+    ann = open_game("ann")
+    _ = open_game("cy")
+    _ = join_game(ann, "bo")
+    expect receive("ann") == "bo joins. Players: ann, bo.\n"
+    expect receive("cy") == ""
+    expect send("cy", "join {ann.code} bo") == "No: someone in that game has that name.\n"
+    expect send("cy", "join nowhere cy") == "No: there's no game with that code.\n"
+  })
+}
+
+test "only its key gets a seat back, even after a power failure, and the key isn't saved" {
+  with_server(() => {
+    ann = open_game("ann")
+    bo = join_game(ann, "bo")
+    cy = open_game("cy")
+    power_loss()
+    start([])
+
+    expect resume("bo again", bo).starts_with("Welcome back, bo.\n")
+    expect resume("thief", Pass { code: ann.code, key: cy.key })
+      == "No: that key doesn't fit a seat at that game.\n"
+    expect count_writes_containing(bo.code) > 0
+    expect count_writes_containing(bo.key) == 0
+  })
+}
+
+test "when five players join at once, three get seats" {
+  with_server(() => {
+    ann = open_game("ann")
+    replies =
+      simulate(only: [], () => tasks.map_index(5, i => send("p{i}", "join {ann.code} p{i}")))
+    expect replies.count(reply => reply.contains("You are p")) == 3
+    expect replies.count(reply => reply.contains("No: that game has four players")) == 2
   })
 }

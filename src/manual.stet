@@ -6,6 +6,6 @@ pub const greeting = """
   Type `new NAME` to open a game, or `help` for all the commands.
   """
 
-pub fn help() -> Text {
-  Verb.all.map(verb => "{verb.name} {verb.arguments}".pad_end(28) + verb.purpose).join("\n")
+pub fn help() -> List<Text> {
+  Verb.all.map(verb => "{verb.name} {verb.arguments}".pad_end(28) + verb.purpose)
 }

@@ -2,11 +2,18 @@
 import ./names { Name }
 import ./refusal { Refusal }
 
-pub type Command = help | quit | new(Name)
+pub type Command =
+  | help
+  | quit
+  | new(Name)
+  | join(code: Text, name: Name)
+  | resume(code: Text, key: Text)
 
 // Each command's first word, with what `help` says of it.
 pub table Verb | arguments: Str | purpose: Str {
   new          | "NAME"         | "open a game, and get a code for others to join it by"
+  join         | "CODE NAME"    | "join a game that hasn't started"
+  resume       | "CODE KEY"     | "come back to your seat"
   help         | ""             | "show this list"
   quit         | ""             | "disconnect, and keep your seat"
 }
@@ -18,6 +25,8 @@ pub fn parse(line: [u8]) -> Command {
   verb = Verb.from_name(words.first() else "") else fail Refusal.unknown_command
   match (verb, words[1..]) {
     (:new, [name]) => :new(parse_name(name))
+    (:join, [code, name]) => :join(code, parse_name(name))
+    (:resume, [code, key]) => :resume(code, key)
     (:help, []) => :help
     (:quit, []) => :quit
     else => fail Refusal.bad_arguments

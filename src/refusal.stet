@@ -4,5 +4,9 @@ pub table Refusal | message: Str {
   unknown_command | "that isn't a command. Type `help` for the list."
   bad_arguments   | "that isn't how the command goes. Type `help` to see its form."
   bad_name        | "a name is 1 to 12 letters or digits."
+  no_such_game    | "there's no game with that code."
+  no_such_seat    | "that key doesn't fit a seat at that game."
+  name_taken      | "someone in that game has that name."
+  game_full       | "that game has four players already."
   server_full     | "the server has no room for another game."
 }

@@ -4,6 +4,7 @@ import server/store
 import ./names { Name }
 import ./refusal { Refusal }
 import ./rooms { Room }
+import ./tickets { KeyHash, Ticket }
 
 const max_rooms = 10_000
 
@@ -18,12 +19,26 @@ pub State is saved_state.Stored {
   fn rules(_before: State, _after: State, edit _tx: saved_state.Tx) {}
 }
 
+pub fn State.room(self, code: Str) -> Room { @rooms.get(code) else fail Refusal.no_such_game }
+
+pub fn State.news_count(self, code: Str) -> Size? { @rooms.read(code, room => room.news.count) }
+
 // Returns the new room's code.
-pub fn State.open_room(edit self, name: Name) -> Text {
+pub fn State.open_room(edit self, name: Name, key_hash: KeyHash) -> Text {
   if @rooms.size() >= max_rooms { fail Refusal.server_full }
   var code = names.new_code()
   while @rooms.has(code) { code = names.new_code() }
 
-  @rooms.insert(code, Room(name))
+  var room = Room.new()
+  room.join(name, key_hash)
+  @rooms.insert(code, room)
   code
+}
+
+// Returns how much news there had been before the player came.
+pub fn State.join_room(edit self, ticket: Ticket, name: Name) -> Size {
+  edit room = @rooms.get_to_edit(ticket.code) else fail Refusal.no_such_game
+  earlier_news = room.news.count
+  room.join(name, ticket.key_hash)
+  earlier_news
 }

@@ -1,64 +1,70 @@
-// Handles one connection. A change gets its reply only once it's on disk.
+// Handles one connection: it reads each line, and sends the replies and the news.
 import error
 import net
 import server/listener
-import server/rules
 import ./manual
-import ./protocol { Command }
+import ./protocol
 import ./refusal { Refusal }
+import ./session { Session }
 import ./state { database }
 
 const max_line_size = 256
+const unseated_timeout = 10m
+const seated_timeout = 12h  // A player may wait a long time for the others.
 
 pub const options: listener.Options = listener.Options {
-  idle_timeout: 10m,
+  idle_timeout: unseated_timeout,
   request_read_timeout: 2m,
   shutdown_timeout: 4s,
   files_per_connection: 0,
 }
 
-type Session { has_sent_command: Bool = false, is_over: Bool = false }
+data Reply { lines: List<Text>, is_last: Bool = false }
 
 pub fn handle_connection(edit connection: listener.Connection) {
   connection.send("{manual.greeting}\n")
-  var session = Session {}
-  while not session.is_over {
-    connection.mark_idle()  // A shutdown doesn't wait for a connection that is between commands.
-    line = connection.read_line(max_line_size)
+  var session = Session.new(), is_first_line = true
+  loop {
+    send_lines(edit connection, session.take_news())
+    line = read_line_or_news(edit connection, session) else continue
     if line.trim().is_empty() { continue }
 
-    connection.send("{session.respond(line)}\n")
+    reply = respond(edit session, line, is_first_line)
+    send_lines(edit connection, reply.lines)
+    if reply.is_last { return }
+    is_first_line = false
   }
 }
 
-fn Session.respond(edit self, line: [u8]) -> Text {
-  reply = @run(protocol.parse(line)) catch e {
+fn send_lines(edit connection: listener.Connection, lines: [Text]) {
+  if not lines.is_empty() { connection.send(lines.join("\n") + "\n") }
+}
+
+// Returns none if there's news to send first.
+fn read_line_or_news(edit connection: listener.Connection, session: Session) -> List<u8>? {
+  news = database.watch(state => session.has_news(state)) catch _ {
+    fail listener.EndReason.aborted
+  }
+
+  connection.idle_timeout = if session.is_seated() { seated_timeout } else { unseated_timeout }
+  connection.mark_idle()  // A shutdown doesn't wait for a connection that is between commands.
+  connection.read_line_or(max_line_size, news.key, () => news.is_due())
+}
+
+fn respond(edit session: Session, line: [u8], is_first_line: Bool) -> Reply {
+  {
+    command = protocol.parse(line)
+    Reply { lines: session.run(command), is_last: command is :quit }
+  } catch e {
     match e {
       // A player may mistype, but a client that opens with something else may be speaking another
       // protocol, and its later lines mustn't run as commands.
-      Refusal(:unknown_command) if not @has_sent_command => {
-        @is_over = true
-        "No: that isn't a command. Connect again, and begin with `help`."
+      Refusal(:unknown_command) if is_first_line => Reply {
+        lines: ["No: that isn't a command. Connect again, and begin with `help`."],
+        is_last: true,
       }
-      Refusal(reason) => "No: {reason.message}"
-      error.Error(failure) => describe_trouble(failure)
-    }
-  }
-
-  @has_sent_command = true
-  reply
-}
-
-fn Session.run(edit self, command: Command) -> Text {
-  match command {
-    :help => manual.help()
-    :quit => {
-      @is_over = true
-      "Until next dusk."
-    }
-    :new(name) => {
-      code = database.change(rules.no_caller(), (state, _) => state.open_room(name))
-      "You are {name}, in game {code}."
+      Refusal(reason) => Reply { lines: ["No: {reason.message}"] }
+      error.Error(failure) => Reply { lines: [describe_trouble(failure)] }
     }
   }
 }

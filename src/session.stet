@@ -1,0 +1,79 @@
+// What one connection is doing: which seat it has, and how much of the news it has been sent.
+// A change is on disk before anyone hears of it.
+import server/rules
+import ./manual
+import ./names { Name }
+import ./protocol { Command }
+import ./state { database, State }
+import ./tickets { Ticket }
+
+pub type Session { ticket: Ticket? = none, news_seen: Size = 0 }
+
+pub fn Session.new() -> Session { Session {} }
+
+pub fn Session.is_seated(self) -> Bool { @ticket is not none }
+
+// Returns the lines of the reply. A command that makes news has that as its reply.
+pub fn Session.run(edit self, command: Command) -> List<Text> {
+  match command {
+    :help => manual.help()
+    :quit => ["Until next dusk."]
+    :new(name) => @open(name)
+    :join(code, name) => @join(code, name)
+    :resume(code, key) => @resume(code, key)
+  }
+}
+
+// ## Taking a seat
+
+fn Session.open(edit self, name: Name) -> List<Text> {
+  key = tickets.new_key()
+  key_hash = tickets.hash_key(key)
+  code = database.change(rules.no_caller(), (state, _) => state.open_room(name, key_hash))
+  @sit(Ticket { code, key_hash }, 0)
+  welcome(name, code, key) + ["Others can join with: join {code} NAME"]
+}
+
+fn Session.join(edit self, code: Str, name: Name) -> List<Text> {
+  key = tickets.new_key()
+  ticket = Ticket { code, key_hash: tickets.hash_key(key) }
+  earlier_news = database.change(rules.no_caller(), (state, _) => state.join_room(ticket, name))
+  @sit(ticket, earlier_news)
+  welcome(name, code, key)
+}
+
+fn Session.resume(edit self, code: Str, key: Str) -> List<Text> {
+  ticket = Ticket { code, key_hash: tickets.hash_key(key) }
+  room = database.state().room(code)
+  player = room.player_with(ticket.key_hash)
+  @sit(ticket, room.news.count)
+  ["Welcome back, {room.names()[player]}."]
+}
+
+fn Session.sit(edit self, ticket: Ticket, news_seen: Size) {
+  @ticket = ticket
+  @news_seen = news_seen
+}
+
+fn welcome(name: Name, code: Str, key: Str) -> List<Text> {
+  ["You are {name}, in game {code}.", "To come back, keep this to yourself: resume {code} {key}"]
+}
+
+// ## News
+
+pub fn Session.has_news(self, state: State) -> Bool {
+  ticket = @ticket else return false
+  state.news_count(ticket.code) != @news_seen
+}
+
+pub fn Session.take_news(edit self) -> List<Text> {
+  ticket = @ticket else return []
+  room = database.state().room(ticket.code) catch _ {
+    @ticket = none
+    return ["Your game is no longer on the server."]
+  }
+
+  lines = room.news.since(@news_seen)
+  @news_seen = room.news.count
+  lines
+}
