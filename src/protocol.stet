@@ -4,6 +4,7 @@ import ./refusal { Refusal }
 
 pub type Command =
   | help
+  | recipes
   | quit
   | new(Name)
   | join(code: Text, name: Name)
@@ -14,6 +15,7 @@ pub table Verb | arguments: Str | purpose: Str {
   new          | "NAME"         | "open a game, and get a code for others to join it by"
   join         | "CODE NAME"    | "join a game that hasn't started"
   resume       | "CODE KEY"     | "come back to your seat"
+  recipes      | ""             | "show what the weather does to goods"
   help         | ""             | "show this list"
   quit         | ""             | "disconnect, and keep your seat"
 }
@@ -27,6 +29,7 @@ pub fn parse(line: [u8]) -> Command {
     (:new, [name]) => :new(parse_name(name))
     (:join, [code, name]) => :join(code, parse_name(name))
     (:resume, [code, key]) => :resume(code, key)
+    (:recipes, []) => :recipes
     (:help, []) => :help
     (:quit, []) => :quit
     else => fail Refusal.bad_arguments

@@ -17,6 +17,7 @@ pub fn Session.is_seated(self) -> Bool { @ticket is not none }
 pub fn Session.run(edit self, command: Command) -> List<Text> {
   match command {
     :help => manual.help()
+    :recipes => manual.recipe_book()
     :quit => ["Until next dusk."]
     :new(name) => @open(name)
     :join(code, name) => @join(code, name)

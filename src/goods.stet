@@ -1,0 +1,58 @@
+// The kinds of goods, and piles of them.
+import server/store
+
+// A saved Pile goes by these positions, so don't reorder them.
+pub type Good =
+  | wood
+  | clay
+  | stone
+  | seed
+  | water
+  | berries
+  | sand
+  | pulp
+  | sprouts
+  | wine
+  | straw
+  | grain
+  | adobe
+  | brick
+  | charcoal
+  | glass
+
+const kinds = 16
+
+pub type Pile { counts: [Size; kinds] = [0; kinds] }
+
+pub Pile is store.Row, Equal
+
+pub fn Pile.empty() -> Pile { Pile {} }
+
+pub fn Pile.of(lots: [(Size, Good)]) -> Pile {
+  var pile = Pile {}
+  for (count, good) in lots { pile.add(count, good) }
+  pile
+}
+
+pub fn Pile.count(self, good: Good) -> Size { @counts[Int(good)] }
+
+pub fn Pile.total(self) -> Int { @counts.sum() }
+
+pub fn Pile.add(edit self, count: Size, good: Good) { @counts[Int(good)] += count }
+
+pub fn Pile.remove(edit self, count: Size, good: Good) {
+  require count <= @count(good)
+
+  @counts[Int(good)] -= count
+}
+
+pub Pile is Shown {
+  fn text(self) -> Text {
+    lots = Good.all.filter(good => @count(good) > 0).map(good => "{@count(good)} {good.name}")
+    if lots.is_empty() { "nothing" } else { lots.join(", ") }
+  }
+}
+
+expect Good.all.size == kinds
+expect "{Pile.of([(1, :glass), (2, :wood), (3, :wood)])}" == "5 wood, 1 glass"
+expect "{Pile.empty()}" == "nothing"
