@@ -105,3 +105,23 @@ test "when five players join at once, three get seats" {
     expect replies.count(reply => reply.contains("No: that game has four players")) == 2
   })
 }
+
+test "players take turns, and each is shown the land when theirs begins" {
+  with_server(() => {
+    expect send("ann", "look")
+      .ends_with("No: you aren't in a game. Use `new`, `join` or `resume`.\n")
+    ann = open_game("ann")
+    _ = join_game(ann, "bo")
+    expect send("bo", "end") == "No: the game hasn't started. Type `start` when all have come.\n"
+    expect send("bo", "start 5") == "No: a game lasts 2, 3 or 4 laps.\n"
+    expect send("bo", "start") == "The caravans set out, for 21 rounds.\nIt's ann's turn.\n"
+    expect receive("ann").contains("--- Round 1 of 21: your turn, with 2 workers free ---")
+    expect send("cy", "join {ann.code} cy").ends_with("No: that game has started.\n")
+
+    expect send("bo", "end") == "No: it isn't your turn.\n"
+    expect send("ann", "end") == "It's bo's turn.\n"
+    expect receive("bo").contains("--- Round 1 of 21: your turn")
+    expect send("bo", "end").contains("--- Round 2 of 21: your turn")
+    expect receive("ann").starts_with("\nROUND 2. Night takes the ")
+  })
+}

@@ -20,6 +20,10 @@ pub fn News.add(edit self, line: Str) {
   @count += 1
 }
 
+pub fn News.add_all(edit self, lines: [Text]) {
+  for line in lines { @add(line) }
+}
+
 // Returns what's new to a reader who has seen that many lines.
 pub fn News.since(self, seen: Size) -> List<Text> {
   unseen = @count - seen

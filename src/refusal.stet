@@ -8,5 +8,11 @@ pub table Refusal | message: Str {
   no_such_seat    | "that key doesn't fit a seat at that game."
   name_taken      | "someone in that game has that name."
   game_full       | "that game has four players already."
+  bad_laps        | "a game lasts 2, 3 or 4 laps."
+  not_seated      | "you aren't in a game. Use `new`, `join` or `resume`."
+  not_started     | "the game hasn't started. Type `start` when all have come."
+  already_started | "that game has started."
+  game_over       | "the game is over."
+  not_your_turn   | "it isn't your turn."
   server_full     | "the server has no room for another game."
 }

@@ -4,10 +4,18 @@ import server/rules
 import ./manual
 import ./names { Name }
 import ./protocol { Command }
+import ./refusal { Refusal }
+import ./rooms { Room }
 import ./state { database, State }
 import ./tickets { Ticket }
+import ./view
 
-pub type Session { ticket: Ticket? = none, news_seen: Size = 0 }
+pub type Session {
+  ticket: Ticket? = none,
+  news_seen: Size = 0,
+  // The last round in which the player was shown the start of their turn.
+  round_shown: Size? = none,
+}
 
 pub fn Session.new() -> Session { Session {} }
 
@@ -22,6 +30,15 @@ pub fn Session.run(edit self, command: Command) -> List<Text> {
     :new(name) => @open(name)
     :join(code, name) => @join(code, name)
     :resume(code, key) => @resume(code, key)
+    :look => {
+      ticket = @ticket else fail Refusal.not_seated
+      @look(database.state().room(ticket.code), ticket)
+    }
+    :act(action) => {
+      ticket = @ticket else fail Refusal.not_seated
+      database.change(rules.no_caller(), (state, _) => state.act(ticket, action))
+      []
+    }
   }
 }
 
@@ -48,12 +65,14 @@ fn Session.resume(edit self, code: Str, key: Str) -> List<Text> {
   room = database.state().room(code)
   player = room.player_with(ticket.key_hash)
   @sit(ticket, room.news.count)
-  ["Welcome back, {room.names()[player]}."]
+  greeting: List<Text> = ["Welcome back, {room.names()[player]}."]
+  greeting + @look(room, ticket)
 }
 
 fn Session.sit(edit self, ticket: Ticket, news_seen: Size) {
   @ticket = ticket
   @news_seen = news_seen
+  @round_shown = none
 }
 
 fn welcome(name: Name, code: Str, key: Str) -> List<Text> {
@@ -67,14 +86,24 @@ pub fn Session.has_news(self, state: State) -> Bool {
   state.news_count(ticket.code) != @news_seen
 }
 
+// Returns the news, followed by the view if the player's turn has just begun.
 pub fn Session.take_news(edit self) -> List<Text> {
   ticket = @ticket else return []
-  room = database.state().room(ticket.code) catch _ {
+  @catch_up(database.state().room(ticket.code), ticket) catch _ {
     @ticket = none
-    return ["Your game is no longer on the server."]
+    ["Your game is no longer on the server."]
   }
+}
 
+fn Session.catch_up(edit self, room: Room, ticket: Ticket) -> List<Text> {
   lines = room.news.since(@news_seen)
   @news_seen = room.news.count
-  lines
+  round = room.round_in_play(room.player_with(ticket.key_hash))
+  if round is none or round == @round_shown { lines } else { lines + @look(room, ticket) }
+}
+
+fn Session.look(edit self, room: Room, ticket: Ticket) -> List<Text> {
+  player = room.player_with(ticket.key_hash)
+  @round_shown = room.round_in_play(player)
+  view.look(room, player)
 }

@@ -11,7 +11,7 @@ pub data Site {
 }
 
 // Returns the site as it is once its territory has entered a phase.
-pub fn Site.aged(take self, phase: Phase) -> Site {
+pub fn Site.aged(self, phase: Phase) -> Site {
   claim result.goods == match phase.weather {
     some(weather) => weathered(@goods, weather, @shelter)
     none => @goods
@@ -20,7 +20,7 @@ pub fn Site.aged(take self, phase: Phase) -> Site {
   claim result.left == if phase is :nightfall { @goods } else { @left }
   claim result.shelter == @shelter
 
-  var site = self
+  var site = copy self
   if phase is :nightfall {
     site.left = site.goods
     site.changes = []

@@ -3,7 +3,7 @@ import server/saved_state
 import server/store
 import ./names { Name }
 import ./refusal { Refusal }
-import ./rooms { Room }
+import ./rooms { Action, Room }
 import ./tickets { KeyHash, Ticket }
 
 const max_rooms = 10_000
@@ -41,4 +41,9 @@ pub fn State.join_room(edit self, ticket: Ticket, name: Name) -> Size {
   earlier_news = room.news.count
   room.join(name, ticket.key_hash)
   earlier_news
+}
+
+pub fn State.act(edit self, ticket: Ticket, action: Action) {
+  edit room = @rooms.get_to_edit(ticket.code) else fail Refusal.no_such_game
+  room.act(room.player_with(ticket.key_hash), action)
 }
