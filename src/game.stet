@@ -1,16 +1,26 @@
 // The rules of play. Players are known by their numbers, and nothing here waits or prints.
 import arrays
 import server/store
-import ./goods { Pile }
+import ./goods { Good, Pile }
 import ./refusal { Refusal }
 import ./ring { Phase, Place, Terrain }
 import ./sites { Site }
 
 pub const max_players = 4
 pub const base_workers = 2
+pub const wagon_size = 6
 pub const load = 2  // How many goods one worker gathers.
 
 pub type Laps = Int where 2 <= it <= 4
+
+pub type Count = Int where it >= 1
+
+// Goods can only be left at the rear. If they could be left at the front too, a wagon could ferry
+// any number forward, and nothing would ever have to be abandoned.
+pub type Move =
+  | gather(place: Place, good: Good)
+  | haul(place: Place, count: Count, good: Good)
+  | leave(count: Count, good: Good)
 
 // `stock` is what can still be gathered there, by anyone.
 pub data Territory { terrain: Terrain, stock: Pile }
@@ -25,6 +35,8 @@ pub type Game {
   pub readonly turns_taken: Size = 0,         // In this round.
   pub readonly workers: Size = base_workers,  // Those who are still free in this turn.
 } where turns_taken < caravans.size <= max_players
+  // No wagon is ever overloaded.
+  claim every caravan in @caravans { caravan.wagon.total() <= wagon_size }
 
 pub Game is store.Row
 
@@ -48,6 +60,8 @@ pub fn Game.is_over(self) -> Bool { @round >= @rounds() }
 
 pub fn Game.phase(self, place: Place) -> Phase { ring.phase(place, @round) }
 
+pub fn Game.name_of(self, place: Place) -> Str { @territories[place].terrain.name }
+
 // Going first has its pick of the stock, so that passes to the next player each round.
 pub fn Game.current_player(self) -> Size { (@round + @turns_taken) % @caravans.size }
 
@@ -55,6 +69,111 @@ fn Game.check_turn(self, player: Size) {
   if @is_over() { fail Refusal.game_over }
   if player != @current_player() { fail Refusal.not_your_turn }
 }
+
+// ## Moves
+
+pub fn Game.play(edit self, player: Size, move: Move) {
+  claim succeeds == is_legal(old self, player, move)
+  claim if fails { identical(self, old self) }
+
+  // **Twilight.** No move changes anything in a territory that's outside it.
+  claim @round == old @round and @turns_taken == old @turns_taken and @laps == old @laps
+  claim @caravans.size == old @caravans.size
+  claim every place in 0..ring.size {
+    if place != ring.rear(@round) and place != ring.front(@round) {
+      @territories[place] == (old @territories)[place] and every owner, caravan in @caravans {
+        identical(caravan.sites[place], (old @caravans)[owner].sites[place])
+      }
+    }
+  }
+
+  // **Ownership.** Only the caravan whose turn it is can change.
+  claim every owner, caravan in @caravans {
+    if owner != @current_player() { identical(caravan, (old @caravans)[owner]) }
+  }
+
+  // **Conservation.** A move makes no goods and loses none, and its workers are used up.
+  claim if succeeds {
+    every good: Good {
+      within_reach(self, player, good) == within_reach(old self, player, good)
+    }
+  }
+
+  claim if succeeds {
+    @workers == old @workers - (if move is :gather(_, _) { 1 } else { 0 })
+  }
+
+  @check_turn(player)
+  match move {
+    :gather(place, good) => @gather(player, place, good)
+    :haul(place, count, good) => @haul(player, place, count, good)
+    :leave(count, good) => @leave(player, count, good)
+  }
+}
+
+spec fn is_legal(game: Game, player: Size, move: Move) -> Bool {
+  if game.is_over() or player != game.current_player() { return false }
+  caravan = game.caravans[player]
+  match move {
+    :gather(place, good) => is_lit(game, place)
+      and game.workers >= 1
+      and game.territories[place].stock.count(good) >= load
+    :haul(place, count, good) => is_lit(game, place)
+      and caravan.sites[place].goods.count(good) >= count
+      and caravan.wagon.total() + count <= wagon_size
+    :leave(count, good) => caravan.wagon.count(good) >= count
+  }
+}
+
+spec fn is_lit(game: Game, place: Place) -> Bool {
+  place == game.round % ring.size or place == (game.round + 1) % ring.size
+}
+
+// How much of a good is in the player's wagon, at their sites in the twilight or in the stock
+// there.
+spec fn within_reach(game: Game, player: Size, good: Good) -> Int {
+  caravan = game.caravans[player]
+  (rear, front) = (ring.rear(game.round), ring.front(game.round))
+  caravan.wagon.count(good)
+    + caravan.sites[rear].goods.count(good)
+    + game.territories[rear].stock.count(good)
+    + caravan.sites[front].goods.count(good)
+    + game.territories[front].stock.count(good)
+}
+
+fn Game.check_twilight(self, place: Place) {
+  if not @phase(place).is_twilight { fail Refusal.outside_twilight }
+}
+
+fn Game.gather(edit self, player: Size, place: Place, good: Good) {
+  @check_twilight(place)
+  if @workers == 0 { fail Refusal.no_workers }
+  if @territories[place].stock.count(good) < load { fail Refusal.no_stock }
+
+  @workers -= 1
+  @territories[place].stock.remove(load, good)
+  @caravans[player].sites[place].goods.add(load, good)
+}
+
+fn Game.haul(edit self, player: Size, place: Place, count: Count, good: Good) {
+  @check_twilight(place)
+  edit caravan = @caravans[player]
+  if caravan.sites[place].goods.count(good) < count { fail Refusal.not_on_ground }
+  if count > caravan.free_space() { fail Refusal.wagon_full }
+
+  caravan.sites[place].goods.remove(count, good)
+  caravan.wagon.add(count, good)
+}
+
+fn Game.leave(edit self, player: Size, count: Count, good: Good) {
+  edit caravan = @caravans[player]
+  if caravan.wagon.count(good) < count { fail Refusal.not_in_wagon }
+
+  caravan.wagon.remove(count, good)
+  caravan.sites[ring.rear(@round)].goods.add(count, good)
+}
+
+pub fn Caravan.free_space(self) -> Int { wagon_size - @wagon.total() }
 
 // ## The turning of the planet
 

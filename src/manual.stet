@@ -8,7 +8,7 @@ pub const greeting = """
   """
 
 pub fn help() -> List<Text> {
-  Verb.all.map(verb => "{verb.name} {verb.arguments}".pad_end(28) + verb.purpose)
+  Verb.all.map(verb => "{verb.name} {verb.arguments}".pad_end(30) + verb.purpose)
 }
 
 pub fn recipe_book() -> List<Text> {

@@ -1,9 +1,24 @@
 // Puts what has just happened in a game into lines of news, which every player is sent.
-import ./game { Game }
+import ./game { Game, Move, load }
 import ./names { Name }
 import ./ring { Place }
 
 pub fn start(game: Game) -> List<Text> { ["The caravans set out, for {game.rounds()} rounds."] }
+
+// `game` is as the move has left it.
+pub fn move(game: Game, name: Name, made: Move) -> Text {
+  match made {
+    :gather(place, good) =>
+      "{name} gathers {load} {good.name} at the {game.name_of(place)}. {free_workers(game)}"
+    :haul(place, count, good) =>
+      "{name} hauls {count} {good.name} from the {game.name_of(place)}. {wagon(game)}"
+    :leave(count, good) => "{name} leaves {count} {good.name} at the {game.name_of(ring.rear(game.round))}. {wagon(game)}"
+  }
+}
+
+fn free_workers(game: Game) -> Text { "({game.workers.with_noun("worker", "workers")} free)" }
+
+fn wagon(game: Game) -> Text { "(wagon: {game.caravans[game.current_player()].wagon})" }
 
 pub fn new_turn(game: Game, names: [Name]) -> List<Text> {
   if game.is_over() { return ["", "The last dusk has passed."] }
@@ -15,9 +30,9 @@ pub fn new_turn(game: Game, names: [Name]) -> List<Text> {
 }
 
 fn new_round(game: Game, names: [Name]) -> List<Text> {
-  lost = game.territories[ring.rear(game.round - 1)].terrain.name
+  lost = game.name_of(ring.rear(game.round - 1))
   front = ring.front(game.round)
-  found = game.territories[front].terrain.name
+  found = game.name_of(front)
   heading: List<Text> = [
     "",
     "ROUND {game.round + 1}. Night takes the {lost}, and dusk reaches the {found}.",

@@ -1,7 +1,9 @@
 // Parses a line into a command.
-import ./game { Laps }
+import ./game { Count, Laps }
+import ./goods { Good }
 import ./names { Name }
 import ./refusal { Refusal }
+import ./ring { Terrain }
 import ./rooms { Action }
 
 const default_laps = 3
@@ -17,16 +19,19 @@ pub type Command =
   | act(Action)
 
 // Each command's first word, with what `help` says of it.
-pub table Verb | arguments: Str | purpose: Str {
-  new          | "NAME"         | "open a game, and get a code for others to join it by"
-  join         | "CODE NAME"    | "join a game that hasn't started"
-  resume       | "CODE KEY"     | "come back to your seat"
-  start        | "[LAPS]"       | "start the game, for 2 to 4 laps (3 by default)"
-  look         | ""             | "show the twilight, and what you left in the dark"
-  end          | ""             | "end your turn"
-  recipes      | ""             | "show what the weather does to goods"
-  help         | ""             | "show this list"
-  quit         | ""             | "disconnect, and keep your seat"
+pub table Verb | arguments: Str          | purpose: Str {
+  new          | "NAME"                  | "open a game, and get a code for others to join it by"
+  join         | "CODE NAME"             | "join a game that hasn't started"
+  resume       | "CODE KEY"              | "come back to your seat"
+  start        | "[LAPS]"                | "start the game, for 2 to 4 laps (3 by default)"
+  look         | ""                      | "show the twilight, and what you left in the dark"
+  gather       | "GOOD [at PLACE]"       | "send a worker to put 2 goods on your ground there"
+  haul         | "[N] GOOD [from PLACE]" | "load goods from your ground into the wagon"
+  leave        | "[N] GOOD"              | "unload goods from the wagon, at the rear"
+  end          | ""                      | "end your turn"
+  recipes      | ""                      | "show what the weather does to goods"
+  help         | ""                      | "show this list"
+  quit         | ""                      | "disconnect, and keep your seat"
 }
 
 // Capital letters and extra spaces are ignored.
@@ -41,12 +46,40 @@ pub fn parse(line: [u8]) -> Command {
     (:start, []) => :act(:start(default_laps))
     (:start, [laps]) => :act(:start(parse_laps(laps)))
     (:look, []) => :look
+    (:gather, [good, ..]) => :act(:order(:gather(parse_good(good), parse_place(words[2..]))))
+    (:haul | :leave, [_, ..]) => parse_carrying(verb, words[1..])
     (:end, []) => :act(:end_turn)
     (:recipes, []) => :recipes
     (:help, []) => :help
     (:quit, []) => :quit
     else => fail Refusal.bad_arguments
   }
+}
+
+fn parse_carrying(verb: Verb, words: [Str]) -> Command {
+  has_count = not words[0][0].is_letter()
+  count: Count? = if has_count { parse_count(words[0]) } else { none }
+  rest = if has_count { words[1..] } else { words }
+  match (verb, rest) {
+    (:haul, [good, ..]) => :act(:order(:haul(count, parse_good(good), parse_place(rest[1..]))))
+    (:leave, [good]) => :act(:order(:leave(count, parse_good(good))))
+    else => fail Refusal.bad_arguments
+  }
+}
+
+fn parse_place(words: [Str]) -> Terrain? {
+  match words {
+    [] => none
+    [name] | ["at" | "from", name] => Terrain.from_name(name) else fail Refusal.no_such_place
+    else => fail Refusal.bad_arguments
+  }
+}
+
+fn parse_good(word: Str) -> Good { Good.from_name(word) else fail Refusal.no_such_good }
+
+fn parse_count(word: Str) -> Count {
+  number = word.parse_digits(10) else fail Refusal.bad_count
+  Count.of(number) else fail Refusal.bad_count
 }
 
 fn parse_name(word: Str) -> Name { Name.of(word) else fail Refusal.bad_name }

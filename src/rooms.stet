@@ -5,6 +5,7 @@ import ./game { Game, Laps, max_players }
 import ./names { Name }
 import ./narration
 import ./news { News }
+import ./orders { Order }
 import ./refusal { Refusal }
 import ./ring { Terrain }
 import ./tickets { KeyHash }
@@ -12,7 +13,7 @@ import ./tickets { KeyHash }
 data Seat { name: Name, key_hash: KeyHash }
 
 // What a seated player can ask of their room.
-pub type Action = start(Laps) | end_turn
+pub type Action = start(Laps) | order(Order) | end_turn
 
 // A player's number in the game is their position in `seats`.
 pub type Room {
@@ -50,6 +51,7 @@ pub fn Room.join(edit self, name: Name, key_hash: KeyHash) {
 pub fn Room.act(edit self, player: Size, action: Action) {
   match action {
     :start(laps) => @start(laps)
+    :order(order) => @play(player, order)
     :end_turn => @end_turn(player)
   }
 }
@@ -62,6 +64,13 @@ fn Room.start(edit self, laps: Laps) {
   game = Game(@seats.size, laps, terrains)
   @news.add_all(narration.start(game) + narration.new_turn(game, @names()))
   @game = game
+}
+
+fn Room.play(edit self, player: Size, order: Order) {
+  edit game = @game else fail Refusal.not_started
+  move = order.to_move(game, player)
+  game.play(player, move)
+  @news.add(narration.move(game, @seats[player].name, move))
 }
 
 fn Room.end_turn(edit self, player: Size) {
