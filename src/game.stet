@@ -1,6 +1,7 @@
 // The rules of play. Players are known by their numbers, and nothing here waits or prints.
 import arrays
 import server/store
+import ./buildings { Building }
 import ./goods { Good, Pile }
 import ./refusal { Refusal }
 import ./ring { Phase, Place, Terrain }
@@ -8,6 +9,7 @@ import ./sites { Site }
 
 pub const max_players = 4
 pub const base_workers = 2
+pub const founding_points = 2
 pub const wagon_size = 6
 pub const load = 2  // How many goods one worker gathers.
 
@@ -21,9 +23,13 @@ pub type Move =
   | gather(place: Place, good: Good)
   | haul(place: Place, count: Count, good: Good)
   | leave(count: Count, good: Good)
+  | build(place: Place, building: Building)
 
-// `stock` is what can still be gathered there, by anyone.
-pub data Territory { terrain: Terrain, stock: Pile }
+pub data Territory {
+  terrain: Terrain,
+  stock: Pile,            // What can still be gathered there, by anyone.
+  founder: Size? = none,  // The first player to build a camp there.
+}
 
 pub data Caravan { wagon: Pile = Pile.empty(), sites: [Site; ring.size] }
 
@@ -92,15 +98,19 @@ pub fn Game.play(edit self, player: Size, move: Move) {
     if owner != @current_player() { identical(caravan, (old @caravans)[owner]) }
   }
 
-  // **Conservation.** A move makes no goods and loses none, and its workers are used up.
+  // **Conservation.** A move makes no goods, and uses up exactly its cost and its workers.
   claim if succeeds {
     every good: Good {
-      within_reach(self, player, good) == within_reach(old self, player, good)
+      within_reach(self, player, good)
+        == within_reach(old self, player, good) - move.cost().count(good)
     }
   }
 
+  claim if succeeds { @workers == old @workers - move.workers() }
+
+  // **Buildings.** Shelters and camps change only as the move says, and a founder stays one.
   claim if succeeds {
-    @workers == old @workers - (if move is :gather(_, _) { 1 } else { 0 })
+    every place in 0..ring.size { has_only_built(old self, self, player, move, place) }
   }
 
   @check_turn(player)
@@ -108,6 +118,7 @@ pub fn Game.play(edit self, player: Size, move: Move) {
     :gather(place, good) => @gather(player, place, good)
     :haul(place, count, good) => @haul(player, place, count, good)
     :leave(count, good) => @leave(player, count, good)
+    :build(place, building) => @build(player, place, building)
   }
 }
 
@@ -122,6 +133,37 @@ spec fn is_legal(game: Game, player: Size, move: Move) -> Bool {
       and caravan.sites[place].goods.count(good) >= count
       and caravan.wagon.total() + count <= wagon_size
     :leave(count, good) => caravan.wagon.count(good) >= count
+    :build(place, building) => is_lit(game, place)
+      and game.workers >= building.workers()
+      and caravan.sites[place].is_improved_by(building)
+      and every good: Good {
+        caravan.sites[place].goods.count(good) + caravan.wagon.count(good)
+          >= building.cost().count(good)
+      }
+  }
+}
+
+spec fn Move.cost(self) -> Pile {
+  if self is :build(_, building) { building.cost() } else { Pile.empty() }
+}
+
+spec fn Move.workers(self) -> Int {
+  match self {
+    :gather(_, _) => 1
+    :haul(_, _, _) | :leave(_, _) => 0
+    :build(_, building) => building.workers()
+  }
+}
+
+spec fn has_only_built(before: Game, after: Game, player: Size, move: Move, place: Place) -> Bool {
+  (was, now) = (before.caravans[player].sites[place], after.caravans[player].sites[place])
+  (first, founder) = (before.territories[place].founder, after.territories[place].founder)
+  match move {
+    :build(at, :camp(camp)) if at == place =>
+      now.camp == camp and now.shelter == was.shelter and founder == (first else player)
+    :build(at, :shelter(shelter)) if at == place =>
+      now.camp == was.camp and now.shelter == shelter and founder == first
+    else => now.camp == was.camp and now.shelter == was.shelter and founder == first
   }
 }
 
@@ -173,7 +215,43 @@ fn Game.leave(edit self, player: Size, count: Count, good: Good) {
   caravan.sites[ring.rear(@round)].goods.add(count, good)
 }
 
+fn Game.build(edit self, player: Size, place: Place, building: Building) {
+  @check_twilight(place)
+  edit caravan = @caravans[player]
+  edit site = caravan.sites[place]
+  if not site.is_improved_by(building) { fail Refusal.already_built }
+  if @workers < building.workers() { fail Refusal.no_workers }
+
+  // Goods on the ground are used first, since those in the wagon can still go elsewhere.
+  from_ground = building.cost().shared_with(site.goods)
+  from_wagon = building.cost().minus(from_ground)
+  if not caravan.wagon.holds(from_wagon) { fail Refusal.cannot_afford }
+
+  @workers -= building.workers()
+  site.goods = site.goods.minus(from_ground)
+  caravan.wagon = caravan.wagon.minus(from_wagon)
+  match building {
+    :shelter(shelter) => site.shelter = shelter
+    :camp(camp) => {
+      site.camp = camp
+      if @territories[place].founder is none { @territories[place].founder = player }
+    }
+  }
+}
+
 pub fn Caravan.free_space(self) -> Int { wagon_size - @wagon.total() }
+
+// ## Scores
+
+pub fn Game.score(self, player: Size) -> Int {
+  camps = @caravans[player].sites.sum(site => site.camp_points())
+  camps + founding_points * @territories.count(territory => territory.founder == player)
+}
+
+// Players who tie for the highest score all win.
+pub fn Game.is_winner(self, player: Size) -> Bool {
+  every other in 0..@caravans.size { @score(other) <= @score(player) }
+}
 
 // ## The turning of the planet
 
@@ -201,9 +279,28 @@ pub fn Game.end_turn(edit self, player: Size) {
     }
   }
 
+  // Founders stay as they are, and the next player gets two workers, and one for each lit camp.
+  claim every place in 0..ring.size {
+    @territories[place].founder == (old @territories)[place].founder
+  }
+
+  claim if succeeds {
+    sites = @caravans[@current_player()].sites
+    @workers
+      == 2 + range_list(0, ring.size)
+        .count(place => is_lit(self, place) and sites[place].camp is not none)
+  }
+
   @check_turn(player)
   if @turns_taken + 1 < @caravans.size { @turns_taken += 1 } else { @turn_planet() }
-  @workers = base_workers
+  @workers = @crew_size(@current_player())
+}
+
+// Each of a player's camps lends them a worker while it's in the twilight.
+fn Game.crew_size(self, player: Size) -> Size {
+  sites = @caravans[player].sites
+  base_workers
+    + [ring.rear(@round), ring.front(@round)].count(place => sites[place].camp is not none)
 }
 
 spec fn has_aged(before: Caravan, after: Caravan, round: Size) -> Bool {

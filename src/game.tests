@@ -40,3 +40,59 @@ test "what's left behind comes back a lap later, to land that has grown again" {
   expect "{game.territories[0].stock}" == "4 wood, 4 berries"
   game.play(0, :haul(0, 2, :wood))
 }
+
+fn Game.give(edit self, player: Size, place: Place, lots: [(Size, Good)]) {
+  for (count, good) in lots { @caravans[player].sites[place].goods.add(count, good) }
+}
+
+test "a building is paid for from the ground there, and then from the wagon" {
+  var game = new_game(1)
+  game.give(0, 0, [(4, :wood)])
+  game.give(0, 1, [(2, :wood)])
+  expect game.play(0, :build(1, :camp(:tent))) fails :cannot_afford
+  game.play(0, :haul(0, 3, :wood))
+  expect game.play(0, :build(2, :camp(:tent))) fails :outside_twilight
+
+  game.play(0, :build(1, :camp(:tent)))
+  expect "{game.caravans[0].sites[1].goods}" == "nothing"
+  expect "{game.caravans[0].wagon}" == "2 wood"
+}
+
+test "a better camp replaces the old, and the first to settle keeps the bonus" {
+  var game = new_game(2)
+  game.give(0, 1, [(6, :wood)])
+  game.give(1, 1, [(6, :wood), (2, :adobe), (2, :straw)])
+  game.play(0, :build(1, :camp(:tent)))
+  expect game.play(0, :build(1, :camp(:tent))) fails :already_built
+  game.end_turn(0)
+  game.play(1, :build(1, :camp(:tent)))
+  expect (game.score(0), game.score(1)) == (3, 1)
+
+  game.play(1, :build(1, :camp(:hut)))
+  expect game.play(1, :build(1, :camp(:tent))) fails :already_built
+  expect (game.score(0), game.score(1)) == (3, 4)
+  expect game.is_winner(1) and not game.is_winner(0)
+}
+
+test "a camp in the twilight lends a worker, whom an observatory needs" {
+  var game = new_game(1)
+  game.give(0, 1, [(3, :wood), (4, :brick), (3, :glass), (2, :wine)])
+  expect game.play(0, :build(1, :camp(:observatory))) fails :no_workers
+  game.play(0, :build(1, :camp(:tent)))
+  game.end_turn(0)
+  game.play(0, :build(1, :camp(:observatory)))
+  expect game.score(0) == 22
+
+  game.end_turn(0)
+  expect game.workers == 2
+}
+
+test "a shelter only serves its owner" {
+  var game = new_game(2)
+  game.give(0, 0, [(2, :stone), (2, :clay)])
+  game.give(1, 0, [(2, :clay)])
+  game.play(0, :build(0, :shelter(:kiln)))
+  while game.round < 6 { game.end_turn(game.current_player()) }
+
+  expect game.caravans.map(caravan => "{caravan.sites[0].goods}") == ["2 brick", "2 adobe"]
+}

@@ -1,4 +1,5 @@
 // The kinds of goods, and piles of them.
+import arrays
 import server/store
 
 // A saved Pile goes by these positions, so don't reorder them.
@@ -44,6 +45,21 @@ pub fn Pile.remove(edit self, count: Size, good: Good) {
   require count <= @count(good)
 
   @counts[Int(good)] -= count
+}
+
+pub fn Pile.holds(self, other: Pile) -> Bool {
+  every kind in 0..kinds { @counts[kind] >= other.counts[kind] }
+}
+
+pub fn Pile.minus(self, other: Pile) -> Pile {
+  require @holds(other)
+
+  Pile { counts: arrays.filled_by(kind => @counts[kind] - other.counts[kind]) }
+}
+
+// Returns as much of each good as both piles have.
+pub fn Pile.shared_with(self, other: Pile) -> Pile {
+  Pile { counts: arrays.filled_by(kind => min(@counts[kind], other.counts[kind])) }
 }
 
 pub Pile is Shown {

@@ -1,6 +1,8 @@
 // The pages that anyone can read, in a game or not.
+import ./buildings { Building, Camp }
+import ./game { founding_points }
 import ./protocol { Verb }
-import ./recipes { Recipe }
+import ./recipes { Recipe, Shelter }
 
 pub const greeting = """
   LEAVE IT FOR NEXT DUSK
@@ -32,6 +34,28 @@ fn describe_recipe(recipe: Recipe) -> Text {
   }
 
   "{line}{product.pad_end(11)}beside your {shelter.name}, otherwise {otherwise}"
+}
+
+pub fn price_list() -> List<Text> {
+  var lines: List<Text> = [
+    "You may have one shelter in each territory. A new one replaces the old.",
+  ]
+  for shelter in Shelter.all {
+    lines.push("  {shelter.name.pad_end(13)}{price(:shelter(shelter))}")
+  }
+
+  lines.push("You may also have one camp in each, and replace it with a better one.")
+  for camp in Camp.all {
+    points = camp.points.with_noun("point", "points")
+    lines.push("  {camp.name.pad_end(13)}{price(:camp(camp)).pad_end(40)}{points}")
+  }
+
+  lines.push("The first player to camp in a territory gets {founding_points} more points.")
+  lines
+}
+
+fn price(building: Building) -> Text {
+  "{building.workers().with_noun("worker", "workers").pad_end(11)}{building.cost()}"
 }
 
 test "the book is printed from the recipes that the weather follows" {

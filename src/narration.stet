@@ -1,5 +1,5 @@
 // Puts what has just happened in a game into lines of news, which every player is sent.
-import ./game { Game, Move, load }
+import ./game { Game, Move, founding_points, load }
 import ./names { Name }
 import ./ring { Place }
 
@@ -13,6 +13,11 @@ pub fn move(game: Game, name: Name, made: Move) -> Text {
     :haul(place, count, good) =>
       "{name} hauls {count} {good.name} from the {game.name_of(place)}. {wagon(game)}"
     :leave(count, good) => "{name} leaves {count} {good.name} at the {game.name_of(ring.rear(game.round))}. {wagon(game)}"
+    :build(place, building) => {
+      built = "{name} builds the {game.name_of(place)} {building.name()}"
+      points = game.score(game.current_player()).with_noun("point", "points")
+      "{built}{if building is :camp(_) { ", and has {points}" } else { "" }}. {free_workers(game)}"
+    }
   }
 }
 
@@ -21,7 +26,7 @@ fn free_workers(game: Game) -> Text { "({game.workers.with_noun("worker", "worke
 fn wagon(game: Game) -> Text { "(wagon: {game.caravans[game.current_player()].wagon})" }
 
 pub fn new_turn(game: Game, names: [Name]) -> List<Text> {
-  if game.is_over() { return ["", "The last dusk has passed."] }
+  if game.is_over() { return results(game, names) }
 
   var lines = List<Text>()
   if game.turns_taken == 0 and game.round > 0 { lines += new_round(game, names) }
@@ -62,4 +67,27 @@ fn findings(game: Game, names: [Name], place: Place) -> List<Text> {
   }
 
   lines
+}
+
+pub fn results(game: Game, names: [Name]) -> List<Text> {
+  var lines: List<Text> = ["", "The last dusk has passed."], winners = List<Text>()
+  for player, name in names {
+    lines.push("  {name}: {standing(game, player)}")
+    if game.is_winner(player) { winners.push(name) }
+  }
+
+  lines.push("{winners.join(" and ")} {if winners.size == 1 { "wins" } else { "share the win" }}.")
+  lines
+}
+
+fn standing(game: Game, player: Size) -> Text {
+  var camps = List<Text>()
+  for place, site in game.caravans[player].sites {
+    camp = site.camp else continue
+    bonus: Text = if game.territories[place].founder == player { "+{founding_points}" } else { "" }
+    camps.push("{game.name_of(place)} {camp.name} {camp.points}{bonus}")
+  }
+
+  points = game.score(player).with_noun("point", "points")
+  if camps.is_empty() { points } else { "{points} ({camps.join(", ")})" }
 }

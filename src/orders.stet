@@ -1,4 +1,5 @@
 // An order is a move as a player types it, who may leave out the place or the count.
+import ./buildings { Building }
 import ./game { Count, Game, Move }
 import ./goods { Good }
 import ./ring { Place, Terrain }
@@ -7,6 +8,7 @@ pub type Order =
   | gather(good: Good, at: Terrain?)
   | haul(count: Count?, good: Good, at: Terrain?)
   | leave(count: Count?, good: Good)
+  | build(building: Building, at: Terrain)
 
 // Fills in what was left out. Whether the move is legal is for the game to say, so where a player
 // asks for all of nothing, this asks for one, and the game tells them what's lacking.
@@ -22,6 +24,7 @@ pub fn Order.to_move(self, game: Game, player: Size) -> Move {
       :haul(place, count else max(most, 1), good)
     }
     :leave(count, good) => :leave(count else max(caravan.wagon.count(good), 1), good)
+    :build(building, at) => :build(place_of(game, at), building)
   }
 }
 

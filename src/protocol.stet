@@ -1,4 +1,5 @@
 // Parses a line into a command.
+import ./buildings { Building }
 import ./game { Count, Laps }
 import ./goods { Good }
 import ./names { Name }
@@ -11,6 +12,7 @@ const default_laps = 3
 pub type Command =
   | help
   | recipes
+  | buildings
   | quit
   | new(Name)
   | join(code: Text, name: Name)
@@ -28,8 +30,10 @@ pub table Verb | arguments: Str          | purpose: Str {
   gather       | "GOOD [at PLACE]"       | "send a worker to put 2 goods on your ground there"
   haul         | "[N] GOOD [from PLACE]" | "load goods from your ground into the wagon"
   leave        | "[N] GOOD"              | "unload goods from the wagon, at the rear"
+  build        | "BUILDING at PLACE"     | "build from your ground there, and then your wagon"
   end          | ""                      | "end your turn"
   recipes      | ""                      | "show what the weather does to goods"
+  buildings    | ""                      | "show what shelters and camps cost"
   help         | ""                      | "show this list"
   quit         | ""                      | "disconnect, and keep your seat"
 }
@@ -48,8 +52,13 @@ pub fn parse(line: [u8]) -> Command {
     (:look, []) => :look
     (:gather, [good, ..]) => :act(:order(:gather(parse_good(good), parse_place(words[2..]))))
     (:haul | :leave, [_, ..]) => parse_carrying(verb, words[1..])
+    (:build, [name, ..]) => {
+      building = Building.named(name) else fail Refusal.no_such_building
+      :act(:order(:build(building, parse_place(words[2..]) else fail Refusal.bad_arguments)))
+    }
     (:end, []) => :act(:end_turn)
     (:recipes, []) => :recipes
+    (:buildings, []) => :buildings
     (:help, []) => :help
     (:quit, []) => :quit
     else => fail Refusal.bad_arguments

@@ -23,5 +23,8 @@ pub table Refusal  | message: Str {
   not_on_ground    | "you don't have that much on the ground there."
   not_in_wagon     | "you don't have that much in your wagon."
   wagon_full       | "your wagon hasn't room for that."
+  no_such_building | "there's no such building. Type `buildings` for the list."
+  already_built    | "you have that there already, or a better camp."
+  cannot_afford    | "your ground there and your wagon don't have the goods for that."
   server_full      | "the server has no room for another game."
 }

@@ -26,6 +26,7 @@ pub fn Session.run(edit self, command: Command) -> List<Text> {
   match command {
     :help => manual.help()
     :recipes => manual.recipe_book()
+    :buildings => manual.price_list()
     :quit => ["Until next dusk."]
     :new(name) => @open(name)
     :join(code, name) => @join(code, name)

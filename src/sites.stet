@@ -1,4 +1,5 @@
 // A site is one player's patch of ground in one territory.
+import ./buildings { Building, Camp }
 import ./goods { Pile }
 import ./recipes { Change, Shelter, weathered }
 import ./ring { Phase, Place }
@@ -6,8 +7,19 @@ import ./ring { Phase, Place }
 pub data Site {
   goods: Pile = Pile.empty(),
   shelter: Shelter? = none,
+  camp: Camp? = none,
   left: Pile = Pile.empty(),   // The goods as they were when the twilight last moved on.
   changes: List<Change> = [],  // What the weather has done to them since then.
+}
+
+pub fn Site.camp_points(self) -> Size { @camp?.points else 0 }
+
+// A site has room for one shelter and one camp, so a new one replaces the old.
+pub fn Site.is_improved_by(self, building: Building) -> Bool {
+  match building {
+    :shelter(shelter) => @shelter != shelter
+    :camp(camp) => camp.points > @camp_points()
+  }
 }
 
 // Returns the site as it is once its territory has entered a phase.
@@ -18,7 +30,7 @@ pub fn Site.aged(self, phase: Phase) -> Site {
   }
 
   claim result.left == if phase is :nightfall { @goods } else { @left }
-  claim result.shelter == @shelter
+  claim result.shelter == @shelter and result.camp == @camp
 
   var site = copy self
   if phase is :nightfall {

@@ -1,14 +1,15 @@
 // What one player sees when they look around.
-import ./game { Game }
+import ./game { Game, wagon_size }
 import ./goods { Pile }
 import ./names { Name }
+import ./narration
 import ./ring { Place }
 import ./rooms { Room }
 
 pub fn look(room: Room, player: Size) -> List<Text> {
   names = room.names()
   game = room.game else return ["Players: {names.join(", ")}. Type `start` when all have come."]
-  if game.is_over() { return ["The game is over."] }
+  if game.is_over() { return narration.results(game, names) }
 
   var lines: List<Text> = [heading(game, names, player)]
   for place in [ring.rear(game.round), ring.front(game.round)] {
@@ -17,7 +18,13 @@ pub fn look(room: Room, player: Size) -> List<Text> {
 
   lines.push("Out of sight, and when dusk reaches it:")
   for wait in 1..=ring.size - 2 { lines.push(unseen(game, player, game.round + wait)) }
-  for owner, caravan in game.caravans { lines.push("{names[owner]}: wagon has {caravan.wagon}") }
+  for owner, caravan in game.caravans {
+    points = game.score(owner).with_noun("point", "points")
+    lines.push(
+      "{names[owner]}: {points}, wagon {caravan.wagon.total()}/{wagon_size} with {caravan.wagon}"
+    )
+  }
+
   lines
 }
 
@@ -71,5 +78,6 @@ fn belongings(game: Game, owner: Size, place: Place) -> Text? {
   var parts = List<Text>()
   if goods != Pile.empty() { parts.push("{goods}") }
   if site.shelter is some(shelter) { parts.push(shelter.name) }
+  if site.camp is some(camp) { parts.push(camp.name) }
   if parts.is_empty() { none } else { parts.join("; ") }
 }
