@@ -114,7 +114,8 @@ test "players take turns, and each is shown the land when theirs begins" {
     _ = join_game(ann, "bo")
     expect send("bo", "end") == "No: the game hasn't started. Type `start` when all have come.\n"
     expect send("bo", "start 5") == "No: a game lasts 2, 3 or 4 laps.\n"
-    expect send("bo", "start") == "The caravans set out, for 21 rounds.\nIt's ann's turn.\n"
+    expect send("bo", "start")
+      == "The caravans set out, for 21 rounds. Type `rules` to learn how to play.\nIt's ann's turn.\n"
     expect receive("ann").contains("--- Round 1 of 21: your turn, with 2 workers free ---")
     expect send("cy", "join {ann.code} cy").ends_with("No: that game has started.\n")
 
@@ -123,5 +124,13 @@ test "players take turns, and each is shown the land when theirs begins" {
     expect receive("bo").contains("--- Round 1 of 21: your turn")
     expect send("bo", "end").contains("--- Round 2 of 21: your turn")
     expect receive("ann").starts_with("\nROUND 2. Night takes the ")
+  })
+}
+
+test "the pages can be read without a seat" {
+  with_server(() => {
+    expect send("reader", "rules").contains("Your wagon holds 6 goods")
+    expect send("reader", "recipes").contains("seed + water")
+    expect send("reader", "buildings").contains("  hut          1 worker   2 straw, 2 adobe  ")
   })
 }

@@ -1,16 +1,33 @@
 // The pages that anyone can read, in a game or not.
 import ./buildings { Building, Camp }
-import ./game { founding_points }
+import ./game { base_workers, founding_points, load, wagon_size }
 import ./protocol { Verb }
 import ./recipes { Recipe, Shelter }
+import ./ring
 
 pub const greeting = """
   LEAVE IT FOR NEXT DUSK
-  Type `new NAME` to open a game, or `help` for all the commands.
+  Type `new NAME` to open a game, `rules` to learn it, or `help` for all the commands.
   """
 
 pub fn help() -> List<Text> {
   Verb.all.map(verb => "{verb.name} {verb.arguments}".pad_end(30) + verb.purpose)
+}
+
+pub fn rules() -> List<Text> {
+  page = """
+    Dusk creeps around a ring of {ring.size} territories, one each round, and your caravan keeps up.
+    Only two are in the twilight: the FRONT, fresh from the day, and the REAR, which goes dark next.
+    In your turn you have {base_workers} workers, and one more for each of your camps in the twilight.
+      `gather` takes a worker, and puts {load} goods on your ground. Everyone shares the stock.
+      `build` takes workers and goods, for a shelter or a camp. See `buildings`.
+      `haul` and `leave` are free. Your wagon holds {wagon_size} goods, and unloads only at the rear.
+    What's on your ground when the night comes stays yours. It freezes, thaws and bakes out of
+    sight, and you find it again {ring.size - 1} rounds later, changed by the `recipes` and by your shelter there.
+    Good camps need goods that only the weather can make. When the laps are over, most points wins.
+    A first plan: leave 2 clay, 1 seed and 1 water together, and next dusk they'll make a hut.
+    """
+  page.lines().map(line => "{line}")
 }
 
 pub fn recipe_book() -> List<Text> {

@@ -3,7 +3,9 @@ import ./game { Game, Move, founding_points, load }
 import ./names { Name }
 import ./ring { Place }
 
-pub fn start(game: Game) -> List<Text> { ["The caravans set out, for {game.rounds()} rounds."] }
+pub fn start(game: Game) -> List<Text> {
+  ["The caravans set out, for {game.rounds()} rounds. Type `rules` to learn how to play."]
+}
 
 // `game` is as the move has left it.
 pub fn move(game: Game, name: Name, made: Move) -> Text {

@@ -11,6 +11,7 @@ const default_laps = 3
 
 pub type Command =
   | help
+  | rules
   | recipes
   | buildings
   | quit
@@ -32,6 +33,7 @@ pub table Verb | arguments: Str          | purpose: Str {
   leave        | "[N] GOOD"              | "unload goods from the wagon, at the rear"
   build        | "BUILDING at PLACE"     | "build from your ground there, and then your wagon"
   end          | ""                      | "end your turn"
+  rules        | ""                      | "show how to play"
   recipes      | ""                      | "show what the weather does to goods"
   buildings    | ""                      | "show what shelters and camps cost"
   help         | ""                      | "show this list"
@@ -57,6 +59,7 @@ pub fn parse(line: [u8]) -> Command {
       :act(:order(:build(building, parse_place(words[2..]) else fail Refusal.bad_arguments)))
     }
     (:end, []) => :act(:end_turn)
+    (:rules, []) => :rules
     (:recipes, []) => :recipes
     (:buildings, []) => :buildings
     (:help, []) => :help

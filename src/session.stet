@@ -25,6 +25,7 @@ pub fn Session.is_seated(self) -> Bool { @ticket is not none }
 pub fn Session.run(edit self, command: Command) -> List<Text> {
   match command {
     :help => manual.help()
+    :rules => manual.rules()
     :recipes => manual.recipe_book()
     :buildings => manual.price_list()
     :quit => ["Until next dusk."]
