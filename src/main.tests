@@ -1,7 +1,8 @@
 // These tests run the real main on a simulated network, disk and clock.
 import tasks
 import server/scenarios {
-  checkpoint, count_writes_containing, power_loss, send_sigterm, start, stored_rows, write_bytes,
+  checkpoint, count_writes_containing, move_clock, power_loss, send_sigterm, start, stored_rows,
+  write_bytes,
 }
 
 with scenarios
@@ -34,6 +35,16 @@ fn join_game(host: Pass, name: Str) -> Pass { pass_in(send(name, "join {host.cod
 fn resume(connection: Str, pass: Pass) -> Text {
   _ = receive(connection)
   send(connection, "resume {pass.code} {pass.key}")
+}
+
+// Starts a game of two laps, in which the first name goes first.
+fn start_game(names: [Str]) -> List<Pass> {
+  var passes: List<Pass> = [open_game(names[0])]
+  for name in names[1..] { passes.push(join_game(passes[0], name)) }
+
+  _ = send(names[0], "start 2")
+  for name in names { _ = receive(name) }
+  passes
 }
 
 test "a player is greeted, and opens a game that is saved" {
@@ -132,5 +143,65 @@ test "the pages can be read without a seat" {
     expect send("reader", "rules").contains("Your wagon holds 6 goods")
     expect send("reader", "recipes").contains("seed + water")
     expect send("reader", "buildings").contains("  hut          1 worker   2 straw, 2 adobe  ")
+  })
+}
+
+test "a slow player can be skipped after five minutes, and then sooner until they come back" {
+  with_server(() => {
+    _ = start_game(["ann", "bo"])
+    expect send("ann", "skip") == "No: it's your own turn. Type `end` to end it.\n"
+    move_clock(290s)
+    expect send("bo", "skip").starts_with("No: a turn may take 5 minutes")
+    move_clock(10s)
+    expect send("bo", "skip").starts_with("bo stops waiting for ann.\nIt's bo's turn.\n")
+
+    for _ in 0..2 { _ = send("bo", "end") }
+    expect send("bo", "skip").starts_with("No: ")
+    move_clock(30s)
+    expect send("bo", "skip").starts_with("bo stops waiting for ann.\n")
+
+    for name in ["ann", "bo", "bo"] { _ = send(name, "end") }
+    move_clock(30s)
+    expect send("bo", "skip").starts_with("No: a turn may take 5 minutes")
+  })
+}
+
+test "when players skip at once, only the slow one loses a turn" {
+  with_server(() => {
+    _ = start_game(["ann", "bo", "cy", "di"])
+    move_clock(5m)
+    _ = simulate(only: [], () => tasks.map(["bo", "cy", "di"], name => send(name, "skip")))
+    heard = receive("ann")
+    expect heard.count("stops waiting") == 1 and heard.ends_with("It's bo's turn.\n")
+  })
+}
+
+test "a retired player's turns pass, their key is void, and a deserted game is removed" {
+  with_server(() => {
+    passes = start_game(["ann", "bo"])
+    expect send("ann", "retire") == "You no longer have a seat at that game.\n"
+    expect receive("bo").starts_with("ann retires from the game.\nIt's bo's turn.\n")
+    expect resume("ann", passes[0]).starts_with("No: that key doesn't fit")
+    for round in 2..=14 {
+      expect send("bo", "end").contains("--- Round {round} of 14: your turn")
+    }
+
+    expect send("bo", "end").ends_with("ann and bo share the win.\n")
+    expect send("bo", each("end", "skip", "gather wood")) == "No: the game is over.\n"
+
+    _ = send("bo", "retire")
+    expect stored_rows("rooms").is_empty()
+  })
+}
+
+test "retiring before the start frees the seat, which the old key doesn't get back" {
+  with_server(() => {
+    ann = open_game("ann")
+    _ = join_game(ann, "bo")
+    _ = resume("ann's phone", ann)
+    _ = send("ann", "retire")
+    _ = send("newcomer", "join {ann.code} ann")
+    expect send("ann's phone", "start").contains("No: you aren't in a game.")
+    expect send("bo", "look").ends_with("Players: bo, ann. Type `start` when all have come.\n")
   })
 }

@@ -29,14 +29,13 @@ fn wagon(game: Game) -> Text { "(wagon: {game.caravans[game.current_player()].wa
 
 pub fn new_turn(game: Game, names: [Name]) -> List<Text> {
   if game.is_over() { return results(game, names) }
-
-  var lines = List<Text>()
-  if game.turns_taken == 0 and game.round > 0 { lines += new_round(game, names) }
-  lines.push("It's {names[game.current_player()]}'s turn.")
-  lines
+  ["It's {names[game.current_player()]}'s turn."]
 }
 
-fn new_round(game: Game, names: [Name]) -> List<Text> {
+// Returns nothing unless the turn that just ended has turned the planet.
+pub fn new_round(game: Game, names: [Name]) -> List<Text> {
+  if game.is_over() or game.turns_taken > 0 { return [] }
+
   lost = game.name_of(ring.rear(game.round - 1))
   front = ring.front(game.round)
   found = game.name_of(front)

@@ -33,6 +33,8 @@ pub table Verb | arguments: Str          | purpose: Str {
   leave        | "[N] GOOD"              | "unload goods from the wagon, at the rear"
   build        | "BUILDING at PLACE"     | "build from your ground there, and then your wagon"
   end          | ""                      | "end your turn"
+  skip         | ""                      | "end the turn of a player who has taken over 5 minutes"
+  retire       | ""                      | "give up your seat for good, though your camps still score"
   rules        | ""                      | "show how to play"
   recipes      | ""                      | "show what the weather does to goods"
   buildings    | ""                      | "show what shelters and camps cost"
@@ -59,6 +61,8 @@ pub fn parse(line: [u8]) -> Command {
       :act(:order(:build(building, parse_place(words[2..]) else fail Refusal.bad_arguments)))
     }
     (:end, []) => :act(:end_turn)
+    (:skip, []) => :act(:skip)
+    (:retire, []) => :act(:retire)
     (:rules, []) => :rules
     (:recipes, []) => :recipes
     (:buildings, []) => :buildings

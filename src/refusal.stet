@@ -26,5 +26,7 @@ pub table Refusal  | message: Str {
   no_such_building | "there's no such building. Type `buildings` for the list."
   already_built    | "you have that there already, or a better camp."
   cannot_afford    | "your ground there and your wagon don't have the goods for that."
+  own_turn         | "it's your own turn. Type `end` to end it."
+  too_soon         | "a turn may take 5 minutes, or 30 seconds for a player who was just skipped."
   server_full      | "the server has no room for another game."
 }

@@ -10,16 +10,24 @@ import ./refusal { Refusal }
 import ./ring { Terrain }
 import ./tickets { KeyHash }
 
-data Seat { name: Name, key_hash: KeyHash }
+// How long a turn lasts before the others may skip it. It's shorter for a player who seems to have
+// gone, so that the rest can still finish.
+const turn_time = 5m
+const absent_turn_time = 30s
+
+type Presence = present | absent | retired
+
+data Seat { name: Name, key_hash: KeyHash, presence: Presence = :present }
 
 // What a seated player can ask of their room.
-pub type Action = start(Laps) | order(Order) | end_turn
+pub type Action = start(Laps) | order(Order) | end_turn | skip | retire
 
 // A player's number in the game is their position in `seats`.
 pub type Room {
   seats: List<Seat> = [],
   pub readonly game: Game? = none,
   pub readonly news: News = News.new(),
+  turn_began: Moment = Moment.epoch(),
 }
 
 pub Room is store.Row
@@ -28,10 +36,13 @@ pub fn Room.new() -> Room { Room {} }
 
 // Returns the number of the player who has that key.
 pub fn Room.player_with(self, key_hash: KeyHash) -> Size {
-  @seats.find_where(seat => seat.key_hash == key_hash) else fail Refusal.no_such_seat
+  @seats.find_where(seat => seat.key_hash == key_hash and seat.presence is not :retired)
+    else fail Refusal.no_such_seat
 }
 
 pub fn Room.names(self) -> List<Name> { @seats.map(seat => seat.name) }
+
+pub fn Room.is_deserted(self) -> Bool { @seats.all(seat => seat.presence is :retired) }
 
 // Returns the round, if it's that player's turn.
 pub fn Room.round_in_play(self, player: Size) -> Size? {
@@ -48,15 +59,18 @@ pub fn Room.join(edit self, name: Name, key_hash: KeyHash) {
   @news.add("{name} joins. Players: {@names().join(", ")}.")
 }
 
-pub fn Room.act(edit self, player: Size, action: Action) {
+pub fn Room.act(edit self, player: Size, action: Action, now: Moment) {
+  @seats[player].presence = :present
   match action {
-    :start(laps) => @start(laps)
+    :start(laps) => @start(laps, now)
     :order(order) => @play(player, order)
-    :end_turn => @end_turn(player)
+    :end_turn => @end_turn(player, now)
+    :skip => @skip(player, now)
+    :retire => @retire(player, now)
   }
 }
 
-fn Room.start(edit self, laps: Laps) {
+fn Room.start(edit self, laps: Laps, now: Moment) {
   if @game is not none { fail Refusal.already_started }
 
   var terrains = Terrain.all, rng = random.new(Random.below(Int.max_value()))
@@ -64,6 +78,7 @@ fn Room.start(edit self, laps: Laps) {
   game = Game(@seats.size, laps, terrains)
   @news.add_all(narration.start(game) + narration.new_turn(game, @names()))
   @game = game
+  @turn_began = now
 }
 
 fn Room.play(edit self, player: Size, order: Order) {
@@ -73,9 +88,42 @@ fn Room.play(edit self, player: Size, order: Order) {
   @news.add(narration.move(game, @seats[player].name, move))
 }
 
-fn Room.end_turn(edit self, player: Size) {
+// Also ends the turns of any retired players who come next.
+fn Room.end_turn(edit self, player: Size, now: Moment) {
   names = @names()
   edit game = @game else fail Refusal.not_started
-  game.end_turn(player)
+  var finishing = player
+  loop {
+    game.end_turn(finishing)
+    @news.add_all(narration.new_round(game, names))
+    finishing = game.current_player()
+    if game.is_over() or @seats[finishing].presence is not :retired { break }
+  }
+
   @news.add_all(narration.new_turn(game, names))
+  @turn_began = now
+}
+
+fn Room.skip(edit self, player: Size, now: Moment) {
+  game = @game else fail Refusal.not_started
+  if game.is_over() { fail Refusal.game_over }
+  late = game.current_player()
+  if late == player { fail Refusal.own_turn }
+  allowed = if @seats[late].presence is :absent { absent_turn_time } else { turn_time }
+  if now - @turn_began < allowed { fail Refusal.too_soon }
+
+  @seats[late].presence = :absent
+  @news.add("{@seats[player].name} stops waiting for {@seats[late].name}.")
+  @end_turn(late, now)
+}
+
+fn Room.retire(edit self, player: Size, now: Moment) {
+  @news.add("{@seats[player].name} retires from the game.")
+  if @game is none {
+    _ = @seats.remove(player)
+    return
+  }
+
+  @seats[player].presence = :retired
+  if @round_in_play(player) is not none { @end_turn(player, now) }
 }

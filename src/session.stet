@@ -38,7 +38,7 @@ pub fn Session.run(edit self, command: Command) -> List<Text> {
     }
     :act(action) => {
       ticket = @ticket else fail Refusal.not_seated
-      database.change(rules.no_caller(), (state, _) => state.act(ticket, action))
+      database.change(rules.no_caller(), (state, tx) => state.act(ticket, action, tx.now))
       []
     }
   }
@@ -93,7 +93,7 @@ pub fn Session.take_news(edit self) -> List<Text> {
   ticket = @ticket else return []
   @catch_up(database.state().room(ticket.code), ticket) catch _ {
     @ticket = none
-    ["Your game is no longer on the server."]
+    ["You no longer have a seat at that game."]
   }
 }
 

@@ -43,7 +43,8 @@ pub fn State.join_room(edit self, ticket: Ticket, name: Name) -> Size {
   earlier_news
 }
 
-pub fn State.act(edit self, ticket: Ticket, action: Action) {
+pub fn State.act(edit self, ticket: Ticket, action: Action, now: Moment) {
   edit room = @rooms.get_to_edit(ticket.code) else fail Refusal.no_such_game
-  room.act(room.player_with(ticket.key_hash), action)
+  room.act(room.player_with(ticket.key_hash), action, now)
+  if room.is_deserted() { @rooms.remove(ticket.code) }
 }
