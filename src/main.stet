@@ -8,6 +8,7 @@ import tasks
 import server/listener
 import server/saved_state
 import ./state { database }
+import ./sweeper
 import ./talk
 
 data Options is cli.Cli {
@@ -23,6 +24,7 @@ fn serve(address: net.Address) {
     port => Console.line("listening on {address.line_with_port(port)}"),
     connection => talk.handle_connection(edit connection),
     talk.send_goodbye,
+    background: sweeper.run,
   )
   if not has_listened { tasks.quit(1) }
 }

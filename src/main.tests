@@ -2,7 +2,7 @@
 import tasks
 import server/scenarios {
   checkpoint, count_writes_containing, move_clock, power_loss, send_sigterm, start, stored_rows,
-  write_bytes,
+  wait, write_bytes,
 }
 
 with scenarios
@@ -203,5 +203,31 @@ test "retiring before the start frees the seat, which the old key doesn't get ba
     _ = send("newcomer", "join {ann.code} ann")
     expect send("ann's phone", "start").contains("No: you aren't in a game.")
     expect send("bo", "look").ends_with("Players: bo, ann. Type `start` when all have come.\n")
+  })
+}
+
+test "an unused game is kept for 30 days if it's in play, and otherwise for one" {
+  with_server(() => {
+    passes = start_game(["ann"])
+    _ = open_game("bo")
+    wait(2h, jumps: 5)
+    expect stored_rows("rooms").size == 2
+
+    move_clock(24h * 29)
+    wait(2h, jumps: 5)
+    expect receive("bo")
+      == "You no longer have a seat at that game.\nYou've been quiet for too long. Goodbye.\n"
+    expect resume("ann again", passes[0]).starts_with("Welcome back")
+
+    move_clock(24h)
+    wait(2h, jumps: 5)
+    expect stored_rows("rooms").is_empty()
+  })
+}
+
+test "one address can open 50 games a day" {
+  with_server(() => {
+    for _ in 0..50 { _ = open_game("ann") }
+    expect send("bo", "new bo").ends_with("No: your address has opened too many games today.\n")
   })
 }

@@ -28,5 +28,6 @@ pub table Refusal  | message: Str {
   cannot_afford    | "your ground there and your wagon don't have the goods for that."
   own_turn         | "it's your own turn. Type `end` to end it."
   too_soon         | "a turn may take 5 minutes, or 30 seconds for a player who was just skipped."
+  too_many_games   | "your address has opened too many games today."
   server_full      | "the server has no room for another game."
 }

@@ -15,6 +15,10 @@ import ./tickets { KeyHash }
 const turn_time = 5m
 const absent_turn_time = 30s
 
+// How long a room is kept after it was last used.
+const kept_in_play = 24h * 30
+const kept_otherwise = 24h
+
 type Presence = present | absent | retired
 
 data Seat { name: Name, key_hash: KeyHash, presence: Presence = :present }
@@ -28,6 +32,7 @@ pub type Room {
   pub readonly game: Game? = none,
   pub readonly news: News = News.new(),
   turn_began: Moment = Moment.epoch(),
+  last_used: Moment = Moment.epoch(),
 }
 
 pub Room is store.Row
@@ -44,22 +49,29 @@ pub fn Room.names(self) -> List<Name> { @seats.map(seat => seat.name) }
 
 pub fn Room.is_deserted(self) -> Bool { @seats.all(seat => seat.presence is :retired) }
 
+pub fn Room.has_expired(self, now: Moment) -> Bool {
+  is_in_play = @game is some(game) and not game.is_over()
+  now - @last_used >= if is_in_play { kept_in_play } else { kept_otherwise }
+}
+
 // Returns the round, if it's that player's turn.
 pub fn Room.round_in_play(self, player: Size) -> Size? {
   game = try @game
   if not game.is_over() and game.current_player() == player { game.round } else { none }
 }
 
-pub fn Room.join(edit self, name: Name, key_hash: KeyHash) {
+pub fn Room.join(edit self, name: Name, key_hash: KeyHash, now: Moment) {
   if @game is not none { fail Refusal.already_started }
   if @seats.size == max_players { fail Refusal.game_full }
   if @seats.any(seat => seat.name == name) { fail Refusal.name_taken }
 
+  @last_used = now
   @seats.push(Seat { name, key_hash })
   @news.add("{name} joins. Players: {@names().join(", ")}.")
 }
 
 pub fn Room.act(edit self, player: Size, action: Action, now: Moment) {
+  @last_used = now
   @seats[player].presence = :present
   match action {
     :start(laps) => @start(laps, now)

@@ -1,5 +1,6 @@
 // What one connection is doing: which seat it has, and how much of the news it has been sent.
 // A change is on disk before anyone hears of it.
+import server/rate
 import server/rules
 import ./manual
 import ./names { Name }
@@ -10,14 +11,18 @@ import ./state { database, State }
 import ./tickets { Ticket }
 import ./view
 
+// This keeps one address from taking all of the server's rooms before they expire.
+const new_games = rate.Rate { name: "new games", n: 50, per: 24h }
+
 pub type Session {
+  source: u64,  // Stands for the client's address.
   ticket: Ticket? = none,
   news_seen: Size = 0,
   // The last round in which the player was shown the start of their turn.
   round_shown: Size? = none,
 }
 
-pub fn Session.new() -> Session { Session {} }
+pub fn Session.new(source: u64) -> Session { Session { source } }
 
 pub fn Session.is_seated(self) -> Bool { @ticket is not none }
 
@@ -47,9 +52,11 @@ pub fn Session.run(edit self, command: Command) -> List<Text> {
 // ## Taking a seat
 
 fn Session.open(edit self, name: Name) -> List<Text> {
+  if not rate.spend(new_games, "{@source}", 1) { fail Refusal.too_many_games }
+
   key = tickets.new_key()
   key_hash = tickets.hash_key(key)
-  code = database.change(rules.no_caller(), (state, _) => state.open_room(name, key_hash))
+  code = database.change(rules.no_caller(), (state, tx) => state.open_room(name, key_hash, tx.now))
   @sit(Ticket { code, key_hash }, 0)
   welcome(name, code, key) + ["Others can join with: join {code} NAME"]
 }
@@ -57,7 +64,8 @@ fn Session.open(edit self, name: Name) -> List<Text> {
 fn Session.join(edit self, code: Str, name: Name) -> List<Text> {
   key = tickets.new_key()
   ticket = Ticket { code, key_hash: tickets.hash_key(key) }
-  earlier_news = database.change(rules.no_caller(), (state, _) => state.join_room(ticket, name))
+  earlier_news =
+    database.change(rules.no_caller(), (state, tx) => state.join_room(ticket, name, tx.now))
   @sit(ticket, earlier_news)
   welcome(name, code, key)
 }

@@ -24,22 +24,22 @@ pub fn State.room(self, code: Str) -> Room { @rooms.get(code) else fail Refusal.
 pub fn State.news_count(self, code: Str) -> Size? { @rooms.read(code, room => room.news.count) }
 
 // Returns the new room's code.
-pub fn State.open_room(edit self, name: Name, key_hash: KeyHash) -> Text {
+pub fn State.open_room(edit self, name: Name, key_hash: KeyHash, now: Moment) -> Text {
   if @rooms.size() >= max_rooms { fail Refusal.server_full }
   var code = names.new_code()
   while @rooms.has(code) { code = names.new_code() }
 
   var room = Room.new()
-  room.join(name, key_hash)
+  room.join(name, key_hash, now)
   @rooms.insert(code, room)
   code
 }
 
 // Returns how much news there had been before the player came.
-pub fn State.join_room(edit self, ticket: Ticket, name: Name) -> Size {
+pub fn State.join_room(edit self, ticket: Ticket, name: Name, now: Moment) -> Size {
   edit room = @rooms.get_to_edit(ticket.code) else fail Refusal.no_such_game
   earlier_news = room.news.count
-  room.join(name, ticket.key_hash)
+  room.join(name, ticket.key_hash, now)
   earlier_news
 }
 
@@ -47,4 +47,17 @@ pub fn State.act(edit self, ticket: Ticket, action: Action, now: Moment) {
   edit room = @rooms.get_to_edit(ticket.code) else fail Refusal.no_such_game
   room.act(room.player_with(ticket.key_hash), action, now)
   if room.is_deserted() { @rooms.remove(ticket.code) }
+}
+
+pub fn State.expired_codes(self, now: Moment) -> List<Text> {
+  var codes = List<Text>()
+  for row in @rooms.all() {
+    if row.value().has_expired(now) { codes.push(row.key()) }
+  }
+
+  codes
+}
+
+pub fn State.remove_expired_rooms(edit self, now: Moment) {
+  for code in @expired_codes(now) { @rooms.remove(code) }
 }

@@ -23,7 +23,7 @@ data Reply { lines: List<Text>, is_last: Bool = false }
 
 pub fn handle_connection(edit connection: listener.Connection) {
   connection.send("{manual.greeting}\n")
-  var session = Session.new(), is_first_line = true
+  var session = Session(connection.source()), is_first_line = true
   loop {
     send_lines(edit connection, session.take_news())
     line = read_line_or_news(edit connection, session) else continue
