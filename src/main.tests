@@ -1,8 +1,8 @@
 // These tests run the real main on a simulated network, disk and clock.
 import tasks
 import server/scenarios {
-  checkpoint, count_writes_containing, move_clock, power_loss, send_sigterm, start, stored_rows,
-  wait, write_bytes,
+  checkpoint, count_writes_containing, move_clock, power_loss, send_sigterm, set_disk_fault, start,
+  stored_rows, wait, write_bytes,
 }
 
 with scenarios
@@ -45,6 +45,13 @@ fn start_game(names: [Str]) -> List<Pass> {
   _ = send(names[0], "start 2")
   for name in names { _ = receive(name) }
   passes
+}
+
+// The ring is shuffled, so this reads from the view what the rear has to offer.
+fn good_at_rear(connection: Str) -> Text {
+  view = send(connection, "look")
+  line = view.lines().first_where(line => line.starts_with("REAR")) else panic("no rear")
+  (line.words().get(4) else panic("no stock")).trim_suffix(",")
 }
 
 test "a player is greeted, and opens a game that is saved" {
@@ -229,5 +236,69 @@ test "one address can open 50 games a day" {
   with_server(() => {
     for _ in 0..50 { _ = open_game("ann") }
     expect send("bo", "new bo").ends_with("No: your address has opened too many games today.\n")
+  })
+}
+
+test "one player on three connections has no more workers than on one" {
+  with_server(() => {
+    passes = start_game(["ann", "bo"])
+    good = good_at_rear("ann")
+    for i in 0..3 { _ = resume("ann {i}", passes[0]) }
+
+    _ = simulate(only: [], () => tasks.map_index(3, i => send("ann {i}", "gather {good}")))
+    expect receive("bo").count("ann gathers 2 {good}") == 2
+    expect send("bo", "look").contains("ann has 4 {good}\n")
+  })
+}
+
+test "whatever fails, a move is saved whole or not at all, and a confirmed one is kept" {
+  with_server(() => {
+    passes = start_game(["ann"])
+    good = good_at_rear("ann")
+    reply = simulate(() => send("ann", "gather {good}"))
+
+    view = resume("ann again", passes[0])
+    was_saved = view.contains("1 worker free") and view.contains("ann has 2 {good}\n")
+    was_dropped = view.contains("2 workers free") and not view.contains("ann has")
+    expect was_saved or was_dropped
+    if reply.contains("ann gathers") { expect was_saved }
+    if reply.contains("No: ") { expect was_dropped }
+  })
+}
+
+test "a move that can't be saved isn't announced" {
+  with_server(() => {
+    _ = start_game(["ann", "bo"])
+    set_disk_fault(:full)
+    expect send("ann", "end") == "No: the server couldn't save that. Try again later.\n"
+    expect receive("bo") == ""
+
+    set_disk_fault(:ok)
+    expect send("ann", "end") == "It's bo's turn.\n"
+  })
+}
+
+test "goods age while their owner is away, and through a power failure in every round" {
+  with_server(() => {
+    passes = start_game(["ann", "bo"])
+    good = good_at_rear("ann")
+    _ = send("ann", "gather {good}")
+    _ = send("ann", "retire")
+
+    var news = ""
+    for round in 1..=6 {
+      power_loss()
+      start([])
+      expect not resume("bo {round}", passes[1]).contains("ann has") or round == 1
+      news = send("bo {round}", "end")
+    }
+
+    found = match good[..] {
+      "clay" => "2 adobe"
+      "stone" => "2 sand"
+      else => "2 {good}"
+    }
+
+    expect news.contains("ann left 2 {good} in the open.") and news.contains("ann finds {found}.")
   })
 }

@@ -37,3 +37,37 @@ test "an order that can't be read is told why" {
   ) fails :bad_count
   expect protocol.parse(each("gather", "haul 2", "leave 2 wood forest")) fails :bad_arguments
 }
+
+test "no words make an order panic" (verb: protocol.Verb, rest: List<u8>, count: Int) {
+  var game = Game(1, 2, Terrain.all)
+  for line in [concat([verb.name, " ", rest]), concat([verb.name, " {count} wood ", rest])] {
+    command = protocol.parse(line) catch _ { continue }
+    if command is :act(:order(order)) {
+      game.play(0, order.to_move(game, 0)) catch _ {}
+    }
+  }
+}
+
+test "a planned game reaches the best camp, by way of charcoal and then glass" {
+  // The ring is forest, grove, cliffs, quarry, marsh, lake and meadow.
+  var game = Game(1, 3, Terrain.all)
+  for (round, lines) in [
+    (0, "gather wood at forest; gather wood at forest; haul wood"),
+    (1, "build tent at cliffs; gather seed; haul seed"),
+    (2, "gather stone; build kiln at cliffs; gather wood; leave wood"),
+    (3, "gather clay; gather clay; haul clay"),
+    (4, "gather water; leave seed; leave 2 clay"),
+    (5, "build cellar at meadow; gather berries"),
+    (8, "gather stone; gather stone"),
+    (9, "gather clay; gather clay; haul clay; leave clay"),
+    (10, "build hut at marsh"),
+    (12, "haul wine"),
+    (15, "build observatory at cliffs"),
+  ] {
+    while game.round < round { game.end_turn(0) }
+    for line in lines.split(';') { _ = obey(edit game, line) }
+  }
+
+  expect "{game.caravans[0].sites[2].goods}" == "1 sand"
+  expect game.score(0) == (20 + 2) + (4 + 2)
+}
