@@ -1,0 +1,86 @@
+#!/usr/bin/env python3
+"""Plays the largest games on the built server: as many as one address may open, all at once, each
+with four players and four laps. Then it restarts the server, and checks that it kept the results."""
+import asyncio
+import os
+import re
+import subprocess
+
+PORT = int(os.environ["PORT"])
+GAMES = 50
+NAMES = ["ann", "bo", "cy", "di"]
+CAMPS = ["observatory", "inn", "house", "hut", "tent"]
+
+
+def start_server():
+    command = [os.environ["PROGRAM"], "--listen", f"127.0.0.1:{PORT}", "--data", "games"]
+    server = subprocess.Popen(command, stdout=subprocess.PIPE)
+    assert server.stdout.readline().startswith(b"listening on")
+    return server
+
+
+class Player:
+    async def connect(self, first_line):
+        self.reader, self.writer = await asyncio.open_connection("127.0.0.1", PORT)
+        self.send(first_line)
+        return self
+
+    def send(self, *lines):
+        self.writer.write("".join(line + "\n" for line in lines).encode())
+
+    async def wait_for(self, pattern):
+        while True:
+            line = (await self.reader.readline()).decode()
+            assert line, "the server hung up"
+            assert not re.search("Trouble|couldn't save|fell behind|isn't your turn", line), line
+            if found := re.search(pattern, line):
+                return found
+
+    async def results(self):
+        return [(await self.wait_for(rf"^  {name}: (\d+) point.*")).group(0, 1) for name in NAMES]
+
+    async def play(self):
+        turns = 0
+        while (await self.wait_for("your turn, with|The last dusk"))[0] != "The last dusk":
+            turns += 1
+            rear = await self.wait_for(r"^REAR +(\w+)")
+            self.send("leave wood", "leave straw", "leave adobe", "leave seed", "leave water")
+            self.send(*(f"build {camp} at {rear[1]}" for camp in CAMPS))
+            self.send(*(f"gather {good}" for good in ["wood", "seed", "water", "clay", "stone"]))
+            self.send("haul wood", "haul straw", "haul seed", "end")
+        assert turns == 28, turns
+        return await self.results()
+
+
+async def play_game():
+    players = [await Player().connect(f"new {NAMES[0]}")]
+    code, key = (await players[0].wait_for(r"resume (\w+) (\w+)")).groups()
+    for name in NAMES[1:]:
+        players.append(await Player().connect(f"join {code} {name}"))
+        await players[-1].wait_for("You are")
+
+    players[0].send("start 4")
+    results = await asyncio.gather(*(player.play() for player in players))
+    assert all(each == results[0] for each in results), results
+    assert any(int(points) > 0 for _, points in results[0]), results
+    return f"resume {code} {key}", results[0]
+
+
+async def main():
+    server = start_server()
+    try:
+        games = await asyncio.gather(*(play_game() for _ in range(GAMES)))
+        server.kill()
+        server.wait()
+
+        server = start_server()
+        for resume, results in games:
+            assert await (await Player().connect(resume)).results() == results
+
+        server.terminate()
+        assert server.wait(10) == 0
+    finally:
+        server.kill()
+
+
+asyncio.run(asyncio.wait_for(main(), 240))
