@@ -71,6 +71,14 @@ pub fn Game.name_of(self, place: Place) -> Str { @territories[place].terrain.nam
 // Going first has its pick of the stock, so that passes to the next player each round.
 pub fn Game.current_player(self) -> Size { (@round + @turns_taken) % @caravans.size }
 
+// Nobody has two of a round's turns. There are as many turns as players, so each has one.
+pub proof fn nobody_goes_twice(earlier: Game, later: Game) {
+  require earlier.round == later.round and earlier.caravans.size == later.caravans.size
+  require earlier.turns_taken < later.turns_taken
+
+  claim earlier.current_player() != later.current_player()
+}
+
 fn Game.check_turn(self, player: Size) {
   if @is_over() { fail Refusal.game_over }
   if player != @current_player() { fail Refusal.not_your_turn }
@@ -112,6 +120,9 @@ pub fn Game.play(edit self, player: Size, move: Move) {
   claim if succeeds {
     every place in 0..ring.size { has_only_built(old self, self, player, move, place) }
   }
+
+  // Whatever is built, nobody loses points.
+  claim every anyone in 0..@caravans.size { @score(anyone) >= (old self).score(anyone) }
 
   @check_turn(player)
   match move {

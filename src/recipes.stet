@@ -65,6 +65,9 @@ pub fn weathered(found: Pile, weather: Weather, beside: Shelter?) -> Pile {
     result.count(good) == published(good, found, weather, beside)
   }
 
+  // Whatever the recipes say, leaving goods behind never makes more of them than there were.
+  claim result.total() <= found.total()
+
   var pile = found
   for recipe in Recipe.all {
     recipe.apply(edit pile, recipe.batches(found, weather, beside), beside)
