@@ -18,3 +18,25 @@
    that scores was paid for.
 6. Nobody sees what has happened to the land before the twilight comes back to it.
 7. A move that the server has confirmed is never lost, and one that it refused changes nothing.
+
+## Other rules
+- The ring's order is shuffled for each game. Everyone can see that order, and all that's in the twilight.
+- The lead passes to the next player each round. Players who tie share the win.
+- A territory offers two goods, with 2 of each for each player and 2 more. That grows back once a lap.
+- Your workers are counted as your turn begins, so a new camp only lends one from your next turn.
+- A new shelter replaces your old one there. Nothing that's replaced is refunded.
+- With no place, `gather` and `haul` use the rear if it has the goods, and otherwise the front. With
+  no count, `haul` takes all that fits, and `leave` all that there is.
+- Others may skip a turn after 5 minutes, or after 30 seconds if that player was skipped and hasn't
+  acted since. A turn never ends by itself.
+- A retired player's turns pass, their goods still age, and their camps still score and can win.
+- A game is removed 30 days after its last move, or after one day if it's unstarted or finished, or
+  as soon as everyone has retired.
+- The server holds 10,000 games, and one address may open 50 a day. A restart resets that count.
+- A name is 1 to 12 letters or digits. Capitals are ignored, there and in commands.
+- A refusal begins with `No:`. A reply that begins with `Trouble:` means that the change may have been saved.
+- A connection has one seat at a time, so `new`, `join` and `resume` leave the last one waiting. A
+  seat may have several connections.
+- A connection is closed if its first line isn't a command, if a line is over 256 bytes, or after 10
+  minutes of silence (12 hours with a seat).
+- News isn't replayed on `resume`, and a client that's over 100 lines behind is told that it missed some.
