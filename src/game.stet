@@ -1,5 +1,4 @@
 // The rules of play. Players are known by their numbers, and nothing here waits or prints.
-import arrays
 import server/store
 import ./buildings { Building }
 import ./goods { Good, Pile }
@@ -49,10 +48,17 @@ pub Game is store.Row
 pub fn Game.new(players: Size, laps: Laps, terrains: [Terrain; ring.size]) -> Game {
   require 1 <= players <= max_players
 
-  territories =
-    arrays.map(terrains, terrain => Territory { terrain, stock: full_stock(terrain, players) })
-  caravan = Caravan { sites: arrays.map(terrains, _ => Site {}) }
+  var territories = [Territory.fresh(terrains[0], players); ring.size]
+  for place in 1..ring.size {
+    territories[place] = Territory.fresh(terrains[place], players)
+  }
+
+  caravan = Caravan { sites: [Site {}; ring.size] }
   Game { laps, territories, caravans: List.filled(players, caravan) }
+}
+
+fn Territory.fresh(terrain: Terrain, players: Size) -> Territory {
+  Territory { terrain, stock: full_stock(terrain, players) }
 }
 
 // There's a load of each of its goods for each player, and one more.

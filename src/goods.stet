@@ -1,5 +1,4 @@
 // The kinds of goods, and piles of them.
-import arrays
 import server/store
 
 // A saved Pile goes by these positions, so don't reorder them.
@@ -54,12 +53,16 @@ pub fn Pile.holds(self, other: Pile) -> Bool {
 pub fn Pile.minus(self, other: Pile) -> Pile {
   require @holds(other)
 
-  Pile { counts: arrays.filled_by(kind => @counts[kind] - other.counts[kind]) }
+  var rest = Pile {}
+  for kind in 0..kinds { rest.counts[kind] = @counts[kind] - other.counts[kind] }
+  rest
 }
 
 // Returns as much of each good as both piles have.
 pub fn Pile.shared_with(self, other: Pile) -> Pile {
-  Pile { counts: arrays.filled_by(kind => min(@counts[kind], other.counts[kind])) }
+  var common = Pile {}
+  for kind in 0..kinds { common.counts[kind] = min(@counts[kind], other.counts[kind]) }
+  common
 }
 
 pub Pile is Shown {
