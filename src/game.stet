@@ -1,6 +1,6 @@
 // The rules of play. Players are known by their numbers, and nothing here waits or prints.
 import server/store
-import ./buildings { Building }
+import ./buildings { Building, published_cost, published_workers }
 import ./goods { Good, Pile }
 import ./refusal { Refusal }
 import ./ring { Phase, Place, Terrain }
@@ -115,8 +115,7 @@ pub fn Game.play(edit self, player: Size, move: Move) {
   // **Conservation.** A move makes no goods, and uses up exactly its cost and its workers.
   claim if succeeds {
     every good: Good {
-      within_reach(self, player, good)
-        == within_reach(old self, player, good) - move.cost().count(good)
+      within_reach(self, player, good) == within_reach(old self, player, good) - move.cost(good)
     }
   }
 
@@ -151,24 +150,24 @@ spec fn is_legal(game: Game, player: Size, move: Move) -> Bool {
       and caravan.wagon.total() + count <= wagon_size
     :leave(count, good) => caravan.wagon.count(good) >= count
     :build(place, building) => is_lit(game, place)
-      and game.workers >= building.workers()
+      and game.workers >= published_workers(building)
       and caravan.sites[place].is_improved_by(building)
       and every good: Good {
         caravan.sites[place].goods.count(good) + caravan.wagon.count(good)
-          >= building.cost().count(good)
+          >= published_cost(building, good)
       }
   }
 }
 
-spec fn Move.cost(self) -> Pile {
-  if self is :build(_, building) { building.cost() } else { Pile.empty() }
+spec fn Move.cost(self, good: Good) -> Int {
+  if self is :build(_, building) { published_cost(building, good) } else { 0 }
 }
 
 spec fn Move.workers(self) -> Int {
   match self {
     :gather(_, _) => 1
     :haul(_, _, _) | :leave(_, _) => 0
-    :build(_, building) => building.workers()
+    :build(_, building) => published_workers(building)
   }
 }
 

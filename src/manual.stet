@@ -87,3 +87,19 @@ test "the book is printed from the recipes that the weather follows" {
       bake    sand + charcoal -> 1 glass    beside your kiln, otherwise no change
     """
 }
+
+test "the price list shows what README.md does" {
+  expect price_list().join("\n") == """
+    You may have one shelter in each territory. A new one replaces the old.
+      kiln         1 worker   2 stone
+      awning       1 worker   2 wood
+      cellar       1 worker   2 clay
+    You may also have one camp in each, and replace it with a better one.
+      tent         1 worker   3 wood                       1 point
+      hut          1 worker   2 straw, 2 adobe             4 points
+      house        2 workers  1 wood, 2 grain, 3 brick     8 points
+      inn          2 workers  2 wine, 3 grain, 3 brick     13 points
+      observatory  3 workers  2 wine, 4 brick, 3 glass     20 points
+    The first player to camp in a territory gets 2 more points.
+    """
+}
