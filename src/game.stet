@@ -1,6 +1,6 @@
 // The rules of play. Players are known by their numbers, and nothing here waits or prints.
 import server/store
-import ./buildings { Building, published_cost, published_workers }
+import ./buildings { Building, published_cost, published_points, published_workers }
 import ./goods { Good, Pile }
 import ./refusal { Refusal }
 import ./ring { Phase, Place, Terrain }
@@ -151,11 +151,19 @@ spec fn is_legal(game: Game, player: Size, move: Move) -> Bool {
     :leave(count, good) => caravan.wagon.count(good) >= count
     :build(place, building) => is_lit(game, place)
       and game.workers >= published_workers(building)
-      and caravan.sites[place].is_improved_by(building)
+      and has_room_for(caravan.sites[place], building)
       and every good: Good {
         caravan.sites[place].goods.count(good) + caravan.wagon.count(good)
           >= published_cost(building, good)
       }
+  }
+}
+
+// Any other shelter may replace a shelter, but only a camp with more points may replace a camp.
+spec fn has_room_for(site: Site, building: Building) -> Bool {
+  match building {
+    :shelter(shelter) => site.shelter != shelter
+    :camp(camp) => published_points(camp) > published_points(site.camp)
   }
 }
 

@@ -1,3 +1,5 @@
+import ./recipes { Shelter }
+
 // The ring is forest, grove, cliffs, quarry, marsh, lake and meadow.
 fn new_game(players: Size) -> Game { Game(players, 2, Terrain.all) }
 
@@ -72,6 +74,21 @@ test "a better camp replaces the old, and the first to settle keeps the bonus" {
   expect game.play(1, :build(1, :camp(:tent))) fails :already_built
   expect (game.score(0), game.score(1)) == (3, 4)
   expect game.is_winner(1) and not game.is_winner(0)
+}
+
+test "any other shelter replaces the old one, which isn't refunded" {
+  (first, second) = (each(Shelter.all), each(Shelter.all))
+  var game = new_game(1)
+  game.give(0, 0, [(4, :wood), (4, :clay), (4, :stone)])
+  game.play(0, :build(0, :shelter(first)))
+  if second == first {
+    expect game.play(0, :build(0, :shelter(second))) fails :already_built
+    return
+  }
+
+  game.play(0, :build(0, :shelter(second)))
+  expect game.caravans[0].sites[0].shelter == second
+  expect game.caravans[0].sites[0].goods.total() == 8
 }
 
 test "a camp in the twilight lends a worker, whom an observatory needs" {
