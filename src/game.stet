@@ -48,6 +48,10 @@ pub Game is store.Row
 pub fn Game.new(players: Size, laps: Laps, terrains: [Terrain; ring.size]) -> Game {
   require 1 <= players <= max_players
 
+  // Nobody has anything yet, and the land is fully stocked.
+  claim result.is_new(players, laps)
+  claim every place in 0..ring.size { result.territories[place].terrain == terrains[place] }
+
   var territories = [Territory.fresh(terrains[0], players); ring.size]
   for place in 1..ring.size {
     territories[place] = Territory.fresh(terrains[place], players)
@@ -55,6 +59,31 @@ pub fn Game.new(players: Size, laps: Laps, terrains: [Terrain; ring.size]) -> Ga
 
   caravan = Caravan { sites: [Site {}; ring.size] }
   Game { laps, territories, caravans: List.filled(players, caravan) }
+}
+
+pub spec fn Game.is_new(self, players: Int, laps: Int) -> Bool {
+  (@laps == laps and @caravans.size == players)
+    and (@round == 0 and @turns_taken == 0 and @workers == 2)
+    and every caravan in @caravans { caravan.has_nothing() }
+    and every territory in @territories {
+      territory.founder is none and territory.is_fully_stocked(players)
+    }
+}
+
+spec fn Caravan.has_nothing(self) -> Bool {
+  @wagon.total() == 0 and every site in @sites {
+    site.goods.total() == 0
+      and site.left.total() == 0
+      and site.shelter is none
+      and site.camp is none
+  }
+}
+
+// Of each of its two goods, a territory has 2 for each player and 2 more.
+spec fn Territory.is_fully_stocked(self, players: Int) -> Bool {
+  every good: Good {
+    @stock.count(good) == if @terrain.goods.has(good) { 2 * players + 2 } else { 0 }
+  }
 }
 
 fn Territory.fresh(terrain: Terrain, players: Size) -> Territory {
@@ -303,11 +332,21 @@ pub fn Game.end_turn(edit self, player: Size) {
     }
   }
 
-  // Founders stay as they are, and the next player gets two workers, and one for each lit camp.
+  // **Regrowth.** A stock fills up once a lap, three rounds after it was at the rear. Nothing else
+  // about the land changes.
+  claim @laps == old @laps
   claim every place in 0..ring.size {
-    @territories[place].founder == (old @territories)[place].founder
+    (was, now) = ((old @territories)[place], @territories[place])
+    now.terrain == was.terrain
+      and now.founder == was.founder
+      and if @round != old @round and @round % ring.size == (place + 3) % ring.size {
+        now.is_fully_stocked(@caravans.size)
+      } else {
+        now.stock == was.stock
+      }
   }
 
+  // The next player gets two workers, and one for each lit camp.
   claim if succeeds {
     sites = @caravans[@current_player()].sites
     @workers

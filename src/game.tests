@@ -43,6 +43,17 @@ test "what's left behind comes back a lap later, to land that has grown again" {
   game.play(0, :haul(0, 2, :wood))
 }
 
+test "the stock is 2 of each good for each player and 2 more, and so is what grows back" {
+  (players, stock) = each((1, 4), (2, 6), (3, 8), (4, 10))
+  var game = new_game(players)
+  expect "{game.territories[0].stock}" == "{stock} wood, {stock} berries"
+
+  game.play(0, :gather(0, :wood))
+  expect "{game.territories[0].stock}" == "{stock - 2} wood, {stock} berries"
+  while game.round < 6 { game.end_turn(game.current_player()) }
+  expect "{game.territories[0].stock}" == "{stock} wood, {stock} berries"
+}
+
 fn Game.give(edit self, player: Size, place: Place, lots: [(Size, Good)]) {
   for (count, good) in lots { @caravans[player].sites[place].goods.add(count, good) }
 }
