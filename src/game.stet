@@ -150,6 +150,19 @@ pub fn Game.play(edit self, player: Size, move: Move) {
 
   claim if succeeds { @workers == old @workers - move.workers() }
 
+  // **Goods.** They go just where the move says, and every other pile stays as it was.
+  claim if succeeds {
+    every good: Good { has_transferred(old self, self, player, move, good) }
+  }
+
+  // No move changes the ring, or a site's record of the last lap.
+  claim every place in 0..ring.size {
+    (was, now) = ((old @caravans)[@current_player()], @caravans[@current_player()])
+    @territories[place].terrain == (old @territories)[place].terrain
+      and now.sites[place].left == was.sites[place].left
+      and now.sites[place].changes == was.sites[place].changes
+  }
+
   // **Buildings.** Shelters and camps change only as the move says, and a founder stays one.
   claim if succeeds {
     every place in 0..ring.size { has_only_built(old self, self, player, move, place) }
@@ -171,12 +184,11 @@ spec fn is_legal(game: Game, player: Size, move: Move) -> Bool {
   if game.is_over() or player != game.current_player() { return false }
   caravan = game.caravans[player]
   match move {
-    :gather(place, good) => is_lit(game, place)
-      and game.workers >= 1
-      and game.territories[place].stock.count(good) >= load
+    :gather(place, good) =>
+      is_lit(game, place) and game.workers >= 1 and game.territories[place].stock.count(good) >= 2
     :haul(place, count, good) => is_lit(game, place)
       and caravan.sites[place].goods.count(good) >= count
-      and caravan.wagon.total() + count <= wagon_size
+      and caravan.wagon.total() + count <= 6
     :leave(count, good) => caravan.wagon.count(good) >= count
     :build(place, building) => is_lit(game, place)
       and game.workers >= published_workers(building)
@@ -205,6 +217,38 @@ spec fn Move.workers(self) -> Int {
     :gather(_, _) => 1
     :haul(_, _, _) | :leave(_, _) => 0
     :build(_, building) => published_workers(building)
+  }
+}
+
+// How much of one good the wagon gains, and the stock and the player's ground at one place.
+spec data Transfer { place: Int = 0, stock: Int = 0, ground: Int = 0, wagon: Int = 0 }
+
+spec fn Move.transfer(self, game: Game, caravan: Caravan, good: Good) -> Transfer {
+  match self {
+    :gather(place, kind) if kind == good => Transfer { place, stock: -2, ground: 2 }
+    :haul(place, count, kind) if kind == good => Transfer { place, ground: -count, wagon: count }
+    :leave(count, kind) if kind == good => Transfer {
+      place: game.round % ring.size,
+      ground: count,
+      wagon: -count,
+    }
+    :build(place, building) => {
+      cost = published_cost(building, good)
+      from_ground = min(cost, caravan.sites[place].goods.count(good))
+      Transfer { place, ground: -from_ground, wagon: from_ground - cost }
+    }
+    else => Transfer {}
+  }
+}
+
+spec fn has_transferred(before: Game, after: Game, player: Size, move: Move, good: Good) -> Bool {
+  (was, now) = (before.caravans[player], after.caravans[player])
+  transfer = move.transfer(before, was, good)
+  now.wagon.count(good) == was.wagon.count(good) + transfer.wagon and every place in 0..ring.size {
+    here = if place == transfer.place { transfer } else { Transfer {} }
+    now.sites[place].goods.count(good) == was.sites[place].goods.count(good) + here.ground
+      and after.territories[place].stock.count(good)
+        == before.territories[place].stock.count(good) + here.stock
   }
 }
 
