@@ -97,7 +97,11 @@ fn full_stock(terrain: Terrain, players: Size) -> Pile {
 
 pub fn Game.rounds(self) -> Size { @laps * ring.size }
 
-pub fn Game.is_over(self) -> Bool { @round >= @rounds() }
+pub fn Game.is_over(self) -> Bool {
+  claim result == (@round / 7 >= @laps)
+
+  @round >= @rounds()
+}
 
 pub fn Game.phase(self, place: Place) -> Phase { ring.phase(place, @round) }
 
@@ -105,6 +109,15 @@ pub fn Game.name_of(self, place: Place) -> Str { @territories[place].terrain.nam
 
 // Going first has its pick of the stock, so that passes to the next player each round.
 pub fn Game.current_player(self) -> Size { (@round + @turns_taken) % @caravans.size }
+
+// The first player to join leads the first round, and the lead then passes to the next each round.
+pub proof fn the_lead_passes_on(earlier: Game, later: Game) {
+  require earlier.turns_taken == 0 and later.turns_taken == 0
+  require later.round == earlier.round + 1 and earlier.caravans.size == later.caravans.size
+
+  claim if earlier.round == 0 { earlier.current_player() == 0 }
+  claim later.current_player() == (earlier.current_player() + 1) % later.caravans.size
+}
 
 // Nobody has two of a round's turns. There are as many turns as players, so each has one.
 pub proof fn nobody_goes_twice(earlier: Game, later: Game) {
@@ -341,13 +354,26 @@ pub fn Caravan.free_space(self) -> Int { wagon_size - @wagon.total() }
 // ## Scores
 
 pub fn Game.score(self, player: Size) -> Int {
+  claim result == points_of(self, player)
+
   camps = @caravans[player].sites.sum(site => site.camp_points())
   camps + founding_points * @territories.count(territory => territory.founder == player)
 }
 
 // Players who tie for the highest score all win.
 pub fn Game.is_winner(self, player: Size) -> Bool {
+  claim result
+    == not any other in 0..@caravans.size { points_of(self, other) > points_of(self, player) }
+
   every other in 0..@caravans.size { @score(other) <= @score(player) }
+}
+
+// A player has the points of their camps, and 2 for each territory where they were first to camp.
+spec fn points_of(game: Game, player: Int) -> Int {
+  range_list(0, ring.size).sum(place => {
+    bonus = if game.territories[place].founder == player { 2 } else { 0 }
+    published_points(game.caravans[player].sites[place].camp) + bonus
+  })
 }
 
 // ## The turning of the planet

@@ -87,6 +87,23 @@ test "a better camp replaces the old, and the first to settle keeps the bonus" {
   expect game.is_winner(1) and not game.is_winner(0)
 }
 
+test "each camp takes its goods and workers, and scores its points and the founder's 2" {
+  expect after_building(:tent, [(3, :wood)]) == (1, 1 + 2)
+  expect after_building(:hut, [(2, :adobe), (2, :straw)]) == (1, 4 + 2)
+  expect after_building(:house, [(3, :brick), (2, :grain), (1, :wood)]) == (2, 8 + 2)
+  expect after_building(:inn, [(3, :brick), (3, :grain), (2, :wine)]) == (2, 13 + 2)
+  expect after_building(:observatory, [(4, :brick), (3, :glass), (2, :wine)]) == (3, 20 + 2)
+}
+
+// Returns the workers that it took, and the builder's score.
+fn after_building(camp: buildings.Camp, lots: [(Size, Good)]) -> (Int, Int) {
+  var game = Game { ..new_game(1), workers: 4 }
+  game.give(0, 1, lots)
+  game.play(0, :build(1, :camp(camp)))
+  expect game.caravans[0].sites[1].goods == Pile.empty()
+  (4 - game.workers, game.score(0))
+}
+
 test "any other shelter replaces the old one, which isn't refunded" {
   (first, second) = (each(Shelter.all), each(Shelter.all))
   var game = new_game(1)
