@@ -13,6 +13,8 @@ pub type Order =
 // Fills in what was left out. Whether the move is legal is for the game to say, so where a player
 // asks for all of nothing, this asks for one, and the game tells them what's lacking.
 pub fn Order.to_move(self, game: Game, player: Size) -> Move {
+  claim @means(result, game, player)
+
   caravan = game.caravans[player]
   match self {
     :gather(good, at) =>
@@ -26,6 +28,32 @@ pub fn Order.to_move(self, game: Game, player: Size) -> Move {
     :leave(count, good) => :leave(count else max(caravan.wagon.count(good), 1), good)
     :build(building, at) => :build(place_of(game, at), building)
   }
+}
+
+// The move has all that the player typed, and NOTES.md says what goes in place of the rest.
+pub spec fn Order.means(self, move: Move, game: Game, player: Size) -> Bool {
+  caravan = game.caravans.get(player) else return false
+  rear = game.round % ring.size
+  match (self, move) {
+    (:gather(good, at), :gather(place, moved)) =>
+      moved == good and is_meant(game, at, place, game.territories[rear].stock.count(good) > 0)
+    (:haul(count, good, at), :haul(place, amount, moved)) => {
+      fitting = min(caravan.sites[place].goods.count(good), 6 - caravan.wagon.total())
+      moved == good
+        and amount == (count else max(fitting, 1))
+        and is_meant(game, at, place, caravan.sites[rear].goods.count(good) >= (count else 1))
+    }
+    (:leave(count, good), :leave(amount, moved)) =>
+      moved == good and amount == (count else max(caravan.wagon.count(good), 1))
+    (:build(building, at), :build(place, built)) =>
+      built == building and game.territories[place].terrain == at
+    else => false
+  }
+}
+
+spec fn is_meant(game: Game, named: Terrain?, place: Place, rear_has_it: Bool) -> Bool {
+  if named is some(terrain) { return game.territories[place].terrain == terrain }
+  place == (game.round + if rear_has_it { 0 } else { 1 }) % ring.size
 }
 
 // The rear comes first, since it's about to be lost.
