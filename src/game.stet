@@ -458,3 +458,19 @@ fn Caravan.age(edit self, round: Size) {
 
   for place in 0..ring.size { @sites[place] = @sites[place].aged(ring.phase(place, round)) }
 }
+
+// ## For other modules' claims
+// A claim can't call a method that edits, so these call one on a copy. They return none if it's
+// refused.
+
+pub fn Game.after_move(self, player: Size, move: Move) -> Game? {
+  var game = copy self
+  game.play(player, move) catch _ { return none }
+  game
+}
+
+pub fn Game.after_turn(self) -> Game? {
+  var game = copy self
+  game.end_turn(@current_player()) catch _ { return none }
+  game
+}

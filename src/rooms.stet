@@ -41,15 +41,24 @@ pub fn Room.new() -> Room { Room {} }
 
 // Returns the number of the player who has that key.
 pub fn Room.player_with(self, key_hash: KeyHash) -> Size {
+  claim succeeds == any player in 0..@seats.size { @is_key_of(player, key_hash) }
+  claim if succeeds { @is_key_of(result, key_hash) }
+
   @seats.find_where(seat => seat.key_hash == key_hash and seat.presence is not :retired)
     else fail Refusal.no_such_seat
 }
 
 pub fn Room.names(self) -> List<Name> { @seats.map(seat => seat.name) }
 
-pub fn Room.is_deserted(self) -> Bool { @seats.all(seat => seat.presence is :retired) }
+pub fn Room.is_deserted(self) -> Bool {
+  claim result == not any seat in @seats { seat.presence is :present | :absent }
+
+  @seats.all(seat => seat.presence is :retired)
+}
 
 pub fn Room.has_expired(self, now: Moment) -> Bool {
+  claim result == @is_stale(now)
+
   is_in_play = @game is some(game) and not game.is_over()
   now - @last_used >= if is_in_play { kept_in_play } else { kept_otherwise }
 }
@@ -61,6 +70,9 @@ pub fn Room.round_in_play(self, player: Size) -> Size? {
 }
 
 pub fn Room.join(edit self, name: Name, key_hash: KeyHash, now: Moment) {
+  claim succeeds == (old self).admits(name)
+  claim if succeeds { has_joined(old self, self, name, key_hash, now) }
+
   if @game is not none { fail Refusal.already_started }
   if @seats.size == max_players { fail Refusal.game_full }
   if @seats.any(seat => seat.name == name) { fail Refusal.name_taken }
@@ -71,6 +83,17 @@ pub fn Room.join(edit self, name: Name, key_hash: KeyHash, now: Moment) {
 }
 
 pub fn Room.act(edit self, player: Size, action: Action, now: Moment) {
+  claim succeeds == (old self).allows(player, action, now)
+  claim if succeeds { has_acted(old self, self, player, action, now) }
+
+  // Whatever the others do, a player has the game to themselves for 30 seconds of each turn.
+  claim if old @game is some(game) and not has_turn(game, player) and now - old @turn_began < 30s {
+    identical(@game, old @game)
+  }
+
+  // The game is never left waiting for someone who has retired.
+  claim if succeeds and old @game is not none and not (old self).is_stalled() { not @is_stalled() }
+
   @last_used = now
   @seats[player].presence = :present
   match action {
@@ -105,7 +128,13 @@ fn Room.end_turn(edit self, player: Size, now: Moment) {
   names = @names()
   edit game = @game else fail Refusal.not_started
   var finishing = player
+  spec first = game
   loop {
+    // Only the first turn can be refused, and what's left to do always leads to the same game.
+    invariant (identical(game, first) and finishing == player)
+      or (has_turn(first, player) and has_turn(game, finishing))
+    invariant identical(passed_on(game, @seats), passed_on(first, @seats))
+
     game.end_turn(finishing)
     @news.add_all(narration.new_round(game, names))
     finishing = game.current_player()
@@ -138,4 +167,112 @@ fn Room.retire(edit self, player: Size, now: Moment) {
 
   @seats[player].presence = :retired
   if @round_in_play(player) is not none { @end_turn(player, now) }
+}
+
+// ## How a room may change
+// These are written from README.md and NOTES.md, and only claims use them.
+
+pub spec fn Room.is_key_of(self, player: Int, key_hash: KeyHash) -> Bool {
+  @seats.get(player) is some(seat) and seat.key_hash == key_hash and seat.presence is not :retired
+}
+
+pub spec fn Room.is_stale(self, now: Moment) -> Bool {
+  days = if @game?.is_over() == false { 30 } else { 1 }
+  now - @last_used >= 24h * days
+}
+
+pub spec fn Room.admits(self, name: Name) -> Bool {
+  @game is none and @seats.size != 4 and every seat in @seats { seat.name != name }
+}
+
+pub spec fn has_joined(
+  before: Room,
+  after: Room,
+  name: Name,
+  key_hash: KeyHash,
+  now: Moment,
+) -> Bool {
+  after.seats == before.seats + [Seat { name, key_hash, presence: :present }]
+    and after.game is none
+    and after.last_used == now
+}
+
+pub spec fn Room.allows(self, player: Size, action: Action, now: Moment) -> Bool {
+  game = @game else return action is :start(_) | :retire
+  match action {
+    :start(_) => false
+    :order(order) => game.after_move(player, order.to_move(game, player)) is not none
+    :end_turn => has_turn(game, player)
+    :skip => {
+      is_absent = @seats.get(game.current_player())?.presence == :absent
+      not game.is_over()
+        and not has_turn(game, player)
+        and now - @turn_began >= if is_absent { 30s } else { 5m }
+    }
+    :retire => true
+  }
+}
+
+spec fn has_turn(game: Game, player: Size) -> Bool {
+  not game.is_over() and game.current_player() == player
+}
+
+spec fn Room.is_stalled(self) -> Bool {
+  @game is some(game)
+    and not game.is_over()
+    and @seats.get(game.current_player())?.presence == :retired
+}
+
+// This says all that an action changes, apart from the news.
+pub spec fn has_acted(
+  before: Room,
+  after: Room,
+  player: Size,
+  action: Action,
+  now: Moment,
+) -> Bool {
+  if after.last_used != now or not has_reseated(before, after, player, action) { return false }
+
+  (is_new_turn, is_same_turn) = (after.turn_began == now, after.turn_began == before.turn_began)
+  match (before.game, action) {
+    (none, :start(laps)) =>
+      after.game is some(game) and game.is_new(before.seats.size, laps) and is_new_turn
+    (some(game), :order(order)) =>
+      identical(after.game, game.after_move(player, order.to_move(game, player))) and is_same_turn
+    (some(game), :end_turn | :skip) =>
+      identical(after.game, passed_on(game, after.seats)) and is_new_turn
+    (some(game), :retire) if has_turn(game, player) =>
+      identical(after.game, passed_on(game, after.seats)) and is_new_turn
+    else => identical(after.game, before.game) and is_same_turn
+  }
+}
+
+// Everyone keeps their number, name and key, unless someone leaves before the start. A player only
+// retires by their own action, and is only absent from being skipped until they next act.
+spec fn has_reseated(before: Room, after: Room, player: Size, action: Action) -> Bool {
+  if player >= before.seats.size { return false }
+  if before.game is none and action is :retire {
+    return after.seats == before.seats.without(player)
+  }
+
+  after.seats.size == before.seats.size and every number, seat in before.seats {
+    presence: Presence = if number == player {
+      if action is :retire { :retired } else { :present }
+    } else if action is :skip and before.game?.current_player() == number {
+      :absent
+    } else {
+      seat.presence
+    }
+
+    after.seats[number] == Seat { ..seat, presence }
+  }
+}
+
+// The game once its turn has ended, and so have those of any retired players who come next.
+spec fn passed_on(game: Game, seats: [Seat]) -> Game? {
+  decreases (max(game.laps * ring.size - game.round, 0), game.caravans.size - game.turns_taken)
+
+  next = try game.after_turn()
+  is_retired = seats.get(next.current_player())?.presence == :retired
+  if is_retired and not next.is_over() { passed_on(next, seats) } else { next }
 }
