@@ -438,7 +438,10 @@ fn Game.crew_size(self, player: Size) -> Size {
 
 spec fn has_aged(before: Caravan, after: Caravan, round: Size) -> Bool {
   after.wagon == before.wagon and every place in 0..ring.size {
-    identical(after.sites[place], before.sites[place].aged(ring.phase(place, round)))
+    (was, now) = (before.sites[place], after.sites[place])
+    now.shelter == was.shelter
+      and now.camp == was.camp
+      and identical(now, was.aged(ring.phase(place, round)))
   }
 }
 
@@ -460,17 +463,53 @@ fn Caravan.age(edit self, round: Size) {
 }
 
 // ## For other modules' claims
-// A claim can't call a method that edits, so these call one on a copy. They return none if it's
-// refused.
 
+// A claim can't call a method that edits, so these two call one on a copy. They return none if it's
+// refused.
 pub fn Game.after_move(self, player: Size, move: Move) -> Game? {
+  claim if result is some(after) { after.is_a_move_after(self) }
+
   var game = copy self
   game.play(player, move) catch _ { return none }
   game
 }
 
 pub fn Game.after_turn(self) -> Game? {
+  claim if result is some(after) { after.is_turns_after(self) }
+
   var game = copy self
   game.end_turn(@current_player()) catch _ { return none }
   game
+}
+
+// The player whose turn it is has made one legal move.
+pub spec fn Game.is_a_move_after(self, before: Game) -> Bool {
+  player = before.current_player()
+  @round == before.round
+    and @turns_taken == before.turns_taken
+    and @caravans.size == before.caravans.size
+    and every owner, caravan in @caravans {
+      owner == player or identical(caravan, before.caravans[owner])
+    }
+    and any move: Move {
+      is_legal(before, player, move)
+        and @workers == before.workers - move.workers()
+        and every good: Good { has_transferred(before, self, player, move, good) }
+        and every place in 0..ring.size { has_only_built(before, self, player, move, place) }
+    }
+}
+
+// It's a later turn, and no wagon or building has changed.
+pub spec fn Game.is_turns_after(self, before: Game) -> Bool {
+  (@round > before.round or (@round == before.round and @turns_taken > before.turns_taken))
+    and @caravans.size == before.caravans.size
+    and every place in 0..ring.size {
+      @territories[place].founder == before.territories[place].founder
+    }
+    and every owner, caravan in @caravans {
+      was = before.caravans[owner]
+      caravan.wagon == was.wagon and every place, site in caravan.sites {
+        site.shelter == was.sites[place].shelter and site.camp == was.sites[place].camp
+      }
+    }
 }

@@ -66,3 +66,8 @@ fn place_of(game: Game, terrain: Terrain) -> Place {
   game.territories.find_where(territory => territory.terrain == terrain)
     else panic("a ring has every terrain")
 }
+
+// For other modules' claims: the game as the order would leave it, or none if it's refused.
+pub fn Order.outcome(self, game: Game, player: Size) -> Game? {
+  game.after_move(player, @to_move(game, player))
+}

@@ -86,6 +86,8 @@ pub fn Room.act(edit self, player: Size, action: Action, now: Moment) {
   claim succeeds == (old self).allows(player, action, now)
   claim if succeeds { has_acted(old self, self, player, action, now) }
 
+  claim if succeeds { @carries_on(old self) }
+
   // Whatever the others do, a player has the game to themselves for 30 seconds of each turn.
   claim if old @game is some(game) and not has_turn(game, player) and now - old @turn_began < 30s {
     identical(@game, old @game)
@@ -172,7 +174,7 @@ fn Room.retire(edit self, player: Size, now: Moment) {
 // ## How a room may change
 // These are written from README.md and NOTES.md, and only claims use them.
 
-pub spec fn Room.is_key_of(self, player: Int, key_hash: KeyHash) -> Bool {
+spec fn Room.is_key_of(self, player: Int, key_hash: KeyHash) -> Bool {
   @seats.get(player) is some(seat) and seat.key_hash == key_hash and seat.presence is not :retired
 }
 
@@ -197,11 +199,25 @@ pub spec fn has_joined(
     and after.last_used == now
 }
 
+pub spec fn Room.carries_on(self, before: Room) -> Bool {
+  game = @game else return before.game is none
+  was = before.game else return game.is_new(@seats.size, game.laps)
+  (identical(game, was) or game.is_a_move_after(was) or game.is_turns_after(was))
+    and @seats.size == before.seats.size
+    and every number, seat in before.seats {
+      @seats[number].name == seat.name and @seats[number].key_hash == seat.key_hash
+    }
+}
+
+pub spec fn Room.is_alone(self, player: Size) -> Bool {
+  every other, seat in @seats { other == player or seat.presence is :retired }
+}
+
 pub spec fn Room.allows(self, player: Size, action: Action, now: Moment) -> Bool {
   game = @game else return action is :start(_) | :retire
   match action {
     :start(_) => false
-    :order(order) => game.after_move(player, order.to_move(game, player)) is not none
+    :order(order) => order.outcome(game, player) is not none
     :end_turn => has_turn(game, player)
     :skip => {
       is_absent = @seats.get(game.current_player())?.presence == :absent
@@ -238,7 +254,7 @@ pub spec fn has_acted(
     (none, :start(laps)) =>
       after.game is some(game) and game.is_new(before.seats.size, laps) and is_new_turn
     (some(game), :order(order)) =>
-      identical(after.game, game.after_move(player, order.to_move(game, player))) and is_same_turn
+      identical(after.game, order.outcome(game, player)) and is_same_turn
     (some(game), :end_turn | :skip) =>
       identical(after.game, passed_on(game, after.seats)) and is_new_turn
     (some(game), :retire) if has_turn(game, player) =>
@@ -271,6 +287,7 @@ spec fn has_reseated(before: Room, after: Room, player: Size, action: Action) ->
 // The game once its turn has ended, and so have those of any retired players who come next.
 spec fn passed_on(game: Game, seats: [Seat]) -> Game? {
   decreases (max(game.laps * ring.size - game.round, 0), game.caravans.size - game.turns_taken)
+  claim if result is some(later) { later.is_turns_after(game) }
 
   next = try game.after_turn()
   is_retired = seats.get(next.current_player())?.presence == :retired

@@ -3,7 +3,7 @@ import server/saved_state
 import server/store
 import ./names { Name }
 import ./refusal { Refusal }
-import ./rooms { Action, Room }
+import ./rooms { Action, Room, has_acted, has_joined }
 import ./tickets { KeyHash, Ticket }
 
 const max_rooms = 10_000
@@ -15,8 +15,23 @@ pub State is store.Tables
 pub const database = saved_state.Database<State>.new()
 
 pub State is saved_state.Stored {
-  // A Room's fields are private, and its methods keep its rules.
-  fn rules(_before: State, _after: State, edit _tx: saved_state.Tx) {}
+  fn rules(before: State, after: State, edit tx: saved_state.Tx) {
+    // These are proved of every change that the program can save, so they don't have to run.
+    // A room is only removed if it's stale, or if it had at most one player left.
+    proved require every code: Text {
+      if before.rooms.row(code) is some(was) and after.rooms.row(code) is none {
+        was.is_stale(tx.now) or any player: Size { was.is_alone(player) }
+      }
+    }
+
+    // A game starts with nothing, keeps its players and their keys, and only changes by one legal
+    // move or by going on to a later turn.
+    proved require every code: Text {
+      if after.rooms.row(code) is some(room) {
+        room.carries_on(before.rooms.row(code) else Room.new())
+      }
+    }
+  }
 }
 
 pub fn State.room(self, code: Str) -> Room { @rooms.get(code) else fail Refusal.no_such_game }
@@ -25,6 +40,15 @@ pub fn State.news_count(self, code: Str) -> Size? { @rooms.read(code, room => ro
 
 // Returns the new room's code.
 pub fn State.open_room(edit self, name: Name, key_hash: KeyHash, now: Moment) -> Text {
+  claim succeeds == (old @rooms.size() < 10_000)
+  claim if succeeds {
+    @rooms.differs_only_at(old @rooms, result) and (old @rooms).row(result) is none
+  }
+
+  claim if succeeds {
+    @rooms.row(result) is some(room) and has_joined(Room.new(), room, name, key_hash, now)
+  }
+
   if @rooms.size() >= max_rooms { fail Refusal.server_full }
   var code = names.new_code()
   while @rooms.has(code) { code = names.new_code() }
@@ -37,6 +61,14 @@ pub fn State.open_room(edit self, name: Name, key_hash: KeyHash, now: Moment) ->
 
 // Returns how much news there had been before the player came.
 pub fn State.join_room(edit self, ticket: Ticket, name: Name, now: Moment) -> Size {
+  claim succeeds == ((old @rooms).row(ticket.code) is some(was) and was.admits(name))
+  claim @rooms.differs_only_at(old @rooms, ticket.code)
+  claim if succeeds {
+    (old @rooms).row(ticket.code) is some(was)
+      and @rooms.row(ticket.code) is some(room)
+      and has_joined(was, room, name, ticket.key_hash, now)
+  }
+
   edit room = @rooms.get_to_edit(ticket.code) else fail Refusal.no_such_game
   earlier_news = room.news.count
   room.join(name, ticket.key_hash, now)
@@ -44,12 +76,36 @@ pub fn State.join_room(edit self, ticket: Ticket, name: Name, now: Moment) -> Si
 }
 
 pub fn State.act(edit self, ticket: Ticket, action: Action, now: Moment) {
+  // It's accepted exactly when the key is that of a seat in that room, which may take the action.
+  claim succeeds
+    == ((old @rooms).row(ticket.code) is some(was)
+      and was.player_with(ticket.key_hash) returns player
+      and was.allows(player, action, now))
+
+  // The action is taken for that seat, and no other room changes.
+  claim @rooms.differs_only_at(old @rooms, ticket.code)
+  claim if succeeds {
+    (old @rooms).row(ticket.code) is some(was)
+      and is_outcome(was, @rooms.row(ticket.code), was.player_with(ticket.key_hash), action, now)
+  }
+
   edit room = @rooms.get_to_edit(ticket.code) else fail Refusal.no_such_game
   room.act(room.player_with(ticket.key_hash), action, now)
   if room.is_deserted() { @rooms.remove(ticket.code) }
 }
 
+// A room is removed when its last player retires, and otherwise is as the action leaves it.
+spec fn is_outcome(before: Room, after: Room?, player: Size, action: Action, now: Moment) -> Bool {
+  is_last_to_go = action is :retire and before.is_alone(player)
+  room = after else return is_last_to_go
+  not is_last_to_go and has_acted(before, room, player, action, now)
+}
+
 pub fn State.expired_codes(self, now: Moment) -> List<Text> {
+  claim every code: Text {
+    result.has(code) == (@rooms.row(code)?.is_stale(now) == true)
+  }
+
   var codes = List<Text>()
   for row in @rooms.all() {
     if row.value().has_expired(now) { codes.push(row.key()) }
@@ -59,5 +115,14 @@ pub fn State.expired_codes(self, now: Moment) -> List<Text> {
 }
 
 pub fn State.remove_expired_rooms(edit self, now: Moment) {
+  claim every code: Text {
+    was = (old @rooms).row(code)
+    if was?.is_stale(now) == true {
+      @rooms.row(code) is none
+    } else {
+      identical(@rooms.row(code), was)
+    }
+  }
+
   for code in @expired_codes(now) { @rooms.remove(code) }
 }
