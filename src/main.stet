@@ -7,9 +7,15 @@ import system
 import tasks
 import server/listener
 import server/saved_state
-import ./state { database }
+import ./session { Session }
+import ./state { database, State }
 import ./sweeper
 import ./talk
+
+// Nothing but a player's command acts in a room, and nothing but that or the sweeper saves a
+// change.
+claim never uses State.act except [Session.run]
+claim never uses saved_state.Database.change except [Session.run, sweeper.run]
 
 data Options is cli.Cli {
   listen: net.Address,  // where players connect

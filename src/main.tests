@@ -213,6 +213,41 @@ test "retiring before the start frees the seat, which the old key doesn't get ba
   })
 }
 
+test "a key acts for its own seat, after the seats have moved up and its connection has moved on" {
+  with_server(() => {
+    ann = open_game("ann")
+    (bo, _) = (join_game(ann, "bo"), join_game(ann, "cy"))
+    _ = send("ann", "retire")
+    _ = send("cy", "start")
+    expect send("cy", "end") == "No: it isn't your turn.\n"
+
+    // Opening another game leaves the first seat waiting, and a wrong key doesn't lose the second.
+    _ = open_game("bo")
+    expect resume("bo", Pass { ..bo, key: ann.key }).starts_with("No: that key doesn't fit")
+    expect send("bo", "end").starts_with("No: the game hasn't started.")
+    expect receive("cy") == ""
+
+    _ = resume("bo", bo)
+    expect send("bo", "end") == "It's cy's turn.\n"
+  })
+}
+
+test "a refused action leaves all that's saved as it was, even that its player was skipped" {
+  with_server(() => {
+    _ = start_game(["ann", "bo"])
+    move_clock(5m)
+    _ = send("bo", "skip")
+    _ = receive("ann")
+    saved = stored_rows("rooms")
+    expect send("ann", "end").starts_with("No: ")
+    for line in ["start", "skip", "gather glass", "haul wood", "leave wood", "build tent at lake"] {
+      for name in ["ann", "bo"] { expect send(name, line).starts_with("No: ") }
+    }
+
+    expect stored_rows("rooms") == saved
+  })
+}
+
 test "an unused game is kept for 30 days if it's in play, and otherwise for one" {
   with_server(() => {
     passes = start_game(["ann"])

@@ -1,7 +1,9 @@
 // What one connection is doing: which seat it has, and how much of the news it has been sent.
 // A change is on disk before anyone hears of it.
+import sha256
 import server/rate
 import server/rules
+import server/saved_state
 import ./manual
 import ./names { Name }
 import ./protocol { Command }
@@ -28,6 +30,19 @@ pub fn Session.is_seated(self) -> Bool { @ticket is not none }
 
 // Returns the lines of the reply. A command that makes news has that as its reply.
 pub fn Session.run(edit self, command: Command) -> List<Text> {
+  // A room only gets the action that was asked for, with this connection's own ticket.
+  claim before State.act(_, ticket, action, _) { ticket == old @ticket and command == :act(action) }
+
+  // An action is only confirmed once the store has saved a change.
+  claim if succeeds and command is :act(_) { saved_state.Database.change returned _ }
+
+  // The ticket only changes on taking a seat, and `resume` gives the one for the key that was
+  // typed.
+  claim if fails or command is not :new(_) | :join(_, _) | :resume(_, _) { @ticket == old @ticket }
+  claim if succeeds and command is :resume(code, key) {
+    @ticket == Ticket { code, key_hash: sha256.sha256(key) }
+  }
+
   match command {
     :help => manual.help()
     :rules => manual.rules()
