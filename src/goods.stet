@@ -36,6 +36,11 @@ pub fn Pile.of(lots: [(Size, Good)]) -> Pile {
 
 pub fn Pile.count(self, good: Good) -> Size { @counts[Int(good)] }
 
+// A pile is nothing but its counts.
+pub proof fn equal_by_counts(a: Pile, b: Pile) {
+  claim if every good: Good { a.count(good) == b.count(good) } { a == b }
+}
+
 pub fn Pile.total(self) -> Int { @counts.sum() }
 
 pub fn Pile.add(edit self, count: Size, good: Good) { @counts[Int(good)] += count }

@@ -29,6 +29,27 @@ test "a count that's left out is all that there is, or all that fits" {
   expect obey(edit game, "leave wood") fails :not_in_wagon
 }
 
+test "an order in the dark gets the same refusal, whatever the weather has made there" {
+  var game = Game(1, 2, Terrain.all)
+  while game.round < 3 { game.end_turn(0) }
+  for _ in 0..2 { _ = obey(edit game, "gather clay at quarry") }
+  for _ in 0..5 {
+    game.end_turn(0)
+    for good in Good.all {
+      for order in ["gather", "haul", "haul 2", "haul 9"] {
+        expect obey(edit game, "{order} {good.name} at quarry") fails :outside_twilight
+      }
+    }
+
+    for building in ["cellar", "hut", "observatory"] {
+      expect obey(edit game, "build {building} at quarry") fails :outside_twilight
+    }
+  }
+
+  game.end_turn(0)
+  expect obey(edit game, "haul 2 adobe from quarry") == :haul(3, 2, :adobe)
+}
+
 test "an order that can't be read is told why" {
   expect protocol.parse("gather gold") fails :no_such_good
   expect protocol.parse("gather wood at moon") fails :no_such_place

@@ -1,0 +1,95 @@
+// Proves that nothing which a player is told depends on what has happened in the dark. Nothing
+// calls this code.
+import ./game { Game, Move }
+import ./goods { equal_by_counts }
+import ./names { Name }
+import ./narration
+import ./orders { Order }
+import ./refusal { Refusal }
+
+// The two games may differ in anything that's outside the twilight, apart from the ring, the camps
+// and their founders, and what the viewer left there and the shelter beside it.
+pub spec fn look_alike(a: Game, b: Game, viewer: Size?) -> Bool {
+  (a.laps == b.laps
+      and a.round == b.round
+      and a.turns_taken == b.turns_taken
+      and a.workers == b.workers)
+    and a.caravans.size == b.caravans.size
+    and every place in 0..7 {
+      (here, there) = (a.territories[place], b.territories[place])
+      here.terrain == there.terrain
+        and here.founder == there.founder
+        and (is_dark(a, place) or here.stock == there.stock)
+    }
+    and every owner, caravan in a.caravans {
+      caravan.wagon == b.caravans[owner].wagon and every place in 0..7 {
+        (here, there) = (caravan.sites[place], b.caravans[owner].sites[place])
+        if is_dark(a, place) {
+          here.camp == there.camp
+            and (owner != viewer or (here.left == there.left and here.shelter == there.shelter))
+        } else {
+          identical(here, there)
+        }
+      }
+    }
+}
+
+spec fn is_dark(game: Game, place: Int) -> Bool {
+  place != game.round % 7 and place != (game.round + 1) % 7
+}
+
+type Outcome = made(Move) | refused(Refusal)
+
+// These are the steps that `Room.play` takes.
+fn obey(edit game: Game, player: Size, order: Order) -> Outcome {
+  move = order.to_move(game, player)
+  game.play(player, move) catch refusal { return :refused(refusal) }
+  :made(move)
+}
+
+// An order gets the same refusal, or makes the same move, whatever is in the dark.
+pub fn orders_tell_nothing(edit a: Game, edit b: Game, player: Size, order: Order) -> Bool
+    fails nothing {
+  proved require look_alike(a, b, none)
+  claim result
+
+  obey(edit a, player, order) == obey(edit b, player, order)
+}
+
+// Nor does the dark make a difference to what a move does in the twilight.
+pub fn moves_tell_nothing(edit a: Game, edit b: Game, player: Size, move: Move) {
+  proved require look_alike(a, b, none)
+  claim if succeeds { look_alike(a, b, none) }
+
+  a.play(player, move)
+  b.play(player, move)
+  prove a.caravans[player].wagon == b.caravans[player].wagon by {
+    equal_by_counts(a.caravans[player].wagon, b.caravans[player].wagon)
+  }
+
+  prove every place in 0..7 {
+    if not is_dark(a, place) { a.territories[place].stock == b.territories[place].stock }
+  } by {
+    equal_by_counts(a.territories[place].stock, b.territories[place].stock)
+  }
+
+  prove every place in 0..7 {
+    if not is_dark(a, place) {
+      a.caravans[player].sites[place].goods == b.caravans[player].sites[place].goods
+    }
+  } by {
+    equal_by_counts(a.caravans[player].sites[place].goods, b.caravans[player].sites[place].goods)
+  }
+
+  prove every place in 0..7 {
+    if not is_dark(a, place) {
+      identical(a.caravans[player].sites[place], b.caravans[player].sites[place])
+    }
+  }
+}
+
+pub proof fn news_of_a_move_tells_nothing(a: Game, b: Game, name: Name, move: Move) {
+  require look_alike(a, b, none)
+
+  claim narration.move(a, name, move) == narration.move(b, name, move)
+}
