@@ -9,6 +9,10 @@ import ./rooms { Room }
 pub fn look(room: Room, player: Size) -> List<Text> {
   names = room.names()
   game = room.game else return ["Players: {names.join(", ")}. Type `start` when all have come."]
+  describe(game, names, player)
+}
+
+fn describe(game: Game, names: [Name], player: Size) -> List<Text> {
   if game.is_over() { return narration.results(game, names) }
 
   var lines: List<Text> = [heading(game, names, player)]
