@@ -462,6 +462,62 @@ fn Caravan.age(edit self, round: Size) {
   for place in 0..ring.size { @sites[place] = @sites[place].aged(ring.phase(place, round)) }
 }
 
+// ## The unseen land
+
+// Returns the game without what the viewer can't know of the dark. What's sent to every player has
+// no viewer.
+pub fn Game.seen_by(self, viewer: Size?) -> Game {
+  claim identical(result, Game {
+    ..self,
+    territories: result.territories,
+    caravans: result.caravans,
+  })
+
+  claim every place, territory in @territories {
+    result.territories[place]
+      == if is_lit(self, place) {
+        territory
+      } else {
+        Territory { ..territory, stock: Pile.empty() }
+      }
+  }
+
+  claim result.caravans.size == @caravans.size and every owner, caravan in @caravans {
+    is_veiled(caravan, result.caravans[owner], @round, owner == viewer)
+  }
+
+  var territories = @territories
+  for place in 0..ring.size {
+    if not @phase(place).is_twilight { territories[place].stock = Pile.empty() }
+  }
+
+  caravans =
+    List.filled_by(@caravans.size, owner => @caravans[owner].veiled(@round, owner == viewer))
+  Game { ..self, territories, caravans }
+}
+
+fn Caravan.veiled(self, round: Size, is_own: Bool) -> Caravan {
+  claim is_veiled(self, result, round, is_own)
+
+  var seen = copy self
+  for place in 0..ring.size {
+    if not ring.phase(place, round).is_twilight {
+      seen.sites[place] = @sites[place].in_the_dark(is_own)
+    }
+  }
+
+  seen
+}
+
+spec fn is_veiled(caravan: Caravan, seen: Caravan, round: Size, is_own: Bool) -> Bool {
+  seen.wagon == caravan.wagon and every place, site in caravan.sites {
+    identical(
+      seen.sites[place],
+      if ring.phase(place, round).is_twilight { site } else { site.in_the_dark(is_own) },
+    )
+  }
+}
+
 // ## For other modules' claims
 
 // A claim can't call a method that edits, so these two call one on a copy. They return none if it's

@@ -28,7 +28,7 @@ fn free_workers(game: Game) -> Text { "({game.workers.with_noun("worker", "worke
 fn wagon(game: Game) -> Text { "(wagon: {game.caravans[game.current_player()].wagon})" }
 
 pub fn new_turn(game: Game, names: [Name]) -> List<Text> {
-  if game.is_over() { return results(game, names) }
+  if game.is_over() { return results(game.seen_by(none), names) }
   ["It's {names[game.current_player()]}'s turn."]
 }
 
@@ -43,7 +43,7 @@ pub fn new_round(game: Game, names: [Name]) -> List<Text> {
     "",
     "ROUND {game.round + 1}. Night takes the {lost}, and dusk reaches the {found}.",
   ]
-  heading + findings(game, names, front)
+  heading + findings(game.seen_by(none), names, front)
 }
 
 // Tells what a lap has done to the goods that were left at a place.

@@ -6,6 +6,8 @@ import ./names { Name }
 import ./narration
 import ./orders { Order }
 import ./refusal { Refusal }
+import ./rooms { Room }
+import ./view
 
 // The two games may differ in anything that's outside the twilight, apart from the ring, the camps
 // and their founders, and what the viewer left there and the shelter beside it.
@@ -92,4 +94,34 @@ pub proof fn news_of_a_move_tells_nothing(a: Game, b: Game, name: Name, move: Mo
   require look_alike(a, b, none)
 
   claim narration.move(a, name, move) == narration.move(b, name, move)
+}
+
+pub proof fn other_news_tells_nothing(a: Game, b: Game, names: List<Name>) {
+  require look_alike(a, b, none) and names.size == a.caravans.size
+
+  claim narration.start(a) == narration.start(b)
+  claim narration.new_turn(a, names) == narration.new_turn(b, names)
+  claim if a.round > 0 or a.turns_taken > 0 {
+    narration.new_round(a, names) == narration.new_round(b, names)
+  }
+
+  same_is_seen(a, b, none)
+}
+
+pub proof fn looking_tells_nothing(a: Room, b: Room, viewer: Size) {
+  require a.names() == b.names() and viewer < a.names().size
+  require a.game is some(one)
+    and b.game is some(other)
+    and one.caravans.size == a.names().size
+    and look_alike(one, other, viewer)
+
+  claim view.look(a, viewer) == view.look(b, viewer)
+
+  if a.game is some(one) and b.game is some(other) { same_is_seen(one, other, viewer) }
+}
+
+proof fn same_is_seen(a: Game, b: Game, viewer: Size?) {
+  require look_alike(a, b, viewer)
+
+  claim identical(a.seen_by(viewer), b.seen_by(viewer))
 }

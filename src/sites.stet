@@ -46,6 +46,11 @@ pub fn Site.aged(self, phase: Phase) -> Site {
   site
 }
 
+// Returns what's known of a site outside the twilight. Its camp counts toward a score that all see.
+pub fn Site.in_the_dark(self, is_own: Bool) -> Site {
+  if is_own { Site { camp: @camp, shelter: @shelter, left: @left } } else { Site { camp: @camp } }
+}
+
 // Outside the twilight, players only know what was left there.
 pub fn Site.known_goods(self, phase: Phase) -> Pile {
   if phase.is_twilight { @goods } else { @left }

@@ -9,7 +9,7 @@ import ./rooms { Room }
 pub fn look(room: Room, player: Size) -> List<Text> {
   names = room.names()
   game = room.game else return ["Players: {names.join(", ")}. Type `start` when all have come."]
-  describe(game, names, player)
+  describe(game.seen_by(player), names, player)
 }
 
 fn describe(game: Game, names: [Name], player: Size) -> List<Text> {
