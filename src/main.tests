@@ -75,6 +75,26 @@ test "a client that doesn't open with a command is dropped, but a later slip is 
   })
 }
 
+test "a line may have 256 bytes, and no more" {
+  with_server(() => {
+    expect send("ann", "help".pad_end(256)).contains("new NAME")
+    expect send("ann", "help".pad_end(257)) == "That line is too long. Goodbye.\n"
+  })
+}
+
+test "a silent connection is closed after 10 minutes, or 12 hours if it has a seat" {
+  with_server(() => {
+    _ = open_game("ann")
+    _ = send("reader", "help")
+    for (name, remaining) in [("reader", 10m), ("ann", 12h - 11m)] {
+      wait(remaining - 1m, jumps: 5)
+      expect receive(name) == ""
+      wait(2m)
+      expect receive(name) == "You've been quiet for too long. Goodbye.\n"
+    }
+  })
+}
+
 test "a shutdown doesn't wait for an idle player" {
   with_server(() => {
     _ = open_game("ann")
@@ -109,6 +129,7 @@ test "only its key gets a seat back, even after a power failure, and the key isn
     expect resume("bo again", bo).starts_with("Welcome back, bo.\n")
     expect resume("thief", Pass { code: ann.code, key: cy.key })
       == "No: that key doesn't fit a seat at that game.\n"
+    expect bo.key.size == 32 and bo.key != ann.key
     expect count_writes_containing(bo.code) > 0
     expect count_writes_containing(bo.key) == 0
   })
@@ -271,6 +292,7 @@ test "one address can open 50 games a day" {
   with_server(() => {
     for _ in 0..50 { _ = open_game("ann") }
     expect send("bo", "new bo").ends_with("No: your address has opened too many games today.\n")
+    expect stored_rows("rooms").size == 50
   })
 }
 
@@ -310,6 +332,31 @@ test "a move that can't be saved isn't announced" {
 
     set_disk_fault(:ok)
     expect send("ann", "end") == "It's bo's turn.\n"
+  })
+}
+
+test "a move whose sync fails is neither confirmed nor refused, and isn't announced" {
+  with_server(() => {
+    _ = start_game(["ann", "bo"])
+    set_disk_fault(:error)
+    expect send("ann", "end").starts_with("Trouble: ")
+    expect not receive("bo").contains("bo's turn")
+  })
+}
+
+test "whatever fails, a player who was given a key has a seat, and one who was refused has none" {
+  with_server(() => {
+    ann = open_game("ann")
+    _ = receive("bo")
+    reply = simulate(() => send("bo", "join {ann.code} bo"))
+
+    if reply.contains("You are bo") {
+      expect resume("bo again", pass_in(reply)).starts_with("Welcome back, bo.")
+    }
+
+    view = resume("ann again", ann)
+    expect view.contains("Players: ann, bo. ") or view.contains("Players: ann. ")
+    if reply.contains("No: ") { expect view.contains("Players: ann. ") }
   })
 }
 

@@ -13,6 +13,24 @@ fn Room.started(names: [Name]) -> Room {
 
 fn Room.in_play(self) -> Game { @game else panic("the game hasn't started") }
 
+test "each ring has every terrain, in an order of its own" {
+  rings = List.filled_by(5, _ => Room.started(["ann"]).in_play().territories.map(it => it.terrain))
+  for terrains in rings { expect Terrain.all.all(terrain => terrains.has(terrain)) }
+  expect rings.any(terrains => terrains != rings[0])
+}
+
+test "the last player left has one turn a round, however many have retired in a row" {
+  var room = Room.started(["ann", "bo", "cy", "di"])
+  for player in 1..4 { room.act(player, :retire, Moment.epoch()) }
+  var turns = 0
+  while not room.in_play().is_over() {
+    room.act(0, :end_turn, Moment.epoch())
+    turns += 1
+  }
+
+  expect turns == 14
+}
+
 fn every_action() -> List<Action> {
   var actions: List<Action> = [:start(2), :end_turn, :skip, :retire]
   for good in Good.all {
