@@ -91,3 +91,17 @@ test "whatever a player does, they're told the same as if the dark had been empt
     room.act(game.current_player(), :end_turn, Moment.epoch())
   }
 }
+
+test "each player's view has what they left in the dark" {
+  var room = Room.started(["ann", "bo"])
+  goods = room.in_play().territories[0].terrain.goods
+  for player, good in goods {
+    room.act(player, :order(:gather(good, none)), Moment.epoch())
+    room.act(player, :end_turn, Moment.epoch())
+  }
+
+  for player, good in goods {
+    lines = view.look(room, player).filter(line => line.contains("you left"))
+    expect lines.size == 1 and lines[0].ends_with("you left 2 {good.name}")
+  }
+}
