@@ -21,6 +21,7 @@
 
 ## Other rules
 - The ring's order is shuffled for each game. Everyone can see that order, and all that's in the twilight.
+- Outside the twilight, you're shown only your own goods, as you left them, and your own buildings.
 - The lead passes to the next player each round. Players who tie share the win.
 - A territory offers two goods, with 2 of each for each player and 2 more. That grows back once a lap.
 - Your workers are counted as your turn begins, so a new camp only lends one from your next turn.

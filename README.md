@@ -62,25 +62,65 @@ player to camp in a territory gets 2 more points, and whoever has the most at th
 | observatory | 3 | 4 brick, 3 glass, 2 wine | 20 |
 
 ## What's proved
-These are about the rules of play, in game.stet, sites.stet and recipes.stet.
+The proofs are about calls that return, so they don't rule out a panic. They take the store's word
+for what it keeps.
+
+**The rules of play** (game.stet, sites.stet, recipes.stet, buildings.stet and orders.stet)
 - Workers act only inside the twilight, and no move changes anything outside it.
 - A move is accepted exactly when it's legal, and one that's refused leaves the game as it was.
 - Only the player whose turn it is can move, nobody has two turns in a round, and a move never
   touches another player's goods. Nobody uses more workers than they have, or overloads a wagon.
-- A move creates no goods, and uses up only what its building costs. It never lowers a score.
+- A move takes goods from just the pile that it says, and puts them in just the one that it says. It
+  creates none, and never lowers a score. An order becomes the move that its player meant.
+- Buildings take the goods and workers that are listed above, and camps score the points. Any other
+  shelter can replace a shelter, and only a better camp a camp. The highest score wins.
+- Players start with nothing. A territory starts with 2 of each of its goods for each player and 2
+  more, and grows back to that once a lap, in the dark.
 - After each round, every player's goods in every territory are aged. What's left at the rear is
   frozen, thawed and baked, once each and in that order, before it comes back.
 - Each of those gives exactly what the table of recipes says, and never more goods than it found.
   No piece is used twice, and no kind of good is an ingredient of two recipes.
 
+The claims have their own copies of the recipes and prices, so changing one takes two edits.
+
+**Seats and saved games** (rooms.stet, state.stet and session.stet)
+- An action is accepted exactly when its key belongs to a seat in that game that hasn't retired, and
+  that seat may take it. It's taken for that seat, and changes no other game.
+- An order changes the game by just its move. A turn ends only by its player's `end` or `retire`, or
+  by a `skip` once its time is up, and the only other turns that pass are those of retired players.
+- Only a connection's own command acts in a game, with the ticket that the connection holds. That
+  only changes by `new`, `join` or `resume`, and `resume` gives the one for the key that was typed.
+- Joining adds one seat to a game that hasn't started, and opening a game never replaces another.
+  The sweeper removes exactly the games that have expired.
+- Whatever code saves a change, a started game keeps its players and keys, and changes only by one
+  legal move or by going on to a later turn. A game with two players left is only removed once it
+  has expired. These two don't say whose key was given, or how the land ages between turns.
+
+**The unseen land** (secrecy.stet). Take two games that differ only in the dark, and have the same
+ring, camps and founders.
+- Any order gets the same refusal in both, or makes the same move, with the same result in the twilight.
+- The lines that announce a move, a turn, a round and the results are the same in both.
+- A player's view is the same in both, if they left the same goods beside the same shelters.
+
+That's proved of each of those parts, and says nothing of timing. That rooms and connections send
+nothing else about the land is only tested.
+
 ## What's only tested
-Everything between a connection and those rules: reading commands, keys and seats, skipping and
-retiring, and the text that players see, including that it hides the unseen land. So are the
-buildings' prices, the adding up of scores, the regrowth of stock, the removal of old games, and
-that a confirmed move survives a crash, a power failure or a race.
+- Reading a line as a command, and that `new` and `join` hand out a key that fits the new seat.
+- That the text is right: the view, the news, the pages, and the steps by which goods are said to
+  have changed. So is which goods each terrain offers, and the shuffling of the ring.
+- That news reaches the right players, and only once the change is saved.
+- That a confirmed move survives a crash, a power failure or a race, and that a refused action saves
+  nothing. The store does both. It's only proved that an action waits for the store to accept it.
+- That the sweeper runs, and the limits on lines, silence and new games from one address.
+
+## What's checked at run time
+Indexes, sums and the ranges of numbers are checked wherever they aren't proved, as is that a room's
+ring has the terrain that an order names. If one fails, that connection ends and nothing is saved.
 
 ## The code
 - **game**, **sites**, **recipes**, **ring**, **buildings** and **goods** are the rules of play.
 - **rooms** seats players at a game, and **state** stores the rooms, which **sweeper** expires.
 - **talk** and **session** serve a connection. **protocol** and **orders** read what it sends, and
   **view**, **narration** and **manual** write what it's sent.
+- **secrecy** has only proofs, that what's sent doesn't depend on the unseen land.

@@ -7,7 +7,7 @@ import system
 import tasks
 import server/listener
 import server/saved_state
-import ./secrecy
+import ./secrecy  // This is only here to be proved.
 import ./session { Session }
 import ./state { database, State }
 import ./sweeper

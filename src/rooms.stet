@@ -85,7 +85,6 @@ pub fn Room.join(edit self, name: Name, key_hash: KeyHash, now: Moment) {
 pub fn Room.act(edit self, player: Size, action: Action, now: Moment) {
   claim succeeds == (old self).allows(player, action, now)
   claim if succeeds { has_acted(old self, self, player, action, now) }
-
   claim if succeeds { @carries_on(old self) }
 
   // Whatever the others do, a player has the game to themselves for 30 seconds of each turn.
@@ -199,6 +198,7 @@ pub spec fn has_joined(
     and after.last_used == now
 }
 
+// What holds across any change to a room, whoever makes it.
 pub spec fn Room.carries_on(self, before: Room) -> Bool {
   game = @game else return before.game is none
   was = before.game else return game.is_new(@seats.size, game.laps)

@@ -1,5 +1,5 @@
-// Proves that nothing which a player is told depends on what has happened in the dark. Nothing
-// calls this code.
+// Proves that the view, the narration and an order's refusal don't depend on what has happened in
+// the dark. Nothing calls this code. rooms.tests checks that a room tells its players nothing else.
 import ./game { Game, Move }
 import ./goods { equal_by_counts }
 import ./names { Name }
