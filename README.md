@@ -93,7 +93,7 @@ The claims have their own copies of the recipes and prices, so changing one take
 - Joining adds one seat to a game that hasn't started, and opening a game never replaces another.
   The sweeper removes exactly the games that have expired.
 - Whatever code saves a change, a started game keeps its players and keys, and changes only by one
-  legal move or by going on to a later turn. A game with two players left is only removed once it
+  legal move or by going on to a later turn. A game with two or more players left is only removed once it
   has expired. These two don't say whose key was given, or how the land ages between turns.
 
 **The unseen land** (secrecy.stet). Take two games that differ only in the dark, and have the same

@@ -543,9 +543,13 @@ pub spec fn Game.is_a_move_after(self, before: Game) -> Bool {
   player = before.current_player()
   @round == before.round
     and @turns_taken == before.turns_taken
-    and @caravans.size == before.caravans.size
+    and @has_setup_of(before)
     and every owner, caravan in @caravans {
       owner == player or identical(caravan, before.caravans[owner])
+    }
+    and every place, site in @caravans[player].sites {
+      was = before.caravans[player].sites[place]
+      site.left == was.left and site.changes == was.changes
     }
     and any move: Move {
       is_legal(before, player, move)
@@ -558,7 +562,7 @@ pub spec fn Game.is_a_move_after(self, before: Game) -> Bool {
 // It's a later turn, and no wagon or building has changed.
 pub spec fn Game.is_turns_after(self, before: Game) -> Bool {
   (@round > before.round or (@round == before.round and @turns_taken > before.turns_taken))
-    and @caravans.size == before.caravans.size
+    and @has_setup_of(before)
     and every place in 0..ring.size {
       @territories[place].founder == before.territories[place].founder
     }
@@ -568,4 +572,10 @@ pub spec fn Game.is_turns_after(self, before: Game) -> Bool {
         site.shelter == was.sites[place].shelter and site.camp == was.sites[place].camp
       }
     }
+}
+
+spec fn Game.has_setup_of(self, before: Game) -> Bool {
+  @laps == before.laps and @caravans.size == before.caravans.size and every place in 0..ring.size {
+    @territories[place].terrain == before.territories[place].terrain
+  }
 }
