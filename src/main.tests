@@ -323,6 +323,16 @@ test "whatever fails, a move is saved whole or not at all, and a confirmed one i
   })
 }
 
+test "a reply isn't held back while the line after it is being saved" {
+  with_server(() => {
+    ann = open_game("ann")
+    _ = receive("bo")
+    set_disk_fault(:slow(2s))
+    reply = write_bytes("bo", "join {ann.code} bo\nstart\n", 3s).bytes().utf8_lossy()
+    expect reply.starts_with("You are bo") and not reply.contains("The caravans set out")
+  })
+}
+
 test "a move that can't be saved isn't announced" {
   with_server(() => {
     _ = start_game(["ann", "bo"])
