@@ -1,8 +1,9 @@
 #!/usr/bin/env python3
 """Crowds a server that has little memory with clients that never read their replies, and checks that
-a player who was already there can go on playing."""
+a player who was already there can go on playing. It tries each command that `help` lists."""
 import contextlib
 import os
+import re
 import socket
 import subprocess
 import tempfile
@@ -10,15 +11,18 @@ import time
 
 ADDRESS = ("127.0.0.1", int(os.environ["PORT"]))
 CROWD = 700
+GREETING_LINES = 2
+RAW_GOODS = ["wood", "clay", "stone", "seed", "water", "berries"]
 
 
 @contextlib.contextmanager
 def small_server():
-    with tempfile.TemporaryDirectory(dir=".") as folder:
+    with tempfile.TemporaryDirectory(dir=".") as folder, tempfile.TemporaryFile("w+") as log:
         server = subprocess.Popen(
             [os.environ["PROGRAM"], "--listen", "%s:%d" % ADDRESS, "--data", folder],
             env={**os.environ, "STET_MEMORY": "32M"},
             stdout=subprocess.PIPE,
+            stderr=log,
         )
         try:
             assert server.stdout.readline().startswith(b"listening on")
@@ -26,6 +30,11 @@ def small_server():
         finally:
             server.kill()
             server.wait()
+
+        # It's luck whose connection is ended when memory runs out, so nobody's may be.
+        log.seek(0)
+        for line in log:
+            assert not re.search("task stopped|memory is short", line), line
 
 
 class Player:
@@ -57,10 +66,13 @@ def slow_reader(text):
     return client
 
 
-def play_in_a_crowd(text):
+def play_in_a_crowd(lines):
+    """The crowd shares a seat at a game of its own, and each of them repeats the lines."""
     player = Player()
     player.ask("new ann\nstart", "Round 1 of")
-    crowd = [slow_reader(text) for _ in range(CROWD)]
+    welcome = "".join(Player().ask("new bo\nstart 4", "Round 1 of"))
+    resume = re.search(r"resume \w+ \w+\n", welcome)[0]
+    crowd = [slow_reader(resume + lines * (100_000 // len(lines))) for _ in range(CROWD)]
     for round in range(2, 12):
         time.sleep(0.1)
         player.ask("end", f"Round {round} of")
@@ -69,4 +81,12 @@ def play_in_a_crowd(text):
 
 
 with small_server():
-    play_in_a_crowd("help\n" * 4000)
+    verbs = [line.split()[0] for line in Player().ask("help", "disconnect")[GREETING_LINES:]]
+
+# These moves take no workers, so there's no end to the news that they make.
+endless_news = "".join(f"gather {good}\nhaul {good}\nleave {good}\nlook\n" for good in RAW_GOODS)
+
+for lines in [f"{verb}\n" for verb in verbs] + ["mistake\n", endless_news]:
+    print("the crowd sends", lines.split()[:2], flush=True)
+    with small_server():
+        play_in_a_crowd(lines)
