@@ -34,6 +34,7 @@
 - A game is removed 30 days after its last move, or after one day if it's unstarted or finished, or
   as soon as everyone has retired.
 - The server holds 10,000 games, and one address may open 50 a day. A restart resets that count.
+- The server takes 4,096 connections for each GB of its memory, or fewer if it's short of file descriptors.
 - A name is 1 to 12 letters or digits. Capitals are ignored, there and in commands.
 - A refusal begins with `No:`. A reply that begins with `Trouble:` means that the change may have been saved.
 - A connection has one seat at a time, so `new`, `join` and `resume` leave the last one waiting. A

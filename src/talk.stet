@@ -17,6 +17,9 @@ pub const options: listener.Options = listener.Options {
   request_read_timeout: 2m,
   shutdown_timeout: 4s,
   files_per_connection: 0,
+  // This decides how many connections fit. It has to cover a client that sends many lines at once
+  // and reads nothing, as in test/slow_readers.py.
+  memory_per_connection: 128 << 10,
 }
 
 data Reply { lines: List<Text>, is_last: Bool = false }
@@ -37,7 +40,11 @@ pub fn handle_connection(edit connection: listener.Connection) {
 }
 
 fn send_lines(edit connection: listener.Connection, lines: [Text]) {
-  if not lines.is_empty() { connection.send(lines.join("\n") + "\n") }
+  if lines.is_empty() { return }
+  connection.send(lines.join("\n") + "\n")
+
+  // If more lines have arrived, the listener would hold this back while they're saved.
+  connection.flush()
 }
 
 // Returns none if there's news to send first.
