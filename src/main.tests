@@ -296,6 +296,20 @@ test "one address can open 50 games a day" {
   })
 }
 
+test "a game that couldn't be opened isn't one of the address's 50" {
+  with_server(() => {
+    _ = open_game("ann")
+    set_disk_fault(:full)
+    for _ in 0..49 {
+      expect send("ann", "new ann") == "No: the server couldn't save that. Try again later.\n"
+    }
+
+    set_disk_fault(:ok)
+    for _ in 0..49 { expect send("ann", "new ann").starts_with("You are ann") }
+    expect send("ann", "new ann") == "No: your address has opened too many games today.\n"
+  })
+}
+
 test "one player on three connections has no more workers than on one" {
   with_server(() => {
     passes = start_game(["ann", "bo"])
