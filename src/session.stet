@@ -29,7 +29,15 @@ pub fn Session.new(source: u64) -> Session { Session { source } }
 pub fn Session.is_seated(self) -> Bool { @ticket is not none }
 
 // Returns the lines of the reply. A command that makes news has that as its reply.
-pub fn Session.run(edit self, command: Command) -> List<Text> {
+//
+// The store undoes a change that fails, and nothing else would be undone. So a command has no port
+// that could keep anything outside the store.
+pub fn Session.run(edit self, command: Command) -> List<Text>
+    uses saved_state.Store, Log, Random, tasks {
+  // A command makes at most one change, so one that's refused has saved nothing.
+  claim saved_state.Database.change.calls.size <= 1
+  claim if fails { saved_state.Database.change never returned _ and self == old self }
+
   // A room only gets the action that was asked for, with this connection's own ticket.
   claim before State.act(_, ticket, action, _) { ticket == old @ticket and command == :act(action) }
 
