@@ -33,7 +33,8 @@
 - A retired player's turns pass, their goods still age, and their camps still score and can win.
 - A game is removed 30 days after its last move, or after one day if it's unstarted or finished, or
   as soon as everyone has retired.
-- The server holds 10,000 games, and one address may open 50 a day. A restart resets that count.
+- The server holds 10,000 games, and one address may open 50 in any 24 hours. A refused `new` isn't
+  counted, and a restart resets the count.
 - The server takes 4,096 connections for each GB of its memory, or fewer if it's short of file descriptors.
 - A name is 1 to 12 letters or digits. Capitals are ignored, there and in commands.
 - A refusal begins with `No:`. A reply that begins with `Trouble:` means that the change may have been saved.

@@ -121,6 +121,7 @@ ring has the terrain that an order names. If one fails, that connection ends and
 ## The code
 - **game**, **sites**, **recipes**, **ring**, **buildings** and **goods** are the rules of play.
 - **rooms** seats players at a game, and **state** stores the rooms, which **sweeper** expires.
+  **openings** counts the games that each address has opened.
 - **talk** and **session** serve a connection. **protocol** and **orders** read what it sends, and
   **view**, **narration** and **manual** write what it's sent.
 - **secrecy** has only proofs, that what's sent doesn't depend on the unseen land.

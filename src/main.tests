@@ -296,6 +296,32 @@ test "one address can open 50 games a day" {
   })
 }
 
+test "an address's games count for a day, even once they're gone, or until a restart" {
+  with_server(() => {
+    for _ in 0..50 { _ = send("ann", "new ann\nretire") }
+    wait(2h, jumps: 5)
+    expect send("ann again", "new ann").ends_with("too many games today.\n")
+
+    if each(true, false) {
+      move_clock(22h)
+    } else {
+      send_sigterm()
+      start([])
+    }
+
+    expect send("bo", "new bo").contains("You are bo")
+  })
+}
+
+test "of ten players at one address who ask for its last two games at once, two get them" {
+  with_server(() => {
+    for _ in 0..48 { _ = open_game("ann") }
+    replies = simulate(only: [], () => tasks.map_index(10, i => send("p{i}", "new p{i}")))
+    expect replies.count(reply => reply.contains("You are p")) == 2
+    expect replies.count(reply => reply.contains("too many games today")) == 8
+  })
+}
+
 test "a game that couldn't be opened isn't one of the address's 50" {
   with_server(() => {
     _ = open_game("ann")

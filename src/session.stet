@@ -1,7 +1,6 @@
 // What one connection is doing: which seat it has, and how much of the news it has been sent.
 // A change is on disk before anyone hears of it.
 import sha256
-import server/rate
 import server/rules
 import server/saved_state
 import ./manual
@@ -12,9 +11,6 @@ import ./rooms { Room }
 import ./state { database, State }
 import ./tickets { Ticket }
 import ./view
-
-// This keeps one address from taking all of the server's rooms before they expire.
-const new_games = rate.Rate { name: "new games", n: 50, per: 24h }
 
 pub type Session {
   source: u64,  // Stands for the client's address.
@@ -36,7 +32,9 @@ pub fn Session.run(edit self, command: Command) -> List<Text>
     uses saved_state.Store, Log, Random, tasks {
   // A command makes at most one change, so one that's refused has saved nothing.
   claim saved_state.Database.change.calls.size <= 1
-  claim if fails { saved_state.Database.change never returned _ and self == old self }
+  claim if fails {
+    saved_state.Database.change never returned _ and self == old self
+  }
 
   // A room only gets the action that was asked for, with this connection's own ticket.
   claim before State.act(_, ticket, action, _) { ticket == old @ticket and command == :act(action) }
@@ -75,11 +73,12 @@ pub fn Session.run(edit self, command: Command) -> List<Text>
 // ## Taking a seat
 
 fn Session.open(edit self, name: Name) -> List<Text> {
-  if not rate.spend(new_games, "{@source}", 1) { fail Refusal.too_many_games }
-
   key = tickets.new_key()
   key_hash = tickets.hash_key(key)
-  code = database.change(rules.no_caller(), (state, tx) => state.open_room(name, key_hash, tx.now))
+  code = database.change(
+    rules.no_caller(),
+    (state, tx) => state.open_room(@source, name, key_hash, tx.now),
+  )
   @sit(Ticket { code, key_hash }, 0)
   welcome(name, code, key) + ["Others can join with: join {code} NAME"]
 }

@@ -2,13 +2,18 @@
 import server/saved_state
 import server/store
 import ./names { Name }
+import ./openings { Openings }
 import ./refusal { Refusal }
 import ./rooms { Action, Room, has_acted, has_joined }
 import ./tickets { KeyHash, Ticket }
 
 const max_rooms = 10_000
 
-pub type State { rooms: store.Table<Text, Room> = store.Table(max_rows: max_rooms) }
+pub type State {
+  rooms: store.Table<Text, Room> = store.Table(max_rows: max_rooms),
+  // By address. These are in the store so that they're undone along with a change that fails.
+  openings: store.Table<u64, Openings, store.Unsaved> = store.Table(),
+}
 
 pub State is store.Tables
 
@@ -39,8 +44,13 @@ pub fn State.room(self, code: Str) -> Room { @rooms.get(code) else fail Refusal.
 pub fn State.news_count(self, code: Str) -> Size? { @rooms.read(code, room => room.news.count) }
 
 // Returns the new room's code.
-pub fn State.open_room(edit self, name: Name, key_hash: KeyHash, now: Moment) -> Text {
-  claim succeeds == (old @rooms.size() < 10_000)
+pub fn State.open_room(edit self, source: u64, name: Name, key_hash: KeyHash, now: Moment) -> Text {
+  claim succeeds == (old @rooms.size() < 10_000 and (old self).opened_today(source, now).size < 50)
+  claim if succeeds {
+    @openings.differs_only_at(old @openings, source)
+      and @openings.row(source)?.times == (old self).opened_today(source, now) + [now]
+  }
+
   claim if succeeds {
     @rooms.differs_only_at(old @rooms, result) and (old @rooms).row(result) is none
   }
@@ -48,6 +58,10 @@ pub fn State.open_room(edit self, name: Name, key_hash: KeyHash, now: Moment) ->
   claim if succeeds {
     @rooms.row(result) is some(room) and has_joined(Room.new(), room, name, key_hash, now)
   }
+
+  var openings = @openings.get(source) else Openings {}
+  openings.add(now)
+  @openings.put(source, openings)
 
   if @rooms.size() >= max_rooms { fail Refusal.server_full }
   var code = names.new_code()
@@ -57,6 +71,10 @@ pub fn State.open_room(edit self, name: Name, key_hash: KeyHash, now: Moment) ->
   room.join(name, key_hash, now)
   @rooms.insert(code, room)
   code
+}
+
+spec fn State.opened_today(self, source: u64, now: Moment) -> List<Moment> {
+  (@openings.row(source) else Openings {}).in_last_day(now)
 }
 
 // Returns how much news there had been before the player came.
@@ -101,7 +119,7 @@ spec fn is_outcome(before: Room, after: Room?, player: Size, action: Action, now
   not is_last_to_go and has_acted(before, room, player, action, now)
 }
 
-pub fn State.expired_codes(self, now: Moment) -> List<Text> {
+fn State.expired_codes(self, now: Moment) -> List<Text> {
   claim every code: Text {
     result.has(code) == (@rooms.row(code)?.is_stale(now) == true)
   }
@@ -125,4 +143,28 @@ pub fn State.remove_expired_rooms(edit self, now: Moment) {
   }
 
   for code in @expired_codes(now) { @rooms.remove(code) }
+}
+
+fn State.lapsed_sources(self, now: Moment) -> List<u64> {
+  var sources = List<u64>()
+  for row in @openings.all() {
+    if row.value().have_lapsed(now) { sources.push(row.key()) }
+  }
+
+  sources
+}
+
+pub fn State.remove_lapsed_openings(edit self, now: Moment) {
+  for source in @lapsed_sources(now) { @openings.remove(source) }
+}
+
+test "each address has its own count, which is forgotten once all of it has lapsed" {
+  start = Moment.epoch()
+  var state = State {}
+  for _ in 0..50 { _ = state.open_room(1, "ann", [0; 32], start) }
+  expect state.open_room(1, "ann", [0; 32], start + 1h) fails :too_many_games
+  _ = state.open_room(2, "bo", [0; 32], start + 1h)
+
+  state.remove_lapsed_openings(start + 24h)
+  expect not state.openings.has(1) and state.openings.has(2)
 }

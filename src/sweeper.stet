@@ -1,4 +1,5 @@
-// Removes the rooms that nobody has used for a long time, so that the server doesn't fill up.
+// Removes the rooms that nobody has used for a long time, and the addresses that haven't opened one
+// lately, so that the server doesn't fill up.
 import tasks
 import server/rules
 import ./state { database }
@@ -10,6 +11,8 @@ pub fn run() {
 }
 
 fn sweep() {
-  if database.state().expired_codes(Clock.now()).is_empty() { return }
-  database.change(rules.no_caller(), (state, tx) => state.remove_expired_rooms(tx.now))
+  database.change(rules.no_caller(), (state, tx) => {
+    state.remove_expired_rooms(tx.now)
+    state.remove_lapsed_openings(tx.now)
+  })
 }
