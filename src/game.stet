@@ -402,6 +402,12 @@ pub fn Game.end_turn(edit self, player: Size) {
     }
   }
 
+  // The weather never touches goods that stay in the twilight.
+  claim every owner, caravan in @caravans {
+    place = (old @round + 1) % ring.size
+    caravan.sites[place].goods == (old @caravans)[owner].sites[place].goods
+  }
+
   // **Regrowth.** A stock fills up once a lap, three rounds after it was at the rear. Nothing else
   // about the land changes.
   claim @laps == old @laps

@@ -120,6 +120,9 @@ pub fn Session.has_news(self, state: State) -> Bool {
 
 // Returns the news, followed by the view if the player's turn has just begun.
 pub fn Session.take_news(edit self) -> List<Text> {
+  // A connection may lose its seat here, but never gets another.
+  claim @ticket == old @ticket or @ticket is none
+
   ticket = @ticket else return []
   @catch_up(database.state().room(ticket.code), ticket) catch _ {
     @ticket = none
