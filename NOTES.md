@@ -7,6 +7,18 @@
 - **A planet has two twilights.** Only dusk is taken to be livable. Dawn is when things thaw.
 - **Whose are abandoned goods?** "Your caravan finds it again" is taken to mean that they stay yours,
   and that only your own shelter affects them.
+- **Should a seat that nobody holds be removable?** If a connection drops just after `join`, the seat
+  stays and nobody has its key. The others have to skip it every round, or open another game.
+- **Should a turn's 5 minutes run while the server is down?** They do, so whoever reconnects first
+  can skip the player whose turn it is.
+- **Should `end` say which turn it's for?** Each of two players has two turns in a row, so an `end`
+  that's sent twice, or just after being skipped, ends the second one too.
+- **Should an expired game go at once?** It can be played until the next sweep. Those are hourly,
+  from an hour after the start, which lets players come back after a long outage. But a server that
+  never stays up for an hour removes nothing.
+- **Is the server open to strangers?** Nothing is encrypted. 200 addresses can take all 10,000 games
+  for 30 days. Wrong codes aren't limited either, and at 100,000 guesses a second, a stranger would
+  join one of 100 unstarted games in about a day.
 
 ## Rules that must always hold
 1. Workers act only inside the twilight.
@@ -31,8 +43,8 @@
 - Others may skip a turn after 5 minutes, or after 30 seconds if that player was skipped and hasn't
   acted since. A turn never ends by itself.
 - A retired player's turns pass, their goods still age, and their camps still score and can win.
-- A game is removed 30 days after its last move, or after one day if it's unstarted or finished, or
-  as soon as everyone has retired.
+- A game expires 30 days after its last move, or after one day if it's unstarted or finished, and the
+  next hourly sweep removes it. It's removed at once when everyone has retired.
 - The server holds 10,000 games, and one address may open 50 in any 24 hours. A refused `new` isn't
   counted, and a restart resets the count.
 - The server takes 4,096 connections for each GB of its memory, or fewer if it's short of file descriptors.
@@ -40,6 +52,6 @@
 - A refusal begins with `No:`. A reply that begins with `Trouble:` means that the change may have been saved.
 - A connection has one seat at a time, so `new`, `join` and `resume` leave the last one waiting. A
   seat may have several connections.
-- A connection is closed if its first line isn't a command, if a line is over 256 bytes, or after 10
-  minutes of silence (12 hours with a seat).
+- A connection is closed if its first line isn't a command, if a line is over 256 bytes or takes over
+  2 minutes to arrive, or after 10 minutes of silence (12 hours with a seat).
 - News isn't replayed on `resume`, and a client that's over 100 lines behind is told that it missed some.

@@ -77,7 +77,8 @@ for what it keeps.
 - Players start with nothing. A territory starts with 2 of each of its goods for each player and 2
   more, and grows back to that once a lap, in the dark.
 - After each round, every player's goods in every territory are aged. What's left at the rear is
-  frozen, thawed and baked, once each and in that order, before it comes back.
+  frozen, thawed and baked, once each and in that order, before it comes back. Goods that stay in the
+  twilight aren't changed.
 - Each of those gives exactly what the table of recipes says, and never more goods than it found.
   No piece is used twice, and no kind of good is an ingredient of two recipes.
 
@@ -88,13 +89,17 @@ The claims have their own copies of the recipes and prices, so changing one take
   that seat may take it. It's taken for that seat, and changes no other game.
 - An order changes the game by just its move. A turn ends only by its player's `end` or `retire`, or
   by a `skip` once its time is up, and the only other turns that pass are those of retired players.
-- Only a connection's own command acts in a game, with the ticket that the connection holds. That
-  only changes by `new`, `join` or `resume`, and `resume` gives the one for the key that was typed.
+- Only a connection's own command acts in a game, and only with the key that the connection holds. It
+  only gets a key by `new`, `join` or `resume`, and `resume` gives it the one that was typed.
+- A command makes at most one saved change. If it's refused, the store has accepted none.
 - Joining adds one seat to a game that hasn't started, and opening a game never replaces another.
-  The sweeper removes exactly the games that have expired.
+- A game is opened exactly when the server has room and fewer than 50 are counted against that
+  address from the last day, and it's then counted too.
+- A sweep removes exactly the games that have expired.
 - Whatever code saves a change, a started game keeps its players and keys, and changes only by one
   legal move or by going on to a later turn. A game with two or more players left is only removed once it
-  has expired. These two don't say whose key was given, or how the land ages between turns.
+  has expired. That alone wouldn't stop new code from acting for the wrong player, passing over
+  turns, changing goods on the ground as it did so, or removing a game with one player left.
 
 **The unseen land** (secrecy.stet). Take two games that differ only in the dark, and have the same
 ring, camps and founders.
@@ -110,13 +115,18 @@ nothing else about the land is only tested.
 - That the text is right: the view, the news, the pages, and the steps by which goods are said to
   have changed. So is which goods each terrain offers, and the shuffling of the ring.
 - That news reaches the right players, and only once the change is saved.
-- That a confirmed move survives a crash, a power failure or a race, and that a refused action saves
-  nothing. The store does both. It's only proved that an action waits for the store to accept it.
-- That the sweeper runs, and the limits on lines, silence and new games from one address.
+- That a confirmed move survives a crash, a power failure or a race, and that a change which fails is
+  undone. The store does both. It's only proved that an action waits for the store to accept it.
+- That the sweeper runs, that it keeps an address's count for the whole day, and that the rules are
+  given the true time.
+- The limits on lines and silence, and that clients who never read can't use up the server's memory.
+
+That the rules are given the right address is neither proved nor tested, since the tests use only one.
 
 ## What's checked at run time
 Indexes, sums and the ranges of numbers are checked wherever they aren't proved, as is that a room's
-ring has the terrain that an order names. If one fails, that connection ends and nothing is saved.
+ring has the terrain that an order names. If one fails, that connection ends, and a change that it
+was in the middle of isn't saved.
 
 ## The code
 - **game**, **sites**, **recipes**, **ring**, **buildings** and **goods** are the rules of play.
