@@ -118,10 +118,8 @@ nothing else about the land is only tested.
 - That a confirmed move survives a crash, a power failure or a race, and that a change which fails is
   undone. The store does both. It's only proved that an action waits for the store to accept it.
 - That the sweeper runs, that it keeps an address's count for the whole day, and that the rules are
-  given the true time.
+  given the true time and address.
 - The limits on lines and silence, and that clients who never read can't use up the server's memory.
-
-That the rules are given the right address is neither proved nor tested, since the tests use only one.
 
 ## What's checked at run time
 Indexes, sums and the ranges of numbers are checked wherever they aren't proved, as is that a room's

@@ -315,7 +315,7 @@ test "an address's games count for a day, even once they're gone, or until a res
 
 test "of ten players at one address who ask for its last two games at once, two get them" {
   with_server(() => {
-    for _ in 0..48 { _ = open_game("ann") }
+    expect send("ann", "new ann\n".repeat(48)).count("You are ann") == 48
     replies = simulate(only: [], () => tasks.map_index(10, i => send("p{i}", "new p{i}")))
     expect replies.count(reply => reply.contains("You are p")) == 2
     expect replies.count(reply => reply.contains("too many games today")) == 8

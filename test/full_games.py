@@ -20,8 +20,10 @@ def start_server():
 
 
 class Player:
-    async def connect(self, first_line):
-        self.reader, self.writer = await asyncio.open_connection("127.0.0.1", PORT)
+    async def connect(self, first_line, address="127.0.0.1"):
+        self.reader, self.writer = await asyncio.open_connection(
+            "127.0.0.1", PORT, local_addr=(address, 0)
+        )
         self.send(first_line)
         return self
 
@@ -70,6 +72,12 @@ async def main():
     server = start_server()
     try:
         games = await asyncio.gather(*(play_game() for _ in range(GAMES)))
+
+        # That address has had its games for the day, and another hasn't.
+        for address, wanted in [("127.0.0.1", "No: your address"), ("127.0.0.2", "You are eve")]:
+            latecomer = await Player().connect("new eve", address)
+            assert (await latecomer.wait_for("^(No:|You are).*"))[0].startswith(wanted)
+
         server.kill()
         server.wait()
 
