@@ -434,3 +434,40 @@ test "goods age while their owner is away, and through a power failure in every 
     expect news.contains("ann left 2 {good} in the open.") and news.contains("ann finds {found}.")
   })
 }
+
+// ## Ending a turn
+
+const not_moved_in_round_2 = "No: you haven't moved this turn. To pass, type `end 2`.\n"
+
+fn gather(connection: Str) {
+  good = good_at_rear(connection)
+  expect send(connection, "gather {good}").contains(" gathers 2 {good} ")
+}
+
+test "an `end` that's sent twice ends one turn, though its player has the next one too" {
+  with_server(() => {
+    _ = start_game(["ann", "bo"])
+    gather("ann")
+    _ = send("ann", "end")
+    gather("bo")
+    reply = send("bo", "end\nend")
+    expect reply.contains("--- Round 2 of 14: your turn") and reply.ends_with(not_moved_in_round_2)
+  })
+}
+
+test "an `end` that arrives just after a skip doesn't end the next turn, and isn't acting" {
+  with_server(() => {
+    _ = start_game(["ann", "bo"])
+    gather("ann")
+    _ = send("ann", "end")
+    gather("bo")
+    wait(5m)
+    expect send("ann", "skip").contains("ann stops waiting for bo.\n")
+    _ = receive("bo")
+
+    expect send("bo", "end") == not_moved_in_round_2
+    expect send("bo", "look").starts_with("--- Round 2 of 14: your turn, with 2 workers free ---")
+    wait(30s)
+    expect send("ann", "skip").starts_with("ann stops waiting for bo.\n")
+  })
+}
