@@ -92,6 +92,11 @@ pub fn Room.act(edit self, player: Size, action: Action, now: Moment) {
     identical(@game, old @game)
   }
 
+  // An `end` that has been accepted would be refused if it came again, however much later.
+  claim if succeeds and action is :end_turn {
+    every later: Moment { not @allows(player, action, later) }
+  }
+
   // The game is never left waiting for someone who has retired.
   claim if succeeds and old @game is not none and not (old self).is_stalled() { not @is_stalled() }
 
