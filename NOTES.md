@@ -11,8 +11,6 @@
   stays and nobody has its key. The others have to skip it every round, or open another game.
 - **Should a turn's 5 minutes run while the server is down?** They do, so whoever reconnects first
   can skip the player whose turn it is.
-- **Should `end` say which turn it's for?** Each of two players has two turns in a row, so an `end`
-  that's sent twice, or just after being skipped, ends the second one too.
 - **Should an expired game go at once?** It can be played until the next sweep. Those are hourly,
   from an hour after the start, which lets players come back after a long outage. But a server that
   never stays up for an hour removes nothing.
@@ -30,6 +28,7 @@
    that scores was paid for.
 6. Nobody sees what has happened to the land before the twilight comes back to it.
 7. A move that the server has confirmed is never lost, and one that it refused changes nothing.
+8. Sending the same `end` line twice in a row never ends two turns.
 
 ## Other rules
 - The ring's order is shuffled for each game. Everyone can see that order, and all that's in the twilight.
@@ -40,6 +39,9 @@
 - A new shelter replaces your old one there. Nothing that's replaced is refunded.
 - With no place, `gather` and `haul` use the rear if it has the goods, and otherwise the front. With
   no count, `haul` takes all that fits, and `leave` all that there is.
+- An `end` is refused for being out of turn, or in a game that's unstarted or over, before it's
+  refused for its round or for lack of a move. `skip` and `retire` need no move.
+- In a game that was saved before moves were tracked, the turn that was under way counts as having one.
 - Others may skip a turn after 5 minutes, or after 30 seconds if that player was skipped and hasn't
   acted since. A turn never ends by itself.
 - A retired player's turns pass, their goods still age, and their camps still score and can win.

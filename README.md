@@ -23,9 +23,14 @@ which goes dark next. In your turn you have two workers, and one more for each o
 | `haul [N] GOOD [from PLACE]` | Loads your wagon, which holds 6 goods and follows the dusk |
 | `leave [N] GOOD` | Unloads it, at the rear |
 | `build BUILDING at PLACE` | Builds a shelter or a camp, from your ground there and then your wagon |
-| `end` | Ends your turn |
+| `end` | Ends your turn, once you've made one of those four moves in it |
+| `end ROUND` | Ends it with or without a move, if that's the round that `look` shows |
 | `look`, `rules`, `recipes`, `buildings`, `help` | Show the land, the rules and the commands |
 | `skip`, `retire`, `quit` | End a slow player's turn, give up your seat, or just disconnect |
+
+You may have two turns in a row, and an `end` that's sent twice only ends the first. But a move
+doesn't say which turn it's for. One that arrives late is taken as a move in your next turn, if that
+has begun, and a plain `end` after it would then end that turn.
 
 What's on your ground at nightfall freezes, thaws and bakes out of sight, and is back six rounds later.
 
@@ -89,6 +94,8 @@ The claims have their own copies of the recipes and prices, so changing one take
   that seat may take it. It's taken for that seat, and changes no other game.
 - An order changes the game by just its move. A turn ends only by its player's `end` or `retire`, or
   by a `skip` once its time is up, and the only other turns that pass are those of retired players.
+- A plain `end` needs a move by its player in that turn, and `end ROUND` needs the current round. Once
+  either has been accepted, the same one would be refused if it came next.
 - Only a connection's own command acts in a game, and only with the key that the connection holds. It
   only gets a key by `new`, `join` or `resume`, and `resume` gives it the one that was typed.
 - A command makes at most one saved change. If it's refused, the store has accepted none.

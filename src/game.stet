@@ -16,6 +16,9 @@ pub type Laps = Int where 2 <= it <= 4
 
 pub type Count = Int where it >= 1
 
+// A round's number as players know it. `Game.round` counts from 0.
+pub type Round = Int where it >= 1
+
 // Goods can only be left at the rear. If they could be left at the front too, a wagon could ferry
 // any number forward, and nothing would ever have to be abandoned.
 pub type Move =
@@ -127,7 +130,7 @@ pub proof fn nobody_goes_twice(earlier: Game, later: Game) {
   claim earlier.current_player() != later.current_player()
 }
 
-fn Game.check_turn(self, player: Size) {
+pub fn Game.check_turn(self, player: Size) {
   if @is_over() { fail Refusal.game_over }
   if player != @current_player() { fail Refusal.not_your_turn }
 }

@@ -1,8 +1,8 @@
 // These tests run the real main on a simulated network, disk and clock.
 import tasks
 import server/scenarios {
-  checkpoint, count_writes_containing, move_clock, power_loss, send_sigterm, set_disk_fault, start,
-  stored_rows, wait, write_bytes,
+  checkpoint, count_writes_containing, kill, move_clock, power_loss, send_sigterm, set_disk_fault,
+  start, stored_rows, wait, write_bytes,
 }
 
 with scenarios
@@ -47,12 +47,16 @@ fn start_game(names: [Str]) -> List<Pass> {
   passes
 }
 
-// The ring is shuffled, so this reads from the view what the rear has to offer.
-fn good_at_rear(connection: Str) -> Text {
+// The ring is shuffled, so this reads from the view a good that the REAR or the FRONT has to offer,
+// and that place's name.
+fn offer(connection: Str, side: Str) -> (Text, Text) {
   view = send(connection, "look")
-  line = view.lines().first_where(line => line.starts_with("REAR")) else panic("no rear")
-  (line.words().get(4) else panic("no stock")).trim_suffix(",")
+  line = view.lines().first_where(line => line.starts_with(side)) else panic("no such side")
+  [_, place, _, _, good, ..] = line.words().list() else panic("no stock")
+  (good.trim_suffix(","), place)
 }
+
+fn good_at_rear(connection: Str) -> Text { offer(connection, "REAR").0 }
 
 test "a player is greeted, and opens a game that is saved" {
   with_server(() => {
@@ -152,6 +156,7 @@ test "players take turns, and each is shown the land when theirs begins" {
     ann = open_game("ann")
     _ = join_game(ann, "bo")
     expect send("bo", "end") == "No: the game hasn't started. Type `start` when all have come.\n"
+    expect send("bo", "end 2").starts_with("No: the game hasn't started.")
     expect send("bo", "start 5") == "No: a game lasts 2, 3 or 4 laps.\n"
     expect send("bo", "start")
       == "The caravans set out, for 21 rounds. Type `rules` to learn how to play.\nIt's ann's turn.\n"
@@ -159,9 +164,9 @@ test "players take turns, and each is shown the land when theirs begins" {
     expect send("cy", "join {ann.code} cy").ends_with("No: that game has started.\n")
 
     expect send("bo", "end") == "No: it isn't your turn.\n"
-    expect send("ann", "end") == "It's bo's turn.\n"
+    expect send("ann", "end 1") == "It's bo's turn.\n"
     expect receive("bo").contains("--- Round 1 of 21: your turn")
-    expect send("bo", "end").contains("--- Round 2 of 21: your turn")
+    expect send("bo", "end 1").contains("--- Round 2 of 21: your turn")
     expect receive("ann").starts_with("\nROUND 2. Night takes the ")
   })
 }
@@ -183,12 +188,12 @@ test "a slow player can be skipped after five minutes, and then sooner until the
     move_clock(10s)
     expect send("bo", "skip").starts_with("bo stops waiting for ann.\nIt's bo's turn.\n")
 
-    for _ in 0..2 { _ = send("bo", "end") }
+    for round in 1..=2 { _ = send("bo", "end {round}") }
     expect send("bo", "skip").starts_with("No: ")
     move_clock(30s)
     expect send("bo", "skip").starts_with("bo stops waiting for ann.\n")
 
-    for name in ["ann", "bo", "bo"] { _ = send(name, "end") }
+    for (name, round) in [("ann", 3), ("bo", 3), ("bo", 4)] { _ = send(name, "end {round}") }
     move_clock(30s)
     expect send("bo", "skip").starts_with("No: a turn may take 5 minutes")
   })
@@ -211,11 +216,12 @@ test "a retired player's turns pass, their key is void, and a deserted game is r
     expect receive("bo").starts_with("ann retires from the game.\nIt's bo's turn.\n")
     expect resume("ann", passes[0]).starts_with("No: that key doesn't fit")
     for round in 2..=14 {
-      expect send("bo", "end").contains("--- Round {round} of 14: your turn")
+      expect send("bo", "end {round - 1}").contains("--- Round {round} of 14: your turn")
     }
 
-    expect send("bo", "end").ends_with("ann and bo share the win.\n")
-    expect send("bo", each("end", "skip", "gather wood")) == "No: the game is over.\n"
+    expect send("bo", "end 14").ends_with("ann and bo share the win.\n")
+    expect send("bo", each("end", "end 14", "end 15", "skip", "gather wood"))
+      == "No: the game is over.\n"
 
     _ = send("bo", "retire")
     expect stored_rows("rooms").is_empty()
@@ -249,7 +255,7 @@ test "a key acts for its own seat, after the seats have moved up and its connect
     expect receive("cy") == ""
 
     _ = resume("bo", bo)
-    expect send("bo", "end") == "It's cy's turn.\n"
+    expect send("bo", "end 1") == "It's cy's turn.\n"
   })
 }
 
@@ -261,7 +267,10 @@ test "a refused action leaves all that's saved as it was, even that its player w
     _ = receive("ann")
     saved = stored_rows("rooms")
     expect send("ann", "end").starts_with("No: ")
-    for line in ["start", "skip", "gather glass", "haul wood", "leave wood", "build tent at lake"] {
+    for line in [
+      "start", "skip", "end", "end 2", "gather glass", "haul wood", "leave wood",
+      "build tent at lake",
+    ] {
       for name in ["ann", "bo"] { expect send(name, line).starts_with("No: ") }
     }
 
@@ -377,11 +386,11 @@ test "a move that can't be saved isn't announced" {
   with_server(() => {
     _ = start_game(["ann", "bo"])
     set_disk_fault(:full)
-    expect send("ann", "end") == "No: the server couldn't save that. Try again later.\n"
+    expect send("ann", "end 1") == "No: the server couldn't save that. Try again later.\n"
     expect receive("bo") == ""
 
     set_disk_fault(:ok)
-    expect send("ann", "end") == "It's bo's turn.\n"
+    expect send("ann", "end 1") == "It's bo's turn.\n"
   })
 }
 
@@ -389,7 +398,7 @@ test "a move whose sync fails is neither confirmed nor refused, and isn't announ
   with_server(() => {
     _ = start_game(["ann", "bo"])
     set_disk_fault(:error)
-    expect send("ann", "end").starts_with("Trouble: ")
+    expect send("ann", "end 1").starts_with("Trouble: ")
     expect not receive("bo").contains("bo's turn")
   })
 }
@@ -422,7 +431,7 @@ test "goods age while their owner is away, and through a power failure in every 
       power_loss()
       start([])
       expect not resume("bo {round}", passes[1]).contains("ann has") or round == 1
-      news = send("bo {round}", "end")
+      news = send("bo {round}", "end {round}")
     }
 
     found = match good[..] {
@@ -452,6 +461,22 @@ test "an `end` that's sent twice ends one turn, though its player has the next o
     gather("bo")
     reply = send("bo", "end\nend")
     expect reply.contains("--- Round 2 of 14: your turn") and reply.ends_with(not_moved_in_round_2)
+
+    for round in ["1", "3", "9".repeat(30)] {
+      expect send("bo", "end {round}") == "No: this is round 2.\n"
+    }
+
+    for line in ["end 0", "end now"] {
+      expect send("bo", line).starts_with("No: that isn't how the command goes.")
+    }
+
+    _ = receive("ann")
+    for line in ["end", "end 1", "end 2"] {
+      expect send("ann", line) == "No: it isn't your turn.\n"
+    }
+
+    expect send("bo", "end 2") == "It's ann's turn.\n"
+    expect receive("ann").contains("--- Round 2 of 14: your turn")
   })
 }
 
@@ -469,5 +494,41 @@ test "an `end` that arrives just after a skip doesn't end the next turn, and isn
     expect send("bo", "look").starts_with("--- Round 2 of 14: your turn, with 2 workers free ---")
     wait(30s)
     expect send("ann", "skip").starts_with("ann stops waiting for bo.\n")
+  })
+}
+
+test "a plain `end` needs a move that was accepted, which a restart doesn't forget" {
+  with_server(() => {
+    passes = start_game(["ann"])
+    expect send("ann", "gather glass").starts_with("No: ")
+    expect send("ann", "end") == "No: you haven't moved this turn. To pass, type `end 1`.\n"
+    (good, place) = offer("ann", "FRONT")
+    expect send("ann", "gather {good} at {place}").starts_with("ann gathers")
+    kill()
+    start([])
+    _ = resume("ann 2", passes[0])
+    expect send("ann 2", "end").starts_with("\nROUND 2. ")
+
+    kill()
+    start([])
+    _ = resume("ann 3", passes[0])
+    expect send("ann 3", "end") == not_moved_in_round_2
+    expect send("ann 3", "haul {good}").starts_with("ann hauls")
+    expect send("ann 3", "end").starts_with("\nROUND 3. ")
+    reply = send("ann 3", "end 3\nend 3")
+    expect reply.starts_with("\nROUND 4. ") and reply.ends_with("No: this is round 4.\n")
+  })
+}
+
+test "the same `end` on three connections at once ends one turn" {
+  with_server(() => {
+    passes = start_game(["ann"])
+    gather("ann")
+    for i in 0..3 { _ = resume("ann {i}", passes[0]) }
+
+    line = each("end", "end 1")
+    replies = simulate(only: [], () => tasks.map_index(3, i => send("ann {i}", line)))
+    expect replies.count(reply => reply.contains("No: ")) == 2
+    expect resume("ann again", passes[0]).contains("--- Round 2 of 14")
   })
 }

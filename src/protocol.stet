@@ -1,6 +1,6 @@
 // Parses a line into a command.
 import ./buildings { Building }
-import ./game { Count, Laps }
+import ./game { Count, Laps, Round }
 import ./goods { Good }
 import ./names { Name }
 import ./refusal { Refusal }
@@ -32,7 +32,7 @@ pub table Verb | arguments: Str          | purpose: Str {
   haul         | "[N] GOOD [from PLACE]" | "load goods from your ground into the wagon"
   leave        | "[N] GOOD"              | "unload goods from the wagon, at the rear"
   build        | "BUILDING at PLACE"     | "build from your ground there, and then your wagon"
-  end          | ""                      | "end your turn"
+  end          | "[ROUND]"               | "end your turn, giving the round if you haven't moved"
   skip         | ""                      | "end the turn of a player who has taken over 5 minutes"
   retire       | ""                      | "give up your seat for good, though your camps still score"
   rules        | ""                      | "show how to play"
@@ -60,7 +60,8 @@ pub fn parse(line: [u8]) -> Command {
       building = Building.named(name) else fail Refusal.no_such_building
       :act(:order(:build(building, parse_place(words[2..]) else fail Refusal.bad_arguments)))
     }
-    (:end, []) => :act(:end_turn)
+    (:end, []) => :act(:end_turn(none))
+    (:end, [round]) => :act(:end_turn(parse_round(round)))
     (:skip, []) => :act(:skip)
     (:retire, []) => :act(:retire)
     (:rules, []) => :rules
@@ -96,6 +97,12 @@ fn parse_good(word: Str) -> Good { Good.from_name(word) else fail Refusal.no_suc
 fn parse_count(word: Str) -> Count {
   number = word.parse_digits(10) else fail Refusal.bad_count
   Count.of(number) else fail Refusal.bad_count
+}
+
+// A number of any size is read, so that one that's too large is just the wrong round.
+fn parse_round(word: Str) -> Round {
+  number = word.bytes.parse_size_clamped() else fail Refusal.bad_arguments
+  Round.of(number) else fail Refusal.bad_arguments
 }
 
 fn parse_name(word: Str) -> Name { Name.of(word) else fail Refusal.bad_name }

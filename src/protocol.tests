@@ -3,7 +3,8 @@ test "each action is read as the one that was typed" {
     ("start", Action.start(3)),
     ("start 2", :start(2)),
     ("START 4", :start(4)),
-    ("end", :end_turn),
+    ("end", :end_turn(none)),
+    ("END 12", :end_turn(12)),
     ("skip", :skip),
     ("retire", :retire),
     ("gather clay", :order(:gather(:clay, none))),
@@ -23,6 +24,7 @@ test "an action with a word too many or too few is refused, and isn't guessed at
   expect parse(
     each("end now", "retire bo", "skip bo", "start 2 3", "build hut")
   ) fails :bad_arguments
+  expect parse(each("end 0", "end -1", "end +2", "end 2.0", "end 2 2")) fails :bad_arguments
   expect parse(each("start 1", "start 5", "start two")) fails :bad_laps
   expect parse("build castle at lake") fails :no_such_building
 }

@@ -1,33 +1,43 @@
 // Why a command was refused, in the words that the player sees.
+import ./game { Round }
 
-pub table Refusal  | message: Str {
-  unknown_command  | "that isn't a command. Type `help` for the list."
-  bad_arguments    | "that isn't how the command goes. Type `help` to see its form."
-  bad_name         | "a name is 1 to 12 letters or digits."
-  no_such_game     | "there's no game with that code."
-  no_such_seat     | "that key doesn't fit a seat at that game."
-  name_taken       | "someone in that game has that name."
-  game_full        | "that game has four players already."
-  bad_laps         | "a game lasts 2, 3 or 4 laps."
-  not_seated       | "you aren't in a game. Use `new`, `join` or `resume`."
-  not_started      | "the game hasn't started. Type `start` when all have come."
-  already_started  | "that game has started."
-  game_over        | "the game is over."
-  not_your_turn    | "it isn't your turn."
-  bad_count        | "a count is a whole number, from 1 up."
-  no_such_good     | "there's no such good."
-  no_such_place    | "there's no such territory."
-  outside_twilight | "workers can only act inside the twilight."
-  no_workers       | "you don't have enough free workers."
-  no_stock         | "there's none of that to gather there."
-  not_on_ground    | "you don't have that much on the ground there."
-  not_in_wagon     | "you don't have that much in your wagon."
-  wagon_full       | "your wagon hasn't room for that."
-  no_such_building | "there's no such building. Type `buildings` for the list."
-  already_built    | "you have that there already, or a better camp."
-  cannot_afford    | "your ground there and your wagon don't have the goods for that."
-  own_turn         | "it's your own turn. Type `end` to end it."
-  too_soon         | "a turn may take 5 minutes, or 30 seconds for a player who was just skipped."
-  too_many_games   | "your address has opened too many games today."
-  server_full      | "the server has no room for another game."
+pub table Refusal    | wording: Str {
+  unknown_command    | "that isn't a command. Type `help` for the list."
+  bad_arguments      | "that isn't how the command goes. Type `help` to see its form."
+  bad_name           | "a name is 1 to 12 letters or digits."
+  no_such_game       | "there's no game with that code."
+  no_such_seat       | "that key doesn't fit a seat at that game."
+  name_taken         | "someone in that game has that name."
+  game_full          | "that game has four players already."
+  bad_laps           | "a game lasts 2, 3 or 4 laps."
+  not_seated         | "you aren't in a game. Use `new`, `join` or `resume`."
+  not_started        | "the game hasn't started. Type `start` when all have come."
+  already_started    | "that game has started."
+  game_over          | "the game is over."
+  not_your_turn      | "it isn't your turn."
+  not_moved(Round)   | "you haven't moved this turn. To pass, type `end ROUND`."
+  wrong_round(Round) | "this is round ROUND."
+  bad_count          | "a count is a whole number, from 1 up."
+  no_such_good       | "there's no such good."
+  no_such_place      | "there's no such territory."
+  outside_twilight   | "workers can only act inside the twilight."
+  no_workers         | "you don't have enough free workers."
+  no_stock           | "there's none of that to gather there."
+  not_on_ground      | "you don't have that much on the ground there."
+  not_in_wagon       | "you don't have that much in your wagon."
+  wagon_full         | "your wagon hasn't room for that."
+  no_such_building   | "there's no such building. Type `buildings` for the list."
+  already_built      | "you have that there already, or a better camp."
+  cannot_afford      | "your ground there and your wagon don't have the goods for that."
+  own_turn           | "it's your own turn. Type `end` to end it."
+  too_soon           | "a turn may take 5 minutes, or 30 seconds for a player who was just skipped."
+  too_many_games     | "your address has opened too many games today."
+  server_full        | "the server has no room for another game."
+}
+
+pub fn Refusal.message(self) -> Text {
+  match self {
+    :not_moved(round) | :wrong_round(round) => @wording.replace("ROUND", "{round}")
+    else => @wording
+  }
 }

@@ -1,7 +1,7 @@
 // A room is one game, with the players who sit at it and the news that they're sent.
 import random
 import server/store
-import ./game { Game, Laps, max_players }
+import ./game { Game, Laps, Round, max_players }
 import ./names { Name }
 import ./narration
 import ./news { News }
@@ -24,7 +24,7 @@ type Presence = present | absent | retired
 data Seat { name: Name, key_hash: KeyHash, presence: Presence = :present }
 
 // What a seated player can ask of their room.
-pub type Action = start(Laps) | order(Order) | end_turn | skip | retire
+pub type Action = start(Laps) | order(Order) | end_turn(Round?) | skip | retire
 
 // A player's number in the game is their position in `seats`.
 pub type Room {
@@ -32,6 +32,8 @@ pub type Room {
   pub readonly game: Game? = none,
   pub readonly news: News = News.new(),
   turn_began: Moment = Moment.epoch(),
+  // Whether this turn has had a move. The default is for games that were saved without this.
+  has_moved: Bool = true,
   last_used: Moment = Moment.epoch(),
 }
 
@@ -93,8 +95,19 @@ pub fn Room.act(edit self, player: Size, action: Action, now: Moment) {
   }
 
   // An `end` that has been accepted would be refused if it came again, however much later.
-  claim if succeeds and action is :end_turn {
+  claim if succeeds and action is :end_turn(_) {
     every later: Moment { not @allows(player, action, later) }
+  }
+
+  // Only a player's own move makes a plain `end` from them acceptable, so one that's held up while
+  // the others play can't end their next turn either.
+  claim if succeeds {
+    every anyone: Size {
+      if @allows(anyone, :end_turn(none), now)
+          and not (old self).allows(anyone, :end_turn(none), now) {
+        anyone == player and action is :order(_)
+      }
+    }
   }
 
   // The game is never left waiting for someone who has retired.
@@ -105,7 +118,7 @@ pub fn Room.act(edit self, player: Size, action: Action, now: Moment) {
   match action {
     :start(laps) => @start(laps, now)
     :order(order) => @play(player, order)
-    :end_turn => @end_turn(player, now)
+    :end_turn(round) => @end_own_turn(player, round, now)
     :skip => @skip(player, now)
     :retire => @retire(player, now)
   }
@@ -119,7 +132,12 @@ fn Room.start(edit self, laps: Laps, now: Moment) {
   game = Game(@seats.size, laps, terrains)
   @news.add_all(narration.start(game) + narration.new_turn(game, @names()))
   @game = game
+  @begin_turn(now)
+}
+
+fn Room.begin_turn(edit self, now: Moment) {
   @turn_began = now
+  @has_moved = false
 }
 
 fn Room.play(edit self, player: Size, order: Order) {
@@ -127,6 +145,19 @@ fn Room.play(edit self, player: Size, order: Order) {
   move = order.to_move(game, player)
   game.play(player, move)
   @news.add(narration.move(game, @seats[player].name, move))
+  @has_moved = true
+}
+
+// A player may have two turns in a row. So that an `end` which is repeated or late can't end the
+// second, it has to name the round or follow a move.
+fn Room.end_own_turn(edit self, player: Size, round: Round?, now: Moment) {
+  game = @game else fail Refusal.not_started
+  game.check_turn(player)
+  current = game.round + 1
+  if round is none and not @has_moved { fail Refusal.not_moved(current) }
+  if round is some(named) and named != current { fail Refusal.wrong_round(current) }
+
+  @end_turn(player, now)
 }
 
 // Also ends the turns of any retired players who come next.
@@ -148,7 +179,7 @@ fn Room.end_turn(edit self, player: Size, now: Moment) {
   }
 
   @news.add_all(narration.new_turn(game, names))
-  @turn_began = now
+  @begin_turn(now)
 }
 
 fn Room.skip(edit self, player: Size, now: Moment) {
@@ -223,7 +254,8 @@ pub spec fn Room.allows(self, player: Size, action: Action, now: Moment) -> Bool
   match action {
     :start(_) => false
     :order(order) => order.outcome(game, player) is not none
-    :end_turn => has_turn(game, player)
+    :end_turn(none) => has_turn(game, player) and @has_moved
+    :end_turn(some(round)) => has_turn(game, player) and round - 1 == game.round
     :skip => {
       is_absent = @seats.get(game.current_player())?.presence == :absent
       not game.is_over()
@@ -254,13 +286,15 @@ pub spec fn has_acted(
 ) -> Bool {
   if after.last_used != now or not has_reseated(before, after, player, action) { return false }
 
-  (is_new_turn, is_same_turn) = (after.turn_began == now, after.turn_began == before.turn_began)
+  is_new_turn = after.turn_began == now and not after.has_moved
+  is_same_turn = after.turn_began == before.turn_began
+    and after.has_moved == (before.has_moved or action is :order(_))
   match (before.game, action) {
     (none, :start(laps)) =>
       after.game is some(game) and game.is_new(before.seats.size, laps) and is_new_turn
     (some(game), :order(order)) =>
       identical(after.game, order.outcome(game, player)) and is_same_turn
-    (some(game), :end_turn | :skip) =>
+    (some(game), :end_turn(_) | :skip) =>
       identical(after.game, passed_on(game, after.seats)) and is_new_turn
     (some(game), :retire) if has_turn(game, player) =>
       identical(after.game, passed_on(game, after.seats)) and is_new_turn

@@ -24,15 +24,16 @@ test "the last player left has one turn a round, however many have retired in a 
   for player in 1..4 { room.act(player, :retire, Moment.epoch()) }
   var turns = 0
   while not room.in_play().is_over() {
-    room.act(0, :end_turn, Moment.epoch())
     turns += 1
+    room.act(0, :end_turn(turns), Moment.epoch())
   }
 
   expect turns == 14
 }
 
 fn every_action() -> List<Action> {
-  var actions: List<Action> = [:start(2), :end_turn, :skip, :retire]
+  var actions: List<Action> = [:start(2), :end_turn(none), :skip, :retire]
+  for round in 1..=14 { actions.push(:end_turn(round)) }
   for good in Good.all {
     actions += [
       :order(:gather(good, none)),
@@ -60,7 +61,7 @@ fn every_action() -> List<Action> {
 // Returns the refusal, or else the news and then the player's view.
 fn told(before: Room, player: Size, action: Action) -> List<Text> {
   var room = before
-  room.act(player, action, Moment.epoch() + 1h) catch refusal { return [refusal.message] }
+  room.act(player, action, Moment.epoch() + 1h) catch refusal { return [refusal.message()] }
   news = room.news.since(before.news.count)
 
   // A new round does show one territory, and view.tests has what's then said of it.
@@ -88,7 +89,7 @@ test "whatever a player does, they're told the same as if the dark had been empt
       room.act(game.current_player(), :order(:gather(good, none)), Moment.epoch())
     }
 
-    room.act(game.current_player(), :end_turn, Moment.epoch())
+    room.act(game.current_player(), :end_turn(none), Moment.epoch())
   }
 }
 
@@ -97,11 +98,38 @@ test "each player's view has what they left in the dark" {
   goods = room.in_play().territories[0].terrain.goods
   for player, good in goods {
     room.act(player, :order(:gather(good, none)), Moment.epoch())
-    room.act(player, :end_turn, Moment.epoch())
+    room.act(player, :end_turn(none), Moment.epoch())
   }
 
   for player, good in goods {
     lines = view.look(room, player).filter(line => line.contains("you left"))
     expect lines.size == 1 and lines[0].ends_with("you left 2 {good.name}")
   }
+}
+
+test "each kind of move lets a plain `end` through, once, for any number of players" {
+  names: List<Name> = ["ann", "bo", "cy", "di"]
+  var room = Room.started(names[..each(1..=4)])
+  now = Moment.epoch()
+
+  // Ann carries stone into round 2, and has more on the ground at its rear.
+  room.game = Game(room.seats.size, 2, [:cliffs, :quarry, :forest, :grove, :marsh, :lake, :meadow])
+  for order in [Order.gather(:stone, :quarry), :gather(:stone, none), :haul(none, :stone, none)] {
+    room.act(0, :order(order), now)
+  }
+
+  while room.round_in_play(0) != 1 {
+    room.act(room.in_play().current_player(), :end_turn(room.in_play().round + 1), now)
+  }
+
+  expect room.act(0, :end_turn(none), now) fails :not_moved(2)
+  order = each(
+    Order.gather(:clay, none),
+    :haul(none, :stone, none),
+    :leave(none, :stone),
+    :build(:shelter(:kiln), :quarry),
+  )
+  room.act(0, :order(order), now)
+  room.act(0, :end_turn(none), now)
+  expect room.act(room.in_play().current_player(), :end_turn(none), now) fails :not_moved(_)
 }

@@ -70,7 +70,7 @@ fn respond(edit session: Session, line: [u8], is_first_line: Bool) -> Reply {
         lines: ["No: that isn't a command. Connect again, and begin with `help`."],
         is_last: true,
       }
-      Refusal(reason) => Reply { lines: ["No: {reason.message}"] }
+      Refusal(reason) => Reply { lines: ["No: {reason.message()}"] }
       error.Error(failure) => Reply { lines: [describe_trouble(failure)] }
     }
   }

@@ -49,7 +49,7 @@ class Player:
             self.send("leave wood", "leave straw", "leave adobe", "leave seed", "leave water")
             self.send(*(f"build {camp} at {rear[1]}" for camp in CAMPS))
             self.send(*(f"gather {good}" for good in ["wood", "seed", "water", "clay", "stone"]))
-            self.send("haul wood", "haul straw", "haul seed", "end")
+            self.send("haul wood", "haul straw", "haul seed", f"end {turns}")
         assert turns == 28, turns
         return await self.results()
 

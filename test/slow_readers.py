@@ -75,7 +75,7 @@ def play_in_a_crowd(lines):
     crowd = [slow_reader(resume + lines * (100_000 // len(lines))) for _ in range(CROWD)]
     for round in range(2, 12):
         time.sleep(0.1)
-        player.ask("end", f"Round {round} of")
+        player.ask(f"end {round - 1}", f"Round {round} of")
     for client in crowd:
         client.close()
 
@@ -86,7 +86,9 @@ with small_server():
 # These moves take no workers, so there's no end to the news that they make.
 endless_news = "".join(f"gather {good}\nhaul {good}\nleave {good}\nlook\n" for good in RAW_GOODS)
 
-for lines in [f"{verb}\n" for verb in verbs] + ["mistake\n", endless_news]:
+every_round = "".join(f"end {round}\n" for round in range(1, 29))
+
+for lines in [f"{verb}\n" for verb in verbs] + ["mistake\n", endless_news, every_round]:
     print("the crowd sends", lines.split()[:2], flush=True)
     with small_server():
         play_in_a_crowd(lines)
