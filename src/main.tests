@@ -2,7 +2,7 @@
 import tasks
 import server/scenarios {
   checkpoint, count_writes_containing, kill, move_clock, power_loss, send_sigterm, set_disk_fault,
-  start, stored_rows, wait, write_bytes,
+  start, stored_rows, wait, write_bytes, write_file,
 }
 
 with scenarios
@@ -530,5 +530,21 @@ test "the same `end` on three connections at once ends one turn" {
     replies = simulate(only: [], () => tasks.map_index(3, i => send("ann {i}", line)))
     expect replies.count(reply => reply.contains("No: ")) == 2
     expect resume("ann again", passes[0]).contains("--- Round 2 of 14")
+  })
+}
+
+// The build from before `end ROUND` saved this, just after ann's `end` in round 1 of a game with
+// bo.
+const old_data: [(Str, [u8])] = embed "../test/old_data/"
+
+test "an older build's game opens, and a plain `end` ends just the turn that was under way" {
+  scenarios.run(main, autostart: false, () => {
+    for (name, contents) in old_data { write_file("data/{name}", contents) }
+    start(["--listen", "127.0.0.1:8090"])
+
+    bo = Pass { code: "pt69nmb8", key: "6d5477fc32ed865c01f6ea952c829535" }
+    expect resume("bo", bo).contains("--- Round 1 of 14: your turn")
+    expect send("bo", "end").contains("--- Round 2 of 14: your turn")
+    expect send("bo", "end") == not_moved_in_round_2
   })
 }

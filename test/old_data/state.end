@@ -1,0 +1,2 @@
+
+2415178035 4865 8 2 2087
