@@ -1,8 +1,8 @@
 // These tests run the real main on a simulated network, disk and clock.
 import tasks
 import server/scenarios {
-  checkpoint, count_writes_containing, kill, move_clock, power_loss, send_sigterm, set_disk_fault,
-  start, stored_rows, wait, write_bytes, write_file,
+  Checkpoint, checkpoint, count_writes_containing, kill, move_clock, power_loss, send_sigterm,
+  set_disk_fault, start, stored_rows, wait, write_bytes, write_file,
 }
 
 with scenarios
@@ -546,5 +546,69 @@ test "an older build's game opens, and a plain `end` ends just the turn that was
     expect resume("bo", bo).contains("--- Round 1 of 14: your turn")
     expect send("bo", "end").contains("--- Round 2 of 14: your turn")
     expect send("bo", "end") == not_moved_in_round_2
+  })
+}
+
+// ## Outages
+
+fn wait_until(since: Checkpoint, elapsed: Duration) {
+  wait(elapsed - Duration.from_ms(checkpoint().at - since.at))
+}
+
+// Expects that a player can first be skipped this long after the checkpoint.
+fn expect_skip_after(connection: Str, since: Checkpoint, allowed: Duration) {
+  expect send(connection, "skip").starts_with("No: a turn may take 5 minutes")
+  wait_until(since, allowed - 1s)
+  expect send(connection, "skip").starts_with("No: a turn may take 5 minutes")
+  wait_until(since, allowed)
+  expect send(connection, "skip").starts_with("bo stops waiting for ann.\n")
+}
+
+// Stops the server for ten minutes, and returns when it started again.
+fn outage() -> Checkpoint {
+  if each(true, false) { send_sigterm() } else { kill() }
+  wait(10m)
+  start([])
+  checkpoint()
+}
+
+test "after an outage, a player has their whole 5 minutes" {
+  with_server(() => {
+    passes = start_game(["ann", "bo"])
+    wait(4m)
+    restart = outage()
+    _ = resume("bo again", passes[1])
+    expect_skip_after("bo again", restart, 5m)
+  })
+}
+
+test "after an outage, a player who was skipped has their whole 30 seconds" {
+  with_server(() => {
+    passes = start_game(["ann", "bo"])
+    wait(5m)
+    for line in ["skip", "end 1", "end 2"] { _ = send("bo", line) }
+    wait(4m)
+    restart = outage()
+    _ = resume("bo again", passes[1])
+    expect_skip_after("bo again", restart, 30s)
+  })
+}
+
+test "a clock that's only put right after the server has started doesn't shorten the wait" {
+  with_server(() => {
+    passes = start_game(["ann", "bo"])
+    restart = outage()
+    move_clock(1h)
+    _ = resume("bo again", passes[1])
+    expect_skip_after("bo again", restart, 5m)
+  })
+}
+
+test "a turn that begins an hour after the server's start has the usual 5 minutes" {
+  with_server(() => {
+    _ = join_game(open_game("ann"), "bo")
+    wait(1h, jumps: 5)
+    _ = send("bo", "start")
+    expect_skip_after("bo", checkpoint(), 5m)
   })
 }
