@@ -24,12 +24,14 @@ data Options is cli.Cli {
 }
 
 fn serve(address: net.Address) {
+  // The games have been loaded by now, so the time that took isn't counted as uptime.
+  started = Clock.monotonic()
   has_listened = listener.serve(
     address.host,
     address.port,
     talk.options,
     port => Console.line("listening on {address.line_with_port(port)}"),
-    connection => talk.handle_connection(edit connection),
+    connection => talk.handle_connection(edit connection, started),
     talk.send_goodbye,
     background: sweeper.run,
   )

@@ -84,13 +84,23 @@ pub fn Room.join(edit self, name: Name, key_hash: KeyHash, now: Moment) {
   @news.add("{name} joins. Players: {@names().join(", ")}.")
 }
 
-pub fn Room.act(edit self, player: Size, action: Action, now: Moment) {
+// `uptime` is how long it is since the server last started. It's measured on the steady clock,
+// since a machine that has just come up may yet put its date right.
+pub fn Room.act(edit self, player: Size, action: Action, now: Moment, uptime: Duration) {
   claim succeeds == (old self).allows(player, action, now)
   claim if succeeds { has_acted(old self, self, player, action, now) }
   claim if succeeds { @carries_on(old self) }
 
   // Whatever the others do, a player has the game to themselves for 30 seconds of each turn.
   claim if old @game is some(game) and not has_turn(game, player) and now - old @turn_began < 30s {
+    identical(@game, old @game)
+  }
+
+  // Nobody else can take a player's turn from them until the server has been up for their whole
+  // wait.
+  claim if old @game is some(game)
+      and not has_turn(game, player)
+      and uptime < (old self).wait_for_skip(game) {
     identical(@game, old @game)
   }
 
@@ -256,14 +266,15 @@ pub spec fn Room.allows(self, player: Size, action: Action, now: Moment) -> Bool
     :order(order) => order.outcome(game, player) is not none
     :end_turn(none) => has_turn(game, player) and @has_moved
     :end_turn(some(round)) => has_turn(game, player) and round - 1 == game.round
-    :skip => {
-      is_absent = @seats.get(game.current_player())?.presence == :absent
-      not game.is_over()
-        and not has_turn(game, player)
-        and now - @turn_began >= if is_absent { 30s } else { 5m }
-    }
+    :skip => not game.is_over()
+      and not has_turn(game, player)
+      and now - @turn_began >= @wait_for_skip(game)
     :retire => true
   }
+}
+
+spec fn Room.wait_for_skip(self, game: Game) -> Duration {
+  if @seats.get(game.current_player())?.presence == :absent { 30s } else { 5m }
 }
 
 spec fn has_turn(game: Game, player: Size) -> Bool {

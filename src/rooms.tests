@@ -4,10 +4,12 @@ import ./recipes { Shelter }
 import ./tickets
 import ./view
 
+const uptime = 1h
+
 fn Room.started(names: [Name]) -> Room {
   var room = Room.new()
   for name in names { room.join(name, tickets.hash_key(name), Moment.epoch()) }
-  room.act(0, :start(2), Moment.epoch())
+  room.act(0, :start(2), Moment.epoch(), uptime)
   room
 }
 
@@ -21,11 +23,11 @@ test "each ring has every terrain, in an order of its own" {
 
 test "the last player left has one turn a round, however many have retired in a row" {
   var room = Room.started(["ann", "bo", "cy", "di"])
-  for player in 1..4 { room.act(player, :retire, Moment.epoch()) }
+  for player in 1..4 { room.act(player, :retire, Moment.epoch(), uptime) }
   var turns = 0
   while not room.in_play().is_over() {
     turns += 1
-    room.act(0, :end_turn(turns), Moment.epoch())
+    room.act(0, :end_turn(turns), Moment.epoch(), uptime)
   }
 
   expect turns == 14
@@ -61,7 +63,7 @@ fn every_action() -> List<Action> {
 // Returns the refusal, or else the news and then the player's view.
 fn told(before: Room, player: Size, action: Action) -> List<Text> {
   var room = before
-  room.act(player, action, Moment.epoch() + 1h) catch refusal { return [refusal.message()] }
+  room.act(player, action, Moment.epoch() + 1h, uptime) catch refusal { return [refusal.message()] }
   news = room.news.since(before.news.count)
 
   // A new round does show one territory, and view.tests has what's then said of it.
@@ -86,10 +88,10 @@ test "whatever a player does, they're told the same as if the dark had been empt
     // Each player leaves some of everything, everywhere.
     game = room.in_play()
     for good in game.territories[ring.rear(game.round)].terrain.goods {
-      room.act(game.current_player(), :order(:gather(good, none)), Moment.epoch())
+      room.act(game.current_player(), :order(:gather(good, none)), Moment.epoch(), uptime)
     }
 
-    room.act(game.current_player(), :end_turn(none), Moment.epoch())
+    room.act(game.current_player(), :end_turn(none), Moment.epoch(), uptime)
   }
 }
 
@@ -97,8 +99,8 @@ test "each player's view has what they left in the dark" {
   var room = Room.started(["ann", "bo"])
   goods = room.in_play().territories[0].terrain.goods
   for player, good in goods {
-    room.act(player, :order(:gather(good, none)), Moment.epoch())
-    room.act(player, :end_turn(none), Moment.epoch())
+    room.act(player, :order(:gather(good, none)), Moment.epoch(), uptime)
+    room.act(player, :end_turn(none), Moment.epoch(), uptime)
   }
 
   for player, good in goods {
@@ -115,21 +117,21 @@ test "each kind of move lets a plain `end` through, once, for any number of play
   // Ann carries stone into round 2, and has more on the ground at its rear.
   room.game = Game(room.seats.size, 2, [:cliffs, :quarry, :forest, :grove, :marsh, :lake, :meadow])
   for order in [Order.gather(:stone, :quarry), :gather(:stone, none), :haul(none, :stone, none)] {
-    room.act(0, :order(order), now)
+    room.act(0, :order(order), now, uptime)
   }
 
   while room.round_in_play(0) != 1 {
-    room.act(room.in_play().current_player(), :end_turn(room.in_play().round + 1), now)
+    room.act(room.in_play().current_player(), :end_turn(room.in_play().round + 1), now, uptime)
   }
 
-  expect room.act(0, :end_turn(none), now) fails :not_moved(2)
+  expect room.act(0, :end_turn(none), now, uptime) fails :not_moved(2)
   order = each(
     Order.gather(:clay, none),
     :haul(none, :stone, none),
     :leave(none, :stone),
     :build(:shelter(:kiln), :quarry),
   )
-  room.act(0, :order(order), now)
-  room.act(0, :end_turn(none), now)
-  expect room.act(room.in_play().current_player(), :end_turn(none), now) fails :not_moved(_)
+  room.act(0, :order(order), now, uptime)
+  room.act(0, :end_turn(none), now, uptime)
+  expect room.act(room.in_play().current_player(), :end_turn(none), now, uptime) fails :not_moved(_)
 }

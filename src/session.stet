@@ -28,7 +28,7 @@ pub fn Session.is_seated(self) -> Bool { @ticket is not none }
 //
 // The store undoes a change that fails, and nothing else would be undone. So a command has no port
 // that could keep anything outside the store.
-pub fn Session.run(edit self, command: Command) -> List<Text>
+pub fn Session.run(edit self, command: Command, uptime: Duration) -> List<Text>
     uses saved_state.Store, Log, Random, tasks {
   // A command makes at most one change, so one that's refused has saved nothing.
   claim saved_state.Database.change.calls.size <= 1
@@ -36,8 +36,11 @@ pub fn Session.run(edit self, command: Command) -> List<Text>
     saved_state.Database.change never returned _ and self == old self
   }
 
-  // A room only gets the action that was asked for, with this connection's own ticket.
-  claim before State.act(_, ticket, action, _) { ticket == old @ticket and command == :act(action) }
+  // A room only gets the action that was asked for, with this connection's own ticket and the
+  // same uptime.
+  claim before State.act(_, ticket, action, _, given) {
+    ticket == old @ticket and command == :act(action) and given == uptime
+  }
 
   // An action is only confirmed once the store has saved a change.
   claim if succeeds and command is :act(_) { saved_state.Database.change returned _ }
@@ -64,7 +67,7 @@ pub fn Session.run(edit self, command: Command) -> List<Text>
     }
     :act(action) => {
       ticket = @ticket else fail Refusal.not_seated
-      database.change(rules.no_caller(), (state, tx) => state.act(ticket, action, tx.now))
+      database.change(rules.no_caller(), (state, tx) => state.act(ticket, action, tx.now, uptime))
       []
     }
   }

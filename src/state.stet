@@ -93,7 +93,7 @@ pub fn State.join_room(edit self, ticket: Ticket, name: Name, now: Moment) -> Si
   earlier_news
 }
 
-pub fn State.act(edit self, ticket: Ticket, action: Action, now: Moment) {
+pub fn State.act(edit self, ticket: Ticket, action: Action, now: Moment, uptime: Duration) {
   // It's accepted exactly when the key is that of a seat in that room, which may take the action.
   claim succeeds
     == ((old @rooms).row(ticket.code) is some(was)
@@ -108,7 +108,7 @@ pub fn State.act(edit self, ticket: Ticket, action: Action, now: Moment) {
   }
 
   edit room = @rooms.get_to_edit(ticket.code) else fail Refusal.no_such_game
-  room.act(room.player_with(ticket.key_hash), action, now)
+  room.act(room.player_with(ticket.key_hash), action, now, uptime)
   if room.is_deserted() { @rooms.remove(ticket.code) }
 }
 

@@ -24,7 +24,7 @@ pub const options: listener.Options = listener.Options {
 
 data Reply { lines: List<Text>, is_last: Bool = false }
 
-pub fn handle_connection(edit connection: listener.Connection) {
+pub fn handle_connection(edit connection: listener.Connection, server_started: MonotonicTime) {
   connection.send("{manual.greeting}\n")
   var session = Session(connection.source()), is_first_line = true
   loop {
@@ -32,7 +32,7 @@ pub fn handle_connection(edit connection: listener.Connection) {
     line = read_line_or_news(edit connection, session) else continue
     if line.trim().is_empty() { continue }
 
-    reply = respond(edit session, line, is_first_line)
+    reply = respond(edit session, line, is_first_line, Clock.monotonic() - server_started)
     send_lines(edit connection, reply.lines)
     if reply.is_last { return }
     is_first_line = false
@@ -58,10 +58,10 @@ fn read_line_or_news(edit connection: listener.Connection, session: Session) -> 
   connection.read_line_or(max_line_size, news.key, () => news.is_due())
 }
 
-fn respond(edit session: Session, line: [u8], is_first_line: Bool) -> Reply {
+fn respond(edit session: Session, line: [u8], is_first_line: Bool, uptime: Duration) -> Reply {
   {
     command = protocol.parse(line)
-    Reply { lines: session.run(command), is_last: command is :quit }
+    Reply { lines: session.run(command, uptime), is_last: command is :quit }
   } catch e {
     match e {
       // A player may mistype, but a client that opens with something else may be speaking another

@@ -1,9 +1,11 @@
 import ./protocol
 import ./tickets
 
+const uptime = 1h
+
 fn Room.obey(edit self, line: Str) {
   :act(action) = protocol.parse(line) else panic("that isn't an action")
-  @act(0, action, Moment.epoch())
+  @act(0, action, Moment.epoch(), uptime)
 }
 
 fn Room.pass(edit self) { @obey("end {(@game else panic("no game")).round + 1}") }
