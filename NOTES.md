@@ -9,8 +9,6 @@
   and that only your own shelter affects them.
 - **Should a seat that nobody holds be removable?** If a connection drops just after `join`, the seat
   stays and nobody has its key. The others have to skip it every round, or open another game.
-- **Should a turn's 5 minutes run while the server is down?** They do, so whoever reconnects first
-  can skip the player whose turn it is.
 - **Should an expired game go at once?** It can be played until the next sweep. Those are hourly,
   from an hour after the start, which lets players come back after a long outage. But a server that
   never stays up for an hour removes nothing.
@@ -29,6 +27,7 @@
 6. Nobody sees what has happened to the land before the twilight comes back to it.
 7. A move that the server has confirmed is never lost, and one that it refused changes nothing.
 8. Sending the same `end` line twice in a row never ends two turns.
+9. Nobody can be skipped until the server has been up for their whole wait.
 
 ## Other rules
 - The ring's order is shuffled for each game. Everyone can see that order, and all that's in the twilight.
@@ -43,7 +42,9 @@
   refused for its round or for lack of a move. `skip` and `retire` need no move.
 - In a game that was saved before moves were tracked, the turn that was under way counts as having one.
 - Others may skip a turn after 5 minutes, or after 30 seconds if that player was skipped and hasn't
-  acted since. A turn never ends by itself.
+  acted since. That counts from the later of the turn's beginning and the server's last start, and
+  putting the machine's clock forward doesn't add to how long the server has been up. A turn never
+  ends by itself.
 - A retired player's turns pass, their goods still age, and their camps still score and can win.
 - A game expires 30 days after its last move, or after one day if it's unstarted or finished, and the
   next hourly sweep removes it. It's removed at once when everyone has retired.

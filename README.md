@@ -94,6 +94,8 @@ The claims have their own copies of the recipes and prices, so changing one take
   that seat may take it. It's taken for that seat, and changes no other game.
 - An order changes the game by just its move. A turn ends only by its player's `end` or `retire`, or
   by a `skip` once its time is up, and the only other turns that pass are those of retired players.
+- Nobody can be skipped until their turn has lasted their whole wait, which is 5 minutes or 30
+  seconds, and the server has been up for that long too.
 - A plain `end` needs a move by its player in that turn, and `end ROUND` needs the current round. Once
   either has been accepted, the same one would be refused if it came next.
 - Only a connection's own command acts in a game, and only with the key that the connection holds. It
@@ -125,7 +127,7 @@ nothing else about the land is only tested.
 - That a confirmed move survives a crash, a power failure or a race, and that a change which fails is
   undone. The store does both. It's only proved that an action waits for the store to accept it.
 - That the sweeper runs, that it keeps an address's count for the whole day, and that the rules are
-  given the true time and address.
+  given the true time, uptime and address.
 - The limits on lines and silence, and that clients who never read can't use up the server's memory.
 
 ## What's checked at run time

@@ -183,18 +183,18 @@ test "a slow player can be skipped after five minutes, and then sooner until the
   with_server(() => {
     _ = start_game(["ann", "bo"])
     expect send("ann", "skip") == "No: it's your own turn. Type `end` to end it.\n"
-    move_clock(290s)
+    wait(290s)
     expect send("bo", "skip").starts_with("No: a turn may take 5 minutes")
-    move_clock(10s)
+    wait(10s)
     expect send("bo", "skip").starts_with("bo stops waiting for ann.\nIt's bo's turn.\n")
 
     for round in 1..=2 { _ = send("bo", "end {round}") }
     expect send("bo", "skip").starts_with("No: ")
-    move_clock(30s)
+    wait(30s)
     expect send("bo", "skip").starts_with("bo stops waiting for ann.\n")
 
     for (name, round) in [("ann", 3), ("bo", 3), ("bo", 4)] { _ = send(name, "end {round}") }
-    move_clock(30s)
+    wait(30s)
     expect send("bo", "skip").starts_with("No: a turn may take 5 minutes")
   })
 }
@@ -202,7 +202,7 @@ test "a slow player can be skipped after five minutes, and then sooner until the
 test "when players skip at once, only the slow one loses a turn" {
   with_server(() => {
     _ = start_game(["ann", "bo", "cy", "di"])
-    move_clock(5m)
+    wait(5m)
     _ = simulate(only: [], () => tasks.map(["bo", "cy", "di"], name => send(name, "skip")))
     heard = receive("ann")
     expect heard.count("stops waiting") == 1 and heard.ends_with("It's bo's turn.\n")
@@ -262,7 +262,7 @@ test "a key acts for its own seat, after the seats have moved up and its connect
 test "a refused action leaves all that's saved as it was, even that its player was skipped" {
   with_server(() => {
     _ = start_game(["ann", "bo"])
-    move_clock(5m)
+    wait(5m)
     _ = send("bo", "skip")
     _ = receive("ann")
     saved = stored_rows("rooms")
@@ -551,16 +551,16 @@ test "an older build's game opens, and a plain `end` ends just the turn that was
 
 // ## Outages
 
-fn wait_until(since: Checkpoint, elapsed: Duration) {
-  wait(elapsed - Duration.from_ms(checkpoint().at - since.at))
+fn wait_until(from: Checkpoint, elapsed: Duration) {
+  wait(elapsed - Duration.from_ms(checkpoint().since - from.since))
 }
 
 // Expects that a player can first be skipped this long after the checkpoint.
-fn expect_skip_after(connection: Str, since: Checkpoint, allowed: Duration) {
+fn expect_skip_after(connection: Str, from: Checkpoint, allowed: Duration) {
   expect send(connection, "skip").starts_with("No: a turn may take 5 minutes")
-  wait_until(since, allowed - 1s)
+  wait_until(from, allowed - 1s)
   expect send(connection, "skip").starts_with("No: a turn may take 5 minutes")
-  wait_until(since, allowed)
+  wait_until(from, allowed)
   expect send(connection, "skip").starts_with("bo stops waiting for ann.\n")
 }
 

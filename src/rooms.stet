@@ -10,8 +10,8 @@ import ./refusal { Refusal }
 import ./ring { Terrain }
 import ./tickets { KeyHash }
 
-// How long a turn lasts before the others may skip it. It's shorter for a player who seems to have
-// gone, so that the rest can still finish.
+// How long a turn lasts before the others may skip it, counting from the server's start if that's
+// later. It's shorter for a player who seems to have gone, so that the rest can still finish.
 const turn_time = 5m
 const absent_turn_time = 30s
 
@@ -87,7 +87,7 @@ pub fn Room.join(edit self, name: Name, key_hash: KeyHash, now: Moment) {
 // `uptime` is how long it is since the server last started. It's measured on the steady clock,
 // since a machine that has just come up may yet put its date right.
 pub fn Room.act(edit self, player: Size, action: Action, now: Moment, uptime: Duration) {
-  claim succeeds == (old self).allows(player, action, now)
+  claim succeeds == (old self).allows(player, action, now, uptime)
   claim if succeeds { has_acted(old self, self, player, action, now) }
   claim if succeeds { @carries_on(old self) }
 
@@ -106,15 +106,15 @@ pub fn Room.act(edit self, player: Size, action: Action, now: Moment, uptime: Du
 
   // An `end` that has been accepted would be refused if it came again, however much later.
   claim if succeeds and action is :end_turn(_) {
-    every later: Moment { not @allows(player, action, later) }
+    every later: Moment, later_uptime: Duration { not @allows(player, action, later, later_uptime) }
   }
 
   // Only a player's own move makes a plain `end` from them acceptable, so one that's held up while
   // the others play can't end their next turn either.
   claim if succeeds {
     every anyone: Size {
-      if @allows(anyone, :end_turn(none), now)
-          and not (old self).allows(anyone, :end_turn(none), now) {
+      if @allows(anyone, :end_turn(none), now, uptime)
+          and not (old self).allows(anyone, :end_turn(none), now, uptime) {
         anyone == player and action is :order(_)
       }
     }
@@ -129,7 +129,7 @@ pub fn Room.act(edit self, player: Size, action: Action, now: Moment, uptime: Du
     :start(laps) => @start(laps, now)
     :order(order) => @play(player, order)
     :end_turn(round) => @end_own_turn(player, round, now)
-    :skip => @skip(player, now)
+    :skip => @skip(player, now, uptime)
     :retire => @retire(player, now)
   }
 }
@@ -192,13 +192,13 @@ fn Room.end_turn(edit self, player: Size, now: Moment) {
   @begin_turn(now)
 }
 
-fn Room.skip(edit self, player: Size, now: Moment) {
+fn Room.skip(edit self, player: Size, now: Moment, uptime: Duration) {
   game = @game else fail Refusal.not_started
   if game.is_over() { fail Refusal.game_over }
   late = game.current_player()
   if late == player { fail Refusal.own_turn }
   allowed = if @seats[late].presence is :absent { absent_turn_time } else { turn_time }
-  if now - @turn_began < allowed { fail Refusal.too_soon }
+  if min(now - @turn_began, uptime) < allowed { fail Refusal.too_soon }
 
   @seats[late].presence = :absent
   @news.add("{@seats[player].name} stops waiting for {@seats[late].name}.")
@@ -259,7 +259,7 @@ pub spec fn Room.is_alone(self, player: Size) -> Bool {
   every other, seat in @seats { other == player or seat.presence is :retired }
 }
 
-pub spec fn Room.allows(self, player: Size, action: Action, now: Moment) -> Bool {
+pub spec fn Room.allows(self, player: Size, action: Action, now: Moment, uptime: Duration) -> Bool {
   game = @game else return action is :start(_) | :retire
   match action {
     :start(_) => false
@@ -269,6 +269,7 @@ pub spec fn Room.allows(self, player: Size, action: Action, now: Moment) -> Bool
     :skip => not game.is_over()
       and not has_turn(game, player)
       and now - @turn_began >= @wait_for_skip(game)
+      and uptime >= @wait_for_skip(game)
     :retire => true
   }
 }

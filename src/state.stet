@@ -98,7 +98,7 @@ pub fn State.act(edit self, ticket: Ticket, action: Action, now: Moment, uptime:
   claim succeeds
     == ((old @rooms).row(ticket.code) is some(was)
       and was.player_with(ticket.key_hash) returns player
-      and was.allows(player, action, now))
+      and was.allows(player, action, now, uptime))
 
   // The action is taken for that seat, and no other room changes.
   claim @rooms.differs_only_at(old @rooms, ticket.code)
