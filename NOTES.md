@@ -7,8 +7,6 @@
 - **A planet has two twilights.** Only dusk is taken to be livable. Dawn is when things thaw.
 - **Whose are abandoned goods?** "Your caravan finds it again" is taken to mean that they stay yours,
   and that only your own shelter affects them.
-- **Should a seat that nobody holds be removable?** If a connection drops just after `join`, the seat
-  stays and nobody has its key. The others have to skip it every round, or open another game.
 - **Should an expired game go at once?** It can be played until the next sweep. Those are hourly,
   from an hour after the start, which lets players come back after a long outage. But a server that
   never stays up for an hour removes nothing.
@@ -28,6 +26,7 @@
 7. A move that the server has confirmed is never lost, and one that it refused changes nothing.
 8. Sending the same `end` line twice in a row never ends two turns.
 9. Nobody can be skipped until the server has been up for their whole wait.
+10. Nobody loses a seat in a started game except by retiring, for as long as that game is kept.
 
 ## Other rules
 - The ring's order is shuffled for each game. Everyone can see that order, and all that's in the twilight.
@@ -57,4 +56,6 @@
   seat may have several connections.
 - A connection is closed if its first line isn't a command, if a line is over 256 bytes or takes over
   2 minutes to arrive, or after 10 minutes of silence (12 hours with a seat).
+- A removed player's connections are told only that they no longer have a seat. They stay open, and
+  the player may `join` again, as the last in the list and with a new key.
 - News isn't replayed on `resume`, and a client that's over 100 lines behind is told that it missed some.

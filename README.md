@@ -12,6 +12,10 @@ the others type `join CODE NAME`, and anyone types `start`. Games are saved in t
 the `resume` line that you're given brings you back to your seat. Nothing is encrypted, so anyone
 who can read your traffic can take that seat.
 
+If someone's connection drops before they've seen that line, nobody holds their seat. Until the game
+starts, the first player in the list can free any other seat with `remove NAME`. That's whoever
+opened the game, until they retire. The removed seat's key never works again.
+
 ## How to play
 Dusk moves around a ring of seven territories, one each round, for three laps (`start 2` and
 `start 4` change that). Two are in the twilight: the **front**, fresh from the day, and the **rear**,
@@ -102,6 +106,9 @@ The claims have their own copies of the recipes and prices, so changing one take
   only gets a key by `new`, `join` or `resume`, and `resume` gives it the one that was typed.
 - A command makes at most one saved change. If it's refused, the store has accepted none.
 - Joining adds one seat to a game that hasn't started, and opening a game never replaces another.
+- Only the first player can remove a seat, only before the start, and never their own. Just the seat
+  with that name goes, and the others keep their order and their keys.
+- Once a game has started, no action takes a seat from its key, except that player's own `retire`.
 - A game is opened exactly when the server has room and fewer than 50 are counted against that
   address from the last day, and it's then counted too.
 - A sweep removes exactly the games that have expired.
@@ -121,6 +128,7 @@ nothing else about the land is only tested.
 
 ## What's only tested
 - Reading a line as a command, and that `new` and `join` hand out a key that fits the new seat.
+- That a removed seat's key is refused from then on, and that its connections are told and hear no more.
 - That the text is right: the view, the news, the pages, and the steps by which goods are said to
   have changed. So is which goods each terrain offers, and the shuffling of the ring.
 - That news reaches the right players, and only once the change is saved.

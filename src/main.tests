@@ -37,11 +37,18 @@ fn resume(connection: Str, pass: Pass) -> Text {
   send(connection, "resume {pass.code} {pass.key}")
 }
 
-// Starts a game of two laps, in which the first name goes first.
-fn start_game(names: [Str]) -> List<Pass> {
+// Returns the passes of a game that hasn't started.
+fn seat_players(names: [Str]) -> List<Pass> {
   var passes: List<Pass> = [open_game(names[0])]
   for name in names[1..] { passes.push(join_game(passes[0], name)) }
 
+  for name in names { _ = receive(name) }
+  passes
+}
+
+// Starts a game of two laps, in which the first name goes first.
+fn start_game(names: [Str]) -> List<Pass> {
+  passes = seat_players(names)
   _ = send(names[0], "start 2")
   for name in names { _ = receive(name) }
   passes
@@ -173,6 +180,8 @@ test "players take turns, and each is shown the land when theirs begins" {
 
 test "the pages can be read without a seat" {
   with_server(() => {
+    help = send("reader", "help")
+    expect help.contains("\nend [ROUND] ") and help.contains("\nremove NAME ")
     expect send("reader", "rules").contains("Your wagon holds 6 goods")
     expect send("reader", "recipes").contains("seed + water")
     expect send("reader", "buildings").contains("  hut          1 worker   2 straw, 2 adobe  ")
@@ -610,5 +619,77 @@ test "a turn that begins an hour after the server's start has the usual 5 minute
     wait(1h, jumps: 5)
     _ = send("bo", "start")
     expect_skip_after("bo", checkpoint(), 5m)
+  })
+}
+
+// ## Removing a seat
+
+const unseated = "You no longer have a seat at that game.\n"
+
+test "a removed seat's name and place are free again, and its key and connections are cut off" {
+  with_server(() => {
+    passes = seat_players(["ann", "bo", "cy", "di"])
+    _ = resume("bo's phone", passes[1])
+    news = "ann removes bo. Players: ann, cy, di.\n"
+    expect send("ann", "remove BO") == news
+    for name in ["cy", "di"] { expect receive(name) == news }
+    for name in ["bo", "bo's phone"] { expect receive(name) == unseated }
+
+    new_bo = pass_in(send("newcomer", "join {passes[0].code} bo"))
+    expect receive("ann") == "bo joins. Players: ann, cy, di, bo.\n"
+    for name in ["bo", "bo's phone"] {
+      expect receive(name) == ""
+      expect send(name, "start").starts_with("No: you aren't in a game.")
+    }
+
+    expect resume("bo", passes[1]) == "No: that key doesn't fit a seat at that game.\n"
+    power_loss()
+    start([])
+    expect resume("old bo", passes[1]) == "No: that key doesn't fit a seat at that game.\n"
+    expect resume("new bo", new_bo).starts_with("Welcome back, bo.\n")
+
+    _ = send("new bo", "start")
+    for (name, pass) in [("ann", passes[0]), ("cy", passes[2]), ("di", passes[3]), ("bo", new_bo)] {
+      expect resume("{name} again", pass).contains("--- Round 1 of 21: your turn")
+      _ = send("{name} again", "end 1")
+    }
+
+    expect receive("old bo") == ""
+  })
+}
+
+test "only the first player can remove a seat, which has to be another's, and before the start" {
+  with_server(() => {
+    passes = seat_players(["ann", "bo", "cy"])
+    saved = stored_rows("rooms")
+    expect send("bo", "remove cy") == "No: only the first player in the list may remove another.\n"
+    expect send("ann", "remove ann").starts_with("No: you can't remove yourself.")
+    expect send("ann", "remove zed") == "No: nobody in this game has that name.\n"
+    expect send("ann", "remove").starts_with("No: that isn't how the command goes.")
+    expect stored_rows("rooms") == saved
+
+    _ = send("ann", "retire")
+    _ = receive("bo")
+    expect send("bo", "remove cy") == "bo removes cy. Players: bo.\n"
+    _ = join_game(passes[0], "di")
+    _ = send("bo", "start")
+    expect send("bo", "remove di") == "No: that game has started.\n"
+  })
+}
+
+test "a player who starts the game as they're being removed either plays in it or doesn't start it" {
+  with_server(() => {
+    passes = seat_players(["ann", "bo"])
+    lines = [("ann", "remove bo"), ("bo", "start")]
+    replies = simulate(only: [], () => tasks.map(lines, ((name, line)) => send(name, line)))
+
+    view = resume("ann again", passes[0])
+    if replies[0].contains("ann removes bo.") {
+      expect view.contains("Players: ann. ") and not replies[1].contains("The caravans set out")
+      expect (replies[1] + receive("bo")).contains(unseated)
+    } else {
+      expect replies[0].contains("No: that game has started.") and view.contains("\nbo: 0 points")
+      expect resume("bo again", passes[1]).starts_with("Welcome back, bo.")
+    }
   })
 }

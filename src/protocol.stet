@@ -26,6 +26,7 @@ pub table Verb | arguments: Str          | purpose: Str {
   new          | "NAME"                  | "open a game, and get a code for others to join it by"
   join         | "CODE NAME"             | "join a game that hasn't started"
   resume       | "CODE KEY"              | "come back to your seat"
+  remove       | "NAME"                  | "free a seat before the start, if you're the first player"
   start        | "[LAPS]"                | "start the game, for 2 to 4 laps (3 by default)"
   look         | ""                      | "show the twilight, and what you left in the dark"
   gather       | "GOOD [at PLACE]"       | "send a worker to put 2 goods on your ground there"
@@ -51,6 +52,7 @@ pub fn parse(line: [u8]) -> Command {
     (:new, [name]) => :new(parse_name(name))
     (:join, [code, name]) => :join(code, parse_name(name))
     (:resume, [code, key]) => :resume(code, key)
+    (:remove, [name]) => :act(:remove(parse_name(name)))
     (:start, []) => :act(:start(default_laps))
     (:start, [laps]) => :act(:start(parse_laps(laps)))
     (:look, []) => :look

@@ -1,6 +1,7 @@
 test "each action is read as the one that was typed" {
   for (line, action) in [
-    ("start", Action.start(3)),
+    ("remove Bo", Action.remove("bo")),
+    ("start", :start(3)),
     ("start 2", :start(2)),
     ("START 4", :start(4)),
     ("end", :end_turn(none)),
@@ -22,7 +23,7 @@ test "each action is read as the one that was typed" {
 
 test "an action with a word too many or too few is refused, and isn't guessed at" {
   expect parse(
-    each("end now", "retire bo", "skip bo", "start 2 3", "build hut")
+    each("end now", "retire bo", "skip bo", "remove", "remove bo cy", "start 2 3", "build hut")
   ) fails :bad_arguments
   expect parse(each("end 0", "end -1", "end +2", "end 2.0", "end 2 2")) fails :bad_arguments
   expect parse(each("start 1", "start 5", "start two")) fails :bad_laps

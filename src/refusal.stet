@@ -9,6 +9,9 @@ pub table Refusal    | wording: Str {
   no_such_seat       | "that key doesn't fit a seat at that game."
   name_taken         | "someone in that game has that name."
   game_full          | "that game has four players already."
+  not_host           | "only the first player in the list may remove another."
+  own_seat           | "you can't remove yourself. Type `retire` to give up your seat."
+  no_such_player     | "nobody in this game has that name."
   bad_laps           | "a game lasts 2, 3 or 4 laps."
   not_seated         | "you aren't in a game. Use `new`, `join` or `resume`."
   not_started        | "the game hasn't started. Type `start` when all have come."

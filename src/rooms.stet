@@ -24,7 +24,7 @@ type Presence = present | absent | retired
 data Seat { name: Name, key_hash: KeyHash, presence: Presence = :present }
 
 // What a seated player can ask of their room.
-pub type Action = start(Laps) | order(Order) | end_turn(Round?) | skip | retire
+pub type Action = remove(Name) | start(Laps) | order(Order) | end_turn(Round?) | skip | retire
 
 // A player's number in the game is their position in `seats`.
 pub type Room {
@@ -120,18 +120,38 @@ pub fn Room.act(edit self, player: Size, action: Action, now: Moment, uptime: Du
     }
   }
 
+  // Once the game has started, a key goes on fitting its seat unless its own player retires.
+  claim if old @game is not none {
+    every anyone: Size, key_hash: KeyHash {
+      if (old self).is_key_of(anyone, key_hash) and not @is_key_of(anyone, key_hash) {
+        anyone == player and action is :retire
+      }
+    }
+  }
+
   // The game is never left waiting for someone who has retired.
   claim if succeeds and old @game is not none and not (old self).is_stalled() { not @is_stalled() }
 
   @last_used = now
   @seats[player].presence = :present
   match action {
+    :remove(name) => @remove(player, name)
     :start(laps) => @start(laps, now)
     :order(order) => @play(player, order)
     :end_turn(round) => @end_own_turn(player, round, now)
     :skip => @skip(player, now, uptime)
     :retire => @retire(player, now)
   }
+}
+
+fn Room.remove(edit self, player: Size, name: Name) {
+  if @game is not none { fail Refusal.already_started }
+  if player != 0 { fail Refusal.not_host }
+  removed = @seats.find_where(seat => seat.name == name) else fail Refusal.no_such_player
+  if removed == player { fail Refusal.own_seat }
+
+  _ = @seats.remove(removed)
+  @news.add("{@seats[player].name} removes {name}. Players: {@names().join(", ")}.")
 }
 
 fn Room.start(edit self, laps: Laps, now: Moment) {
@@ -260,9 +280,13 @@ pub spec fn Room.is_alone(self, player: Size) -> Bool {
 }
 
 pub spec fn Room.allows(self, player: Size, action: Action, now: Moment, uptime: Duration) -> Bool {
+  if @game is none and action is :remove(name) {
+    return player == 0 and @seats.first()?.name != name and any seat in @seats { seat.name == name }
+  }
+
   game = @game else return action is :start(_) | :retire
   match action {
-    :start(_) => false
+    :remove(_) | :start(_) => false
     :order(order) => order.outcome(game, player) is not none
     :end_turn(none) => has_turn(game, player) and @has_moved
     :end_turn(some(round)) => has_turn(game, player) and round - 1 == game.round
@@ -314,12 +338,18 @@ pub spec fn has_acted(
   }
 }
 
-// Everyone keeps their number, name and key, unless someone leaves before the start. A player only
-// retires by their own action, and is only absent from being skipped until they next act.
+// Everyone keeps their number, name and key, unless someone leaves or is removed before the start.
+// A player only retires by their own action, and is only absent from being skipped until they next
+// act.
 spec fn has_reseated(before: Room, after: Room, player: Size, action: Action) -> Bool {
   if player >= before.seats.size { return false }
   if before.game is none and action is :retire {
     return after.seats == before.seats.without(player)
+  }
+
+  if action is :remove(name) {
+    seats = [Seat { ..before.seats[0], presence: :present }] + before.seats[1..]
+    return any number, seat in seats { seat.name == name and after.seats == seats.without(number) }
   }
 
   after.seats.size == before.seats.size and every number, seat in before.seats {

@@ -34,7 +34,7 @@ test "the last player left has one turn a round, however many have retired in a 
 }
 
 fn every_action() -> List<Action> {
-  var actions: List<Action> = [:start(2), :end_turn(none), :skip, :retire]
+  var actions: List<Action> = [:remove("bo"), :start(2), :end_turn(none), :skip, :retire]
   for round in 1..=14 { actions.push(:end_turn(round)) }
   for good in Good.all {
     actions += [
