@@ -1,24 +1,15 @@
 # Notes
 
 ## Open questions about the spec
-- **"No ingredient is used by two recipes"** may be about one piece of clay, or about clay as a
-  kind. The game keeps both: no piece is used twice, and each kind is an ingredient of one recipe at
-  most. What a shelter or a camp costs to build isn't counted as a recipe.
-- **A planet has two twilights.** Only dusk is taken to be livable. Dawn is when things thaw.
-- **Whose are abandoned goods?** "Your caravan finds it again" is taken to mean that they stay yours,
-  and that only your own shelter affects them.
-- **Should an expired game go at once?** It can be played until the next sweep. Those are hourly,
-  from an hour after the start, which lets players come back after a long outage. But a server that
-  never stays up for an hour removes nothing.
-- **Is the server open to strangers?** Nothing is encrypted. 200 addresses can take all 10,000 games
-  for 30 days. Wrong codes aren't limited either, and at 100,000 guesses a second, a stranger would
-  join one of 100 unstarted games in about a day.
+- **What if the seat that nobody holds is first in the list?** That happens if it was second and the
+  opener retires. Nobody can remove it then, so the others have to open another game.
 
 ## Rules that must always hold
 1. Workers act only inside the twilight.
 2. What I leave behind comes back as the published recipes say, frozen, then thawed, then baked,
    whether or not anyone is watching.
-3. No ingredient is used by two recipes.
+3. No ingredient is used by two recipes. That goes for a piece, which is never used twice, and for a
+   kind, which is in one recipe at most. What a building costs isn't a recipe.
 4. Nobody moves out of turn, uses more workers or wagon room than they have, or touches my goods.
 5. Goods never appear or vanish unless they're gathered, weathered or built with, and every camp
    that scores was paid for.
@@ -29,6 +20,8 @@
 10. Nobody loses a seat in a started game except by retiring, for as long as that game is kept.
 
 ## Other rules
+- Only dusk is livable. Dawn is when things thaw.
+- Abandoned goods and shelters are their owner's alone, so only your own shelter affects your goods.
 - The ring's order is shuffled for each game. Everyone can see that order, and all that's in the twilight.
 - Outside the twilight, you're shown only your own goods, as you left them, and your own buildings.
 - The lead passes to the next player each round. Players who tie share the win.
@@ -46,7 +39,8 @@
   ends by itself.
 - A retired player's turns pass, their goods still age, and their camps still score and can win.
 - A game expires 30 days after its last move, or after one day if it's unstarted or finished, and the
-  next hourly sweep removes it. It's removed at once when everyone has retired.
+  next hourly sweep removes it. It can be played until then, and the first sweep is an hour after
+  the server starts. A game is removed at once when everyone has retired.
 - The server holds 10,000 games, and one address may open 50 in any 24 hours. A refused `new` isn't
   counted, and a restart resets the count.
 - The server takes 4,096 connections for each GB of its memory, or fewer if it's short of file descriptors.

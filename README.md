@@ -9,12 +9,15 @@ any line-by-line client.
 
 Then each player connects, as with `nc 127.0.0.1 7000`. One types `new NAME` and passes on the code,
 the others type `join CODE NAME`, and anyone types `start`. Games are saved in the data folder, and
-the `resume` line that you're given brings you back to your seat. Nothing is encrypted, so anyone
-who can read your traffic can take that seat.
+the `resume` line that you're given brings you back to your seat.
 
 If someone's connection drops before they've seen that line, nobody holds their seat. Until the game
 starts, the first player in the list can free any other seat with `remove NAME`. That's whoever
 opened the game, until they retire. The removed seat's key never works again.
+
+The server is for friends on a network that they trust. Nothing is encrypted, so anyone who can read
+your traffic can take your seat. Wrong codes aren't limited, so a stranger who can connect could
+keep guessing until they join a game that hasn't started.
 
 ## How to play
 Dusk moves around a ring of seven territories, one each round, for three laps (`start 2` and
