@@ -32,14 +32,15 @@
   no count, `haul` takes all that fits, and `leave` all that there is.
 - An `end` is refused for being out of turn, or in a game that's unstarted or over, before it's
   refused for its round or for lack of a move. `skip` and `retire` need no move.
-- In a game that was saved before moves were tracked, the turn that was under way counts as having one.
+- In a game that was saved before moves were tracked, the turn that was under way counts as
+  having one.
 - Others may skip a turn after 5 minutes, or after 30 seconds if that player was skipped and hasn't
   acted since. That counts from the later of the turn's beginning and the server's last start, and
   putting the machine's clock forward doesn't add to how long the server has been up. A turn never
   ends by itself.
 - A retired player's turns pass, their goods still age, and their camps still score and can win.
-- A game expires 30 days after its last move, or after one day if it's unstarted or finished, and the
-  next hourly sweep removes it. It can be played until then, and the first sweep is an hour after
+- A game expires 30 days after its last change, or after one day if it's unstarted or finished, and
+  the next hourly sweep removes it. It can be played until then, and the first sweep is an hour after
   the server starts. A game is removed at once when everyone has retired.
 - The server holds 10,000 games, and one address may open 50 in any 24 hours. A refused `new` isn't
   counted, and a restart resets the count.

@@ -104,7 +104,8 @@ The claims have their own copies of the recipes and prices, so changing one take
 - Nobody can be skipped until their turn has lasted their whole wait, which is 5 minutes or 30
   seconds, and the server has been up for that long too.
 - A plain `end` needs a move by its player in that turn, and `end ROUND` needs the current round. Once
-  either has been accepted, the same one would be refused if it came next.
+  either has been accepted, the same one would be refused if it came next. A turn that was under way
+  when an older build saved it counts as having a move, which is only tested.
 - Only a connection's own command acts in a game, and only with the key that the connection holds. It
   only gets a key by `new`, `join` or `resume`, and `resume` gives it the one that was typed.
 - A command makes at most one saved change. If it's refused, the store has accepted none.
@@ -131,7 +132,8 @@ nothing else about the land is only tested.
 
 ## What's only tested
 - Reading a line as a command, and that `new` and `join` hand out a key that fits the new seat.
-- That a removed seat's key is refused from then on, and that its connections are told and hear no more.
+- That a removed seat's key is refused from then on, and that its connections are told and hear
+  nothing more.
 - That the text is right: the view, the news, the pages, and the steps by which goods are said to
   have changed. So is which goods each terrain offers, and the shuffling of the ring.
 - That news reaches the right players, and only once the change is saved.
