@@ -1,8 +1,7 @@
 # Notes
 
 ## Open questions about the spec
-- **What if the seat that nobody holds is first in the list?** That happens if it was second and the
-  opener retires. Nobody can remove it then, so the others have to open another game.
+None.
 
 ## Rules that must always hold
 1. Workers act only inside the twilight.
@@ -11,6 +10,7 @@
 3. No ingredient is used by two recipes. That goes for a piece, which is never used twice, and for a
    kind, which is in one recipe at most. What a building costs isn't a recipe.
 4. Nobody moves out of turn, uses more workers or wagon room than they have, or touches my goods.
+   The one exception, to the turn and to my goods, is a trade that I offered or accepted.
 5. Goods never appear or vanish unless they're gathered, weathered or built with, and every camp
    that scores was paid for.
 6. Nobody sees what has happened to the land before the twilight comes back to it.
@@ -18,6 +18,11 @@
 8. Sending the same `end` line twice in a row never ends two turns.
 9. Nobody can be skipped until the server has been up for their whole wait.
 10. Nobody loses a seat in a started game except by retiring, for as long as that game is kept.
+11. A trade happens whole or not at all, once at most, and on exactly the terms that one player
+    offered and the other accepted.
+12. Nothing enters or leaves my wagon but by my own move or a trade that I agreed to, and no wagon
+    ever holds over 6.
+13. Trading makes and destroys no goods, and tells nobody anything about the dark.
 
 ## Other rules
 - Only dusk is livable. Dawn is when things thaw.
@@ -53,4 +58,23 @@
   2 minutes to arrive, or after 10 minutes of silence (12 hours with a seat).
 - A removed player's connections are told only that they no longer have a seat. They stay open, and
   the player may `join` again, as the last in the list and with a new key.
+- If the seat that nobody holds is first in the list, nobody can remove it, and the others open
+  another game.
 - News isn't replayed on `resume`, and a client that's over 100 lines behind is told that it missed some.
+- A side of an offer is `nothing` or up to 6 goods, each with its count. Only one side may be
+  `nothing`, and no kind may appear twice in an offer. A comma counts as a space.
+- An offer needs a game that's under way, another player who hasn't retired, and the goods in its
+  maker's wagon. It may be made in anyone's turn, and sets nothing aside.
+- Each game numbers its offers from 1, and never reuses a number. `look` ends with the open ones.
+- Only the player who got an offer may `accept` it, in their turn or the maker's. Either of the two
+  may `cancel` it, in anyone's turn.
+- A trade needs each wagon to hold what it gives, and to have 6 goods at most afterward. Otherwise
+  the offer stays open, and the refusal names one wagon: goods before room, and the maker's first.
+- A badly formed `offer`, `accept` or `cancel` is refused for that first. Then comes a game that's
+  unstarted or over, then an offer that isn't open, then the wrong player, and then the turn.
+- An offer lapses when the round after its own ends, or the last round does. That's told just before
+  the next round or the results. It also lapses just after either of its players retires, and just
+  before its maker's next offer to the same player. Several lapse lowest number first.
+- An `accept` takes no worker, and in your own turn it's a move. No other trading is anyone's move.
+- Trading never restarts the wait before a `skip`. A skipped player has acted once their own `offer`,
+  `accept` or `cancel` succeeds, but not when someone answers their offer.
