@@ -5,6 +5,7 @@ import ./goods { Good, Pile }
 import ./refusal { Refusal }
 import ./ring { Phase, Place, Terrain }
 import ./sites { Site }
+import ./trades { Lack, Trade }
 
 pub const max_players = 4
 pub const base_workers = 2
@@ -353,6 +354,75 @@ fn Game.build(edit self, player: Size, place: Place, building: Building) {
 }
 
 pub fn Caravan.free_space(self) -> Int { wagon_size - @wagon.total() }
+
+// ## Trades
+
+// Makes the exchange. That both players have agreed to it is for the room to say.
+pub fn Game.trade(edit self, trade: Trade) {
+  claim succeeds == (old self).permits(trade)
+  claim if fails { identical(self, old self) }
+  claim if succeeds { @is_trade_after(old self, trade) }
+
+  // **Conservation.** Between them, the two wagons have as much of each good as they had.
+  claim if succeeds {
+    every good: Good {
+      in_wagons(self, trade, good) == in_wagons(old self, trade, good)
+    }
+  }
+
+  if @is_over() { fail Refusal.game_over }
+  if not trade.involves(@current_player()) { fail Refusal.not_traders_turn }
+
+  (makers, takers) = (@caravans[trade.maker].wagon, @caravans[trade.taker].wagon)
+  (gives, gets) = (trade.terms.gives, trade.terms.gets)
+  if not makers.holds(gives) { fail Lack.goods(trade.maker) }
+  if not takers.holds(gets) { fail Lack.goods(trade.taker) }
+
+  makers_after = makers.minus(gives).plus(gets)
+  takers_after = takers.minus(gets).plus(gives)
+  if makers_after.total() > wagon_size { fail Lack.room(trade.maker) }
+  if takers_after.total() > wagon_size { fail Lack.room(trade.taker) }
+
+  @caravans[trade.maker].wagon = makers_after
+  @caravans[trade.taker].wagon = takers_after
+}
+
+// It's the turn of one of the two, and each wagon has the goods and the room.
+pub spec fn Game.permits(self, trade: Trade) -> Bool {
+  not @is_over()
+    and (@current_player() == trade.maker or @current_player() == trade.taker)
+    and @can_swap(trade.maker, trade.terms.gives, trade.terms.gets)
+    and @can_swap(trade.taker, trade.terms.gets, trade.terms.gives)
+}
+
+spec fn Game.can_swap(self, player: Size, outgoing: Pile, incoming: Pile) -> Bool {
+  @carries(player, outgoing)
+    and @caravans[player].wagon.total() - outgoing.total() + incoming.total() <= 6
+}
+
+pub spec fn Game.carries(self, player: Size, goods: Pile) -> Bool {
+  @caravans.get(player) is some(caravan)
+    and every good: Good { caravan.wagon.count(good) >= goods.count(good) }
+}
+
+// The two wagons have exchanged just what the terms say, and nothing else has changed.
+pub spec fn Game.is_trade_after(self, before: Game, trade: Trade) -> Bool {
+  (@laps == before.laps and @territories == before.territories)
+    and (@round == before.round and @turns_taken == before.turns_taken)
+    and (@workers == before.workers and @caravans.size == before.caravans.size)
+    and every owner, caravan in @caravans {
+      was = before.caravans[owner]
+      identical(caravan.sites, was.sites)
+        and (trade.involves(owner) or caravan.wagon == was.wagon)
+        and every good: Good {
+          caravan.wagon.count(good) == was.wagon.count(good) + trade.gain(owner, good)
+        }
+    }
+}
+
+spec fn in_wagons(game: Game, trade: Trade, good: Good) -> Int {
+  game.caravans[trade.maker].wagon.count(good) + game.caravans[trade.taker].wagon.count(good)
+}
 
 // ## Scores
 

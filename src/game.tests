@@ -1,4 +1,5 @@
 import ./recipes { Shelter }
+import ./trades { Terms }
 
 // The ring is forest, grove, cliffs, quarry, marsh, lake and meadow.
 fn new_game(players: Size) -> Game { Game(players, 2, Terrain.all) }
@@ -140,4 +141,47 @@ test "a shelter only serves its owner" {
   while game.round < 6 { game.end_turn(game.current_player()) }
 
   expect game.caravans.map(caravan => "{caravan.sites[0].goods}") == ["2 brick", "2 adobe"]
+}
+
+fn wood(count: Size) -> Pile { Pile.of([(count, :wood)]) }
+
+fn clay(count: Size) -> Pile { Pile.of([(count, :clay)]) }
+
+// Each player's wagon holds one of these, and it's the first player's turn.
+fn with_wagons(wagons: [Pile]) -> Game {
+  var game = new_game(wagons.size)
+  for player, wagon in wagons { game.caravans[player].wagon = wagon }
+  game
+}
+
+fn Game.wagons(self) -> List<Text> { @caravans.map(caravan => "{caravan.wagon}") }
+
+test "two full wagons can trade, without a worker, in the turn of either player but no other" {
+  var game = with_wagons([Pile.empty(), wood(6), clay(6)])
+  trade = Trade { maker: 1, taker: 2, terms: Terms { gives: wood(3), gets: clay(3) } }
+  expect game.trade(trade) fails Refusal(:not_traders_turn)
+
+  game.end_turn(0)
+  game.trade(trade)
+  expect game.wagons() == ["nothing", "3 wood, 3 clay", "3 wood, 3 clay"] and game.workers == 2
+
+  game.end_turn(1)
+  game.trade(trade)
+  expect game.wagons() == ["nothing", "6 clay", "6 wood"]
+}
+
+test "a trade that's refused says whose wagon lacks what, and goods on the ground don't count" {
+  (gives, gets, lack) = each(
+    (6, 1, Lack.goods(0)),
+    (1, 6, Lack.goods(1)),
+    (6, 6, Lack.goods(0)),
+    (1, 3, Lack.room(0)),
+    (2, 0, Lack.room(1)),
+  )
+  var game = with_wagons([wood(5), clay(5)])
+  for player in 0..2 { game.give(player, 0, [(6, :wood), (6, :clay)]) }
+
+  trade = Trade { maker: 0, taker: 1, terms: Terms { gives: wood(gives), gets: clay(gets) } }
+  expect game.trade(trade) fails Lack(found) and found == lack
+  expect game.wagons() == ["5 wood", "5 clay"]
 }

@@ -55,6 +55,12 @@ pub fn Pile.holds(self, other: Pile) -> Bool {
   every kind in 0..kinds { @counts[kind] >= other.counts[kind] }
 }
 
+pub fn Pile.plus(self, other: Pile) -> Pile {
+  var both = Pile {}
+  for kind in 0..kinds { both.counts[kind] = @counts[kind] + other.counts[kind] }
+  both
+}
+
 pub fn Pile.minus(self, other: Pile) -> Pile {
   require @holds(other)
 

@@ -34,6 +34,7 @@ pub table Refusal    | wording: Str {
   cannot_afford      | "your ground there and your wagon don't have the goods for that."
   own_turn           | "it's your own turn. Type `end` to end it."
   too_soon           | "a turn may take 5 minutes, or 30 seconds for a player who was just skipped."
+  not_traders_turn   | "an offer can only be accepted in your turn or its maker's."
   too_many_games     | "your address has opened too many games today."
   server_full        | "the server has no room for another game."
 }
