@@ -1,8 +1,8 @@
 // These tests run the real main on a simulated network, disk and clock.
 import tasks
 import server/scenarios {
-  Checkpoint, checkpoint, count_writes_containing, kill, move_clock, power_loss, send_sigterm,
-  set_disk_fault, start, stored_rows, wait, write_bytes, write_file,
+  Checkpoint, checkpoint, close, count_writes_containing, kill, move_clock, power_loss,
+  send_sigterm, set_disk_fault, start, stored_rows, wait, write_bytes, write_file,
 }
 
 with scenarios
@@ -691,5 +691,115 @@ test "a player who starts the game as they're being removed either plays in it o
       expect replies[0].contains("No: that game has started.") and view.contains("\nbo: 0 points")
       expect resume("bo again", passes[1]).starts_with("Welcome back, bo.")
     }
+  })
+}
+
+// ## Trading
+
+// The build from before trading saved this, in the last turn of round 9 of 21, which is bo's.
+const round_9: [(Str, [u8])] = embed "../test/round_9/"
+
+const traders: [(Str, Str)] = [
+  ("ann", "f553fe8d42a54f5fa6802265048def09"),
+  ("bo", "2b2826d3484bac4c7261bbf8679bbfd4"),
+  ("cy", "dc1b3cabffbf52747e0d89888fb68c32"),
+]
+
+fn resume_traders() {
+  for (name, key) in traders {
+    expect resume(name, Pass { code: "kpac7mz5", key }).starts_with("Welcome back")
+  }
+}
+
+fn restart_and_resume() {
+  for (name, _) in traders { close(name) }
+  start([])
+  resume_traders()
+}
+
+// The scene begins as ann's turn does, in round 10, with the lake at the rear. That round goes ann,
+// bo, cy, and the next goes bo, cy, ann.
+fn in_round_10(scene: fn()) {
+  scenarios.run(main, autostart: false, () => {
+    for (name, contents) in round_9 { write_file("data/{name}", contents) }
+    start(["--listen", "127.0.0.1:8090"])
+    resume_traders()
+    play("bo", "end 9")
+    expect send("ann", "look").ends_with(first_wagons)
+    scene()
+  })
+}
+
+const first_wagons = """
+  ann: 0 points, wagon 5/6 with 1 wood, 4 adobe
+  bo: 0 points, wagon 6/6 with 2 clay, 4 straw
+  cy: 0 points, wagon 2/6 with 2 stone
+
+  """
+
+// Expects the line to be accepted, and discards what everyone hears of it.
+fn play(connection: Str, line: Str) {
+  expect not send(connection, line).contains("No: ")
+  for (name, _) in traders { _ = receive(name) }
+}
+
+fn expect_news(connection: Str, line: Str, news: Str) {
+  expect send(connection, line) == "{news}\n"
+  for (name, _) in traders {
+    if name != connection { expect receive(name) == "{news}\n" }
+  }
+}
+
+fn expect_refusal(connection: Str, line: Str, reason: Str) {
+  saved = stored_rows("rooms")
+  expect send(connection, line) == "No: {reason}\n"
+  expect stored_rows("rooms") == saved
+}
+
+test "everyone hears an offer, and `look` ends with the open ones, even after a restart" {
+  in_round_10(() => {
+    first = "Offer 1: ann offers bo 1 wood, 2 adobe for 2 straw, until round 11 ends."
+    expect_news("ann", "offer BO 2 adobe 1 wood for 2 straw", first)
+    second = "Offer 2: bo offers ann 4 straw for nothing, until round 11 ends."
+    expect_news("bo", "offer ann 4 straw for nothing", second)
+
+    power_loss()
+    restart_and_resume()
+    for (name, _) in traders {
+      expect send(name, "look").ends_with("{first_wagons}{first}\n{second}\n")
+    }
+  })
+}
+
+test "an offer replaces its maker's last one to that player, unless it's refused" {
+  in_round_10(() => {
+    play("ann", "offer bo 2 adobe for 1 straw")
+    second = "Offer 2: ann offers bo 1 adobe for 2 straw, until round 11 ends."
+    expect_news("ann", "offer bo 1 adobe for 2 straw", "Offer 1 lapses.\n{second}")
+    expect_refusal("ann", "offer bo 5 adobe for 1 straw", "you don't have that much in your wagon.")
+    expect send("ann", "look").ends_with("{first_wagons}{second}\n")
+  })
+}
+
+test "a refused offer takes no number, and one may ask for goods that the other hasn't got" {
+  in_round_10(() => {
+    for line in [
+      "offer ann 1 wood for 1 clay",
+      "offer zed 1 wood for 1 clay",
+      "offer bo nothing for nothing",
+      "offer bo 1 wood for 1 wood",
+      "offer bo 1 adobe, 1 adobe for 1 clay",
+      "offer bo 1 wood for 4 straw, 3 clay",
+      "offer bo 0 wood for 1 clay",
+      "offer bo wood for clay",
+      "offer bo 1 wood",
+      "accept",
+      "cancel 0",
+    ] {
+      expect send("ann", line).starts_with("No: ")
+    }
+
+    news = "Offer 1: ann offers bo nothing for 6 glass, until round 11 ends."
+    expect_news("ann", "offer bo nothing for 6 glass", news)
   })
 }

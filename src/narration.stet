@@ -1,6 +1,7 @@
 // Puts what has just happened in a game into lines of news, which every player is sent.
 import ./game { Game, Move, founding_points, load }
 import ./names { Name }
+import ./offers { Offer }
 import ./ring { Place }
 
 pub fn start(game: Game) -> List<Text> {
@@ -26,6 +27,14 @@ pub fn move(game: Game, name: Name, made: Move) -> Text {
 fn free_workers(game: Game) -> Text { "({game.workers.with_noun("worker", "workers")} free)" }
 
 fn wagon(game: Game) -> Text { "(wagon: {game.caravans[game.current_player()].wagon})" }
+
+pub fn offer(open: Offer, names: [Name]) -> Text {
+  trade = open.trade
+  terms = "{names[trade.taker]} {trade.terms.gives} for {trade.terms.gets}"
+  "Offer {open.number}: {names[trade.maker]} offers {terms}, until round {open.last_round} ends."
+}
+
+pub fn lapses(lapsed: [Offer]) -> List<Text> { lapsed.map(each => "Offer {each.number} lapses.") }
 
 pub fn new_turn(game: Game, names: [Name]) -> List<Text> {
   if game.is_over() { return results(game.seen_by(none), names) }

@@ -1,11 +1,12 @@
 // Parses a line into a command.
 import ./buildings { Building }
 import ./game { Count, Laps, Round }
-import ./goods { Good }
+import ./goods { Good, Pile }
 import ./names { Name }
 import ./refusal { Refusal }
 import ./ring { Terrain }
 import ./rooms { Action }
+import ./trades { Terms, max_side }
 
 const default_laps = 3
 
@@ -33,6 +34,7 @@ pub table Verb | arguments: Str          | purpose: Str {
   haul         | "[N] GOOD [from PLACE]" | "load goods from your ground into the wagon"
   leave        | "[N] GOOD"              | "unload goods from the wagon, at the rear"
   build        | "BUILDING at PLACE"     | "build from your ground there, and then your wagon"
+  offer        | "NAME GOODS for GOODS"  | "offer a trade, as in `offer bo 2 adobe, 1 wood for 2 straw`"
   end          | "[ROUND]"               | "end your turn, giving the round if you haven't moved"
   skip         | ""                      | "end the turn of a player who has taken over 5 minutes"
   retire       | ""                      | "give up your seat for good, though your camps still score"
@@ -62,6 +64,7 @@ pub fn parse(line: [u8]) -> Command {
       building = Building.named(name) else fail Refusal.no_such_building
       :act(:order(:build(building, parse_place(words[2..]) else fail Refusal.bad_arguments)))
     }
+    (:offer, [name, ..]) => :act(:offer(parse_name(name), parse_terms(words[2..].join(" "))))
     (:end, []) => :act(:end_turn(none))
     (:end, [round]) => :act(:end_turn(parse_round(round)))
     (:skip, []) => :act(:skip)
@@ -84,6 +87,32 @@ fn parse_carrying(verb: Verb, words: [Str]) -> Command {
     (:leave, [good]) => :act(:order(:leave(count, parse_good(good))))
     else => fail Refusal.bad_arguments
   }
+}
+
+fn parse_terms(text: Str) -> Terms {
+  spaced = text.replace(",", " ")
+  words = spaced.words().list()
+  middle = words.find("for") else fail Refusal.bad_arguments
+  (gives, gets) = (parse_side(words[..middle]), parse_side(words[middle + 1..]))
+  if gives.total() + gets.total() == 0 { fail Refusal.empty_offer }
+  if gives.shared_with(gets).total() > 0 { fail Refusal.repeated_good }
+  Terms { gives, gets }
+}
+
+fn parse_side(words: [Str]) -> Pile {
+  if words is ["nothing"] { return Pile.empty() }
+  if words.is_empty() { fail Refusal.bad_arguments }
+
+  var side = Pile.empty()
+  for lot in words.chunks(2) {
+    [amount, kind] = lot else fail Refusal.bad_arguments
+    (count, good) = (parse_count(amount), parse_good(kind))
+    if side.count(good) > 0 { fail Refusal.repeated_good }
+    if count > max_side - side.total() { fail Refusal.side_too_large }
+    side.add(count, good)
+  }
+
+  side
 }
 
 fn parse_place(words: [Str]) -> Terrain? {

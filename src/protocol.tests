@@ -30,6 +30,36 @@ test "an action with a word too many or too few is refused, and isn't guessed at
   expect parse("build castle at lake") fails :no_such_building
 }
 
+test "an offer is read with or without commas, whatever the other player is called" {
+  terms = Terms { gives: Pile.of([(1, :wood), (2, :adobe)]), gets: Pile.of([(6, :straw)]) }
+  name: Name = each("bo", "for", "nothing", "2")
+  gives = each("2 adobe, 1 wood", "1 Wood 2 adobe", "2 adobe,1 wood", "2 adobe , 1 wood,")
+  expect parse("offer {name} {gives} FOR 6 straw") == :act(:offer(name, terms))
+}
+
+test "an offer that's badly formed is told why" {
+  for (terms, refusal) in [
+    ("nothing for nothing", Refusal.empty_offer),
+    ("1 wood for 1 wood", :repeated_good),
+    ("1 adobe, 1 adobe for 1 clay", :repeated_good),
+    ("1 wood for 4 straw, 3 clay", :side_too_large),
+    ("7 wood for nothing", :side_too_large),
+    ("1 clay, 9223372036854775807 wood for nothing", :side_too_large),
+    ("0 wood for 1 clay", :bad_count),
+    ("-1 wood for 1 clay", :bad_count),
+    ("1 gold for 1 clay", :no_such_good),
+    ("wood for clay", :bad_arguments),
+    ("1 wood", :bad_arguments),
+    ("1 wood for", :bad_arguments),
+    (", for 1 wood", :bad_arguments),
+    ("1 wood, nothing for 1 clay", :bad_arguments),
+    ("1 wood for 1 clay for 1 seed", :bad_count),
+    ("", :bad_arguments),
+  ] {
+    expect parse("offer bo {terms}") fails found and found == refusal
+  }
+}
+
 test "a name is 1 to 12 letters or digits" {
   expect parse("new A") == :new("a")
   expect parse("join code Abcdefghij12") == :join("code", "abcdefghij12")

@@ -34,6 +34,11 @@ pub table Refusal    | wording: Str {
   cannot_afford      | "your ground there and your wagon don't have the goods for that."
   own_turn           | "it's your own turn. Type `end` to end it."
   too_soon           | "a turn may take 5 minutes, or 30 seconds for a player who was just skipped."
+  side_too_large     | "each side of an offer may have 6 goods at most."
+  repeated_good      | "no kind of good may appear twice in an offer."
+  empty_offer        | "only one side of an offer may be `nothing`."
+  offer_to_self      | "you can't make an offer to yourself."
+  has_retired        | "that player has retired."
   not_traders_turn   | "an offer can only be accepted in your turn or its maker's."
   too_many_games     | "your address has opened too many games today."
   server_full        | "the server has no room for another game."

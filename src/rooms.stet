@@ -5,10 +5,12 @@ import ./game { Game, Laps, Round, max_players }
 import ./names { Name }
 import ./narration
 import ./news { News }
+import ./offers { Offer, Offers }
 import ./orders { Order }
 import ./refusal { Refusal }
 import ./ring { Terrain }
 import ./tickets { KeyHash }
+import ./trades { Terms, Trade }
 
 // How long a turn lasts before the others may skip it, counting from the server's start if that's
 // later. It's shorter for a player who seems to have gone, so that the rest can still finish.
@@ -24,7 +26,14 @@ type Presence = present | absent | retired
 data Seat { name: Name, key_hash: KeyHash, presence: Presence = :present }
 
 // What a seated player can ask of their room.
-pub type Action = remove(Name) | start(Laps) | order(Order) | end_turn(Round?) | skip | retire
+pub type Action =
+  | remove(Name)
+  | start(Laps)
+  | order(Order)
+  | offer(to: Name, terms: Terms)
+  | end_turn(Round?)
+  | skip
+  | retire
 
 // A player's number in the game is their position in `seats`.
 pub type Room {
@@ -35,6 +44,7 @@ pub type Room {
   // Whether this turn has had a move. The default is for games that were saved without this.
   has_moved: Bool = true,
   last_used: Moment = Moment.epoch(),
+  pub readonly offers: Offers = Offers.new(),
 }
 
 pub Room is store.Row
@@ -138,6 +148,7 @@ pub fn Room.act(edit self, player: Size, action: Action, now: Moment, uptime: Du
     :remove(name) => @remove(player, name)
     :start(laps) => @start(laps, now)
     :order(order) => @play(player, order)
+    :offer(to, terms) => @offer(player, to, terms)
     :end_turn(round) => @end_own_turn(player, round, now)
     :skip => @skip(player, now, uptime)
     :retire => @retire(player, now)
@@ -236,6 +247,31 @@ fn Room.retire(edit self, player: Size, now: Moment) {
   if @round_in_play(player) is not none { @end_turn(player, now) }
 }
 
+// ## Trading
+
+fn Room.game_under_way(self) -> read Game {
+  game = @game else fail Refusal.not_started
+  if game.is_over() { fail Refusal.game_over }
+  game
+}
+
+fn Room.offer(edit self, maker: Size, to: Name, terms: Terms) {
+  game = @game_under_way()
+  taker = @seats.find_where(seat => seat.name == to) else fail Refusal.no_such_player
+  if taker == maker { fail Refusal.offer_to_self }
+  if @seats[taker].presence is :retired { fail Refusal.has_retired }
+  if not game.caravans[maker].wagon.holds(terms.gives) { fail Refusal.not_in_wagon }
+
+  last_round = min(game.round + 2, game.rounds())
+  @lapse_offers(earlier => earlier.trade.maker == maker and earlier.trade.taker == taker)
+  offer = @offers.add(Trade { maker, taker, terms }, last_round)
+  @news.add(narration.offer(offer, @names()))
+}
+
+fn Room.lapse_offers(edit self, is_due: fn(Offer) -> Bool) {
+  @news.add_all(narration.lapses(@offers.close_where(is_due)))
+}
+
 // ## How a room may change
 // These are written from README.md and NOTES.md, and only claims use them.
 
@@ -288,6 +324,11 @@ pub spec fn Room.allows(self, player: Size, action: Action, now: Moment, uptime:
   match action {
     :remove(_) | :start(_) => false
     :order(order) => order.outcome(game, player) is not none
+    :offer(to, terms) => not game.is_over()
+      and game.carries(player, terms.gives)
+      and @number_of(to) is some(taker)
+      and taker != player
+      and @seats[taker].presence is not :retired
     :end_turn(none) => has_turn(game, player) and @has_moved
     :end_turn(some(round)) => has_turn(game, player) and round - 1 == game.round
     :skip => not game.is_over()
@@ -297,6 +338,8 @@ pub spec fn Room.allows(self, player: Size, action: Action, now: Moment, uptime:
     :retire => true
   }
 }
+
+spec fn Room.number_of(self, name: Name) -> Size? { @seats.find_where(seat => seat.name == name) }
 
 spec fn Room.wait_for_skip(self, game: Game) -> Duration {
   if @seats.get(game.current_player())?.presence == :absent { 30s } else { 5m }

@@ -6,7 +6,8 @@ pub const max_side = 6
 
 // These are from the side of the player who makes the offer.
 pub data Terms { gives: Pile, gets: Pile }
-  where gives.total() <= max_side and gets.total() <= max_side
+  where gives.total() <= max_side
+    and gets.total() <= max_side
     and gives.total() + gets.total() > 0
     and gives.shared_with(gets).total() == 0
 

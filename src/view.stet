@@ -9,7 +9,8 @@ import ./rooms { Room }
 pub fn look(room: Room, player: Size) -> List<Text> {
   names = room.names()
   game = room.game else return ["Players: {names.join(", ")}. Type `start` when all have come."]
-  describe(game.seen_by(player), names, player)
+  offers = room.offers.open.map(offer => narration.offer(offer, names))
+  describe(game.seen_by(player), names, player) + offers
 }
 
 fn describe(game: Game, names: [Name], player: Size) -> List<Text> {

@@ -1,0 +1,35 @@
+// The offers that are open in one game.
+import server/store
+import ./game { Round }
+import ./trades { Trade }
+
+// It lapses when `last_round` ends.
+pub data Offer { number: Size, trade: Trade, last_round: Round }
+
+pub type Offers {
+  pub readonly count: Size = 0,  // How many there have ever been.
+  pub readonly open: List<Offer> = [],
+}
+  // The lowest number comes first, and no number is used twice.
+  // allow(slow-guard): four players have 12 offers open at most.
+  claim every at, offer in @open {
+    1 <= offer.number <= @count and every earlier in 0..at { @open[earlier].number < offer.number }
+  }
+
+pub Offers is store.Row
+
+pub fn Offers.new() -> Offers { Offers {} }
+
+pub fn Offers.add(edit self, trade: Trade, last_round: Round) -> Offer {
+  @count += 1
+  offer = Offer { number: @count, trade, last_round }
+  @open.push(offer)
+  offer
+}
+
+// Returns the offers that it closed.
+pub fn Offers.close_where(edit self, is_due: fn(Offer) -> Bool) -> List<Offer> {
+  closed = @open.filter(offer => is_due(offer))
+  @open.retain(offer => not is_due(offer))
+  closed
+}

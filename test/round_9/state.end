@@ -1,0 +1,2 @@
+
+2078900771 107907 48 2 2145
