@@ -803,3 +803,64 @@ test "a refused offer takes no number, and one may ask for goods that the other 
     expect_news("ann", "offer bo nothing for 6 glass", news)
   })
 }
+
+test "an offer lapses when one of its players retires, or when its round ends in any way" {
+  in_round_10(() => {
+    play("ann", "offer bo 1 wood for 1 clay")
+    play("bo", "offer cy 1 clay for 1 stone")
+    play("cy", "offer ann 1 stone for 1 adobe")
+    _ = send("cy", "retire")
+    for name in ["ann", "bo"] {
+      expect receive(name) == "cy retires from the game.\nOffer 2 lapses.\nOffer 3 lapses.\n"
+    }
+
+    expect_refusal("ann", "offer cy 1 wood for 1 stone", "that player has retired.")
+    for (name, round) in [("ann", 10), ("bo", 10), ("bo", 11)] { play(name, "end {round}") }
+    expect send("ann", "look")
+      .ends_with("Offer 1: ann offers bo 1 wood for 1 clay, until round 11 ends.\n")
+
+    wait(5m)
+    (name, line, first) = each(
+      ("ann", "end 11", ""),
+      ("bo", "skip", "bo stops waiting for ann.\n"),
+      ("ann", "retire", "ann retires from the game.\n"),
+    )
+    reply = send(name, line)
+    heard = if name == "bo" { reply } else { receive("bo") }
+    expect heard.starts_with("{first}Offer 1 lapses.\n\nROUND 12. ") and heard.count("lapses") == 1
+    expect not send("bo", "look").contains("Offer")
+  })
+}
+
+test "offers lapse in order though a retired player ends their round, and later ones stay" {
+  in_round_10(() => {
+    play("cy", "offer bo 1 stone for 1 clay")
+    play("bo", "offer cy 1 clay for 1 stone")
+    for (name, line) in [("ann", "retire"), ("bo", "end 10"), ("cy", "end 10"), ("bo", "end 11")] {
+      play(name, line)
+    }
+
+    expect send("cy", "end 11").starts_with("Offer 1 lapses.\nOffer 2 lapses.\n\nROUND 12. ")
+    play("bo", "offer cy 1 clay for nothing")
+    play("cy", "end 12")
+    expect send("bo", "end 12").starts_with("\nROUND 13. ")
+    expect send("cy", "look").ends_with("for nothing, until round 13 ends.\n")
+  })
+}
+
+test "an offer in the last round lapses before the results, and there's no trading after them" {
+  in_round_10(() => {
+    for round in 10..=20 {
+      for turn in 0..3 { play(traders[(round - 1 + turn) % 3].0, "end {round}") }
+    }
+
+    news = "Offer 1: ann offers bo 1 wood for 1 clay, until round 21 ends."
+    expect_news("ann", "offer bo 1 wood for 1 clay", news)
+    for name in ["cy", "ann"] { play(name, "end 21") }
+    expect send("bo", "end 21").starts_with("Offer 1 lapses.\n\nThe last dusk has passed.\n")
+    expect send("bo", "look").ends_with("share the win.\n")
+    for line in ["offer ann 1 clay for 1 wood", "offer zed 1 glass for nothing"] {
+      expect_refusal("bo", line, "the game is over.")
+    }
+  })
+}

@@ -214,6 +214,8 @@ fn Room.end_turn(edit self, player: Size, now: Moment) {
     invariant identical(passed_on(game, @seats), passed_on(first, @seats))
 
     game.end_turn(finishing)
+    lapsed = @offers.close_where(offer => offer.last_round <= game.round)
+    @news.add_all(narration.lapses(lapsed))
     @news.add_all(narration.new_round(game, names))
     finishing = game.current_player()
     if game.is_over() or @seats[finishing].presence is not :retired { break }
@@ -244,6 +246,7 @@ fn Room.retire(edit self, player: Size, now: Moment) {
   }
 
   @seats[player].presence = :retired
+  @lapse_offers(offer => offer.trade.involves(player))
   if @round_in_play(player) is not none { @end_turn(player, now) }
 }
 
