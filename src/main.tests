@@ -859,8 +859,39 @@ test "an offer in the last round lapses before the results, and there's no tradi
     for name in ["cy", "ann"] { play(name, "end 21") }
     expect send("bo", "end 21").starts_with("Offer 1 lapses.\n\nThe last dusk has passed.\n")
     expect send("bo", "look").ends_with("share the win.\n")
-    for line in ["offer ann 1 clay for 1 wood", "offer zed 1 glass for nothing"] {
+    for line in ["offer ann 1 clay for 1 wood", "offer zed 1 glass for nothing", "cancel 1"] {
       expect_refusal("bo", line, "the game is over.")
+    }
+  })
+}
+
+test "either of its two players can cancel an offer, in anyone's turn, and its number isn't reused" {
+  in_round_10(() => {
+    play("bo", "offer cy 1 clay for 1 stone")
+    expect_refusal("ann", "cancel 1", "that offer is between two other players.")
+    name = each("bo", "cy")
+    expect_news(name, "cancel 1", "{name} cancels offer 1.")
+    expect_refusal(name, "cancel 1", "offer 1 isn't open.")
+    expect send(name, "look").ends_with(first_wagons)
+
+    news = "Offer 2: bo offers cy 1 clay for 1 stone, until round 11 ends."
+    expect_news("bo", "offer cy 1 clay for 1 stone", news)
+  })
+}
+
+test "trading needs a started game, and a number that isn't open is repeated, however large" {
+  with_server(() => {
+    _ = seat_players(["ann", "bo"])
+    huge = "9".repeat(240)
+    for line in ["offer bo nothing for 1 wood", "cancel 1", "cancel {huge}"] {
+      expect send("ann", line).starts_with("No: the game hasn't started.")
+    }
+
+    _ = send("ann", "start")
+    for number in ["1", "9223372036854775807", "9223372036854775808", huge] {
+      for typed in [number, "00{number}"] {
+        expect_refusal("ann", "cancel {typed}", "offer {number} isn't open.")
+      }
     }
   })
 }

@@ -1,10 +1,23 @@
 // The offers that are open in one game.
 import server/store
 import ./game { Round }
+import ./refusal { Refusal }
 import ./trades { Trade }
 
 // It lapses when `last_round` ends.
 pub data Offer { number: Size, trade: Trade, last_round: Round }
+
+// The number that a player gives for an offer. A refusal repeats it, however large it is.
+pub type Reference = number(Int) | too_large(digits: Text)
+
+pub Reference is Shown {
+  fn text(self) -> Text {
+    match self {
+      :number(number) => "{number}"
+      :too_large(digits) => digits
+    }
+  }
+}
 
 pub type Offers {
   pub readonly count: Size = 0,  // How many there have ever been.
@@ -26,6 +39,13 @@ pub fn Offers.add(edit self, trade: Trade, last_round: Round) -> Offer {
   @open.push(offer)
   offer
 }
+
+pub fn Offers.get(self, reference: Reference) -> Offer {
+  @open.first_where(offer => reference == :number(offer.number))
+    else fail Refusal.not_open("{reference}")
+}
+
+pub fn Offers.close(edit self, number: Size) { @open.retain(offer => offer.number != number) }
 
 // Returns the offers that it closed.
 pub fn Offers.close_where(edit self, is_due: fn(Offer) -> Bool) -> List<Offer> {

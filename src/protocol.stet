@@ -3,6 +3,7 @@ import ./buildings { Building }
 import ./game { Count, Laps, Round }
 import ./goods { Good, Pile }
 import ./names { Name }
+import ./offers { Reference }
 import ./refusal { Refusal }
 import ./ring { Terrain }
 import ./rooms { Action }
@@ -35,6 +36,7 @@ pub table Verb | arguments: Str          | purpose: Str {
   leave        | "[N] GOOD"              | "unload goods from the wagon, at the rear"
   build        | "BUILDING at PLACE"     | "build from your ground there, and then your wagon"
   offer        | "NAME GOODS for GOODS"  | "offer a trade, as in `offer bo 2 adobe, 1 wood for 2 straw`"
+  cancel       | "OFFER"                 | "close an offer that you made or got, by its number"
   end          | "[ROUND]"               | "end your turn, giving the round if you haven't moved"
   skip         | ""                      | "end the turn of a player who has taken over 5 minutes"
   retire       | ""                      | "give up your seat for good, though your camps still score"
@@ -65,6 +67,7 @@ pub fn parse(line: [u8]) -> Command {
       :act(:order(:build(building, parse_place(words[2..]) else fail Refusal.bad_arguments)))
     }
     (:offer, [name, ..]) => :act(:offer(parse_name(name), parse_terms(words[2..].join(" "))))
+    (:cancel, [offer]) => :act(:cancel(parse_reference(offer)))
     (:end, []) => :act(:end_turn(none))
     (:end, [round]) => :act(:end_turn(parse_round(round)))
     (:skip, []) => :act(:skip)
@@ -134,6 +137,12 @@ fn parse_count(word: Str) -> Count {
 fn parse_round(word: Str) -> Round {
   number = word.bytes.parse_size_clamped() else fail Refusal.bad_arguments
   Round.of(number) else fail Refusal.bad_arguments
+}
+
+fn parse_reference(word: Str) -> Reference {
+  digits = word.trim_start_chars("0")
+  if digits.is_empty() or not digits.bytes.all(c => c.is_digit()) { fail Refusal.bad_offer_number }
+  :number(digits.parse_digits(10) else return :too_large(digits))
 }
 
 fn parse_name(word: Str) -> Name { Name.of(word) else fail Refusal.bad_name }

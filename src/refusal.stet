@@ -39,6 +39,9 @@ pub table Refusal    | wording: Str {
   empty_offer        | "only one side of an offer may be `nothing`."
   offer_to_self      | "you can't make an offer to yourself."
   has_retired        | "that player has retired."
+  bad_offer_number   | "an offer's number is a whole number, from 1 up."
+  not_open(Text)     | "offer NUMBER isn't open."
+  not_your_offer     | "that offer is between two other players."
   not_traders_turn   | "an offer can only be accepted in your turn or its maker's."
   too_many_games     | "your address has opened too many games today."
   server_full        | "the server has no room for another game."
@@ -47,6 +50,7 @@ pub table Refusal    | wording: Str {
 pub fn Refusal.message(self) -> Text {
   match self {
     :not_moved(round) | :wrong_round(round) => @wording.replace("ROUND", "{round}")
+    :not_open(number) => @wording.replace("NUMBER", number)
     else => @wording
   }
 }

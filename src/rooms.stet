@@ -5,7 +5,7 @@ import ./game { Game, Laps, Round, max_players }
 import ./names { Name }
 import ./narration
 import ./news { News }
-import ./offers { Offer, Offers }
+import ./offers { Offer, Offers, Reference }
 import ./orders { Order }
 import ./refusal { Refusal }
 import ./ring { Terrain }
@@ -31,6 +31,7 @@ pub type Action =
   | start(Laps)
   | order(Order)
   | offer(to: Name, terms: Terms)
+  | cancel(Reference)
   | end_turn(Round?)
   | skip
   | retire
@@ -149,6 +150,7 @@ pub fn Room.act(edit self, player: Size, action: Action, now: Moment, uptime: Du
     :start(laps) => @start(laps, now)
     :order(order) => @play(player, order)
     :offer(to, terms) => @offer(player, to, terms)
+    :cancel(reference) => @cancel(player, reference)
     :end_turn(round) => @end_own_turn(player, round, now)
     :skip => @skip(player, now, uptime)
     :retire => @retire(player, now)
@@ -271,6 +273,15 @@ fn Room.offer(edit self, maker: Size, to: Name, terms: Terms) {
   @news.add(narration.offer(offer, @names()))
 }
 
+fn Room.cancel(edit self, player: Size, reference: Reference) {
+  _ = @game_under_way()
+  offer = @offers.get(reference)
+  if not offer.trade.involves(player) { fail Refusal.not_your_offer }
+
+  @offers.close(offer.number)
+  @news.add("{@seats[player].name} cancels offer {offer.number}.")
+}
+
 fn Room.lapse_offers(edit self, is_due: fn(Offer) -> Bool) {
   @news.add_all(narration.lapses(@offers.close_where(is_due)))
 }
@@ -332,6 +343,10 @@ pub spec fn Room.allows(self, player: Size, action: Action, now: Moment, uptime:
       and @number_of(to) is some(taker)
       and taker != player
       and @seats[taker].presence is not :retired
+    :cancel(reference) => not game.is_over() and any offer in @offers.open {
+      reference == :number(offer.number)
+        and (player == offer.trade.maker or player == offer.trade.taker)
+    }
     :end_turn(none) => has_turn(game, player) and @has_moved
     :end_turn(some(round)) => has_turn(game, player) and round - 1 == game.round
     :skip => not game.is_over()
