@@ -778,6 +778,15 @@ test "an offer replaces its maker's last one to that player, unless it's refused
     expect_news("ann", "offer bo 1 adobe for 2 straw", "Offer 1 lapses.\n{second}")
     expect_refusal("ann", "offer bo 5 adobe for 1 straw", "you don't have that much in your wagon.")
     expect send("ann", "look").ends_with("{first_wagons}{second}\n")
+
+    expect_refusal("bo", "accept 1", "offer 1 isn't open.")
+    for name in ["ann", "cy"] {
+      expect_refusal(name, "accept 2", "only the player who got an offer may accept it.")
+    }
+
+    expect_refusal("cy", "cancel 2", "that offer is between two other players.")
+    expect_news("bo", "cancel 2", "bo cancels offer 2.")
+    expect send("ann", "offer bo 1 adobe for 2 straw").starts_with("Offer 3: ")
   })
 }
 
@@ -859,7 +868,12 @@ test "an offer in the last round lapses before the results, and there's no tradi
     for name in ["cy", "ann"] { play(name, "end 21") }
     expect send("bo", "end 21").starts_with("Offer 1 lapses.\n\nThe last dusk has passed.\n")
     expect send("bo", "look").ends_with("share the win.\n")
-    for line in ["offer ann 1 clay for 1 wood", "offer zed 1 glass for nothing", "cancel 1"] {
+    for line in [
+      "offer ann 1 clay for 1 wood",
+      "offer zed 1 glass for nothing",
+      "accept 1",
+      "cancel 1",
+    ] {
       expect_refusal("bo", line, "the game is over.")
     }
   })
@@ -883,15 +897,80 @@ test "trading needs a started game, and a number that isn't open is repeated, ho
   with_server(() => {
     _ = seat_players(["ann", "bo"])
     huge = "9".repeat(240)
-    for line in ["offer bo nothing for 1 wood", "cancel 1", "cancel {huge}"] {
+    for line in ["offer bo nothing for 1 wood", "accept 1", "cancel 1", "cancel {huge}"] {
       expect send("ann", line).starts_with("No: the game hasn't started.")
     }
 
     _ = send("ann", "start")
     for number in ["1", "9223372036854775807", "9223372036854775808", huge] {
-      for typed in [number, "00{number}"] {
-        expect_refusal("ann", "cancel {typed}", "offer {number} isn't open.")
+      for line in ["accept {number}", "cancel {number}", "cancel 00{number}"] {
+        expect_refusal("ann", line, "offer {number} isn't open.")
       }
     }
+  })
+}
+
+const not_moved_in_round_10 = "you haven't moved this turn. To pass, type `end 10`."
+
+test "an offer that's accepted twice in its maker's turn is one trade, and isn't her move" {
+  in_round_10(() => {
+    offered = "Offer 1: ann offers bo 2 adobe for 2 straw, until round 11 ends."
+    expect_news("ann", "offer bo 2 adobe for 2 straw", offered)
+    for (name, _) in traders { expect send(name, "look").ends_with("\n{offered}\n") }
+
+    news = "bo accepts offer 1. (ann's wagon: 1 wood, 2 straw, 2 adobe; "
+      + "bo's wagon: 2 clay, 2 straw, 2 adobe)\n"
+    expect send("bo", "accept 1\naccept 1") == "{news}No: offer 1 isn't open.\n"
+    for name in ["ann", "cy"] { expect receive(name) == news }
+
+    expect send("ann", "look").starts_with("--- Round 10 of 21: your turn, with 2 workers free")
+    expect_refusal("ann", "end", not_moved_in_round_10)
+    play("ann", "build hut at lake")
+    expect send("ann", "end") == "It's bo's turn.\n"
+  })
+}
+
+test "an offer stays open while its taker makes room for it" {
+  in_round_10(() => {
+    play("ann", "offer BO 2 adobe 1 wood for 2 straw")
+    expect_refusal("bo", "accept 1", "bo's wagon lacks room for that trade.")
+    play("ann", "end 10")
+    play("bo", "leave 1 clay")
+    news = "bo accepts offer 1. (ann's wagon: 2 straw, 2 adobe; "
+      + "bo's wagon: 1 wood, 1 clay, 2 straw, 2 adobe)"
+    expect_news("bo", "accept 1", news)
+  })
+}
+
+test "goods that are offered to two players go to the first who accepts" {
+  in_round_10(() => {
+    play("ann", "offer bo 1 wood for 1 clay")
+    play("ann", "offer cy 1 wood for nothing")
+    news = "cy accepts offer 2. (ann's wagon: 4 adobe; cy's wagon: 1 wood, 2 stone)"
+    expect_news("cy", "accept 2", news)
+    expect_refusal("bo", "accept 1", "ann's wagon lacks the goods for that trade.")
+    expect send("bo", "look")
+      .ends_with("2 stone\nOffer 1: ann offers bo 1 wood for 1 clay, until round 11 ends.\n")
+  })
+}
+
+test "an offer waits for a turn of its players, and restarts lose neither it nor the trade" {
+  in_round_10(() => {
+    play("cy", "offer bo 2 stone for 2 clay")
+    expect_refusal("bo", "accept 1", "an offer can only be accepted in your turn or its maker's.")
+    kill()
+    restart_and_resume()
+    expect send("bo", "look")
+      .ends_with("Offer 1: cy offers bo 2 stone for 2 clay, until round 11 ends.\n")
+
+    play("ann", "end 10")
+    play("bo", "accept 1")
+    kill()
+    restart_and_resume()
+    expect send("bo", "look")
+      .ends_with("wagon 6/6 with 2 stone, 4 straw\ncy: 0 points, wagon 2/6 with 2 clay\n")
+    expect_refusal("bo", "accept 1", "offer 1 isn't open.")
+    play("bo", "end")
+    expect send("cy", "offer bo 1 clay for nothing").starts_with("Offer 2: ")
   })
 }

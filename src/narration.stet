@@ -34,6 +34,14 @@ pub fn offer(open: Offer, names: [Name]) -> Text {
   "Offer {open.number}: {names[trade.maker]} offers {terms}, until round {open.last_round} ends."
 }
 
+// `game` is as the trade has left it.
+pub fn acceptance(game: Game, accepted: Offer, names: [Name]) -> Text {
+  (maker, taker) = (accepted.trade.maker, accepted.trade.taker)
+  makers = "{names[maker]}'s wagon: {game.caravans[maker].wagon}"
+  takers = "{names[taker]}'s wagon: {game.caravans[taker].wagon}"
+  "{names[taker]} accepts offer {accepted.number}. ({makers}; {takers})"
+}
+
 pub fn lapses(lapsed: [Offer]) -> List<Text> { lapsed.map(each => "Offer {each.number} lapses.") }
 
 pub fn new_turn(game: Game, names: [Name]) -> List<Text> {

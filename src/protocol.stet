@@ -36,6 +36,7 @@ pub table Verb | arguments: Str          | purpose: Str {
   leave        | "[N] GOOD"              | "unload goods from the wagon, at the rear"
   build        | "BUILDING at PLACE"     | "build from your ground there, and then your wagon"
   offer        | "NAME GOODS for GOODS"  | "offer a trade, as in `offer bo 2 adobe, 1 wood for 2 straw`"
+  accept       | "OFFER"                 | "make the trade with that number, in your turn or its maker's"
   cancel       | "OFFER"                 | "close an offer that you made or got, by its number"
   end          | "[ROUND]"               | "end your turn, giving the round if you haven't moved"
   skip         | ""                      | "end the turn of a player who has taken over 5 minutes"
@@ -67,6 +68,7 @@ pub fn parse(line: [u8]) -> Command {
       :act(:order(:build(building, parse_place(words[2..]) else fail Refusal.bad_arguments)))
     }
     (:offer, [name, ..]) => :act(:offer(parse_name(name), parse_terms(words[2..].join(" "))))
+    (:accept, [offer]) => :act(:accept(parse_reference(offer)))
     (:cancel, [offer]) => :act(:cancel(parse_reference(offer)))
     (:end, []) => :act(:end_turn(none))
     (:end, [round]) => :act(:end_turn(parse_round(round)))

@@ -1,5 +1,6 @@
 // Why a command was refused, in the words that the player sees.
 import ./game { Round }
+import ./names { Name }
 
 pub table Refusal    | wording: Str {
   unknown_command    | "that isn't a command. Type `help` for the list."
@@ -42,7 +43,10 @@ pub table Refusal    | wording: Str {
   bad_offer_number   | "an offer's number is a whole number, from 1 up."
   not_open(Text)     | "offer NUMBER isn't open."
   not_your_offer     | "that offer is between two other players."
+  not_taker          | "only the player who got an offer may accept it."
   not_traders_turn   | "an offer can only be accepted in your turn or its maker's."
+  lacks_goods(Name)  | "NAME's wagon lacks the goods for that trade."
+  lacks_room(Name)   | "NAME's wagon lacks room for that trade."
   too_many_games     | "your address has opened too many games today."
   server_full        | "the server has no room for another game."
 }
@@ -51,6 +55,7 @@ pub fn Refusal.message(self) -> Text {
   match self {
     :not_moved(round) | :wrong_round(round) => @wording.replace("ROUND", "{round}")
     :not_open(number) => @wording.replace("NUMBER", number)
+    :lacks_goods(name) | :lacks_room(name) => @wording.replace("NAME", name)
     else => @wording
   }
 }

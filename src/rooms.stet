@@ -10,7 +10,7 @@ import ./orders { Order }
 import ./refusal { Refusal }
 import ./ring { Terrain }
 import ./tickets { KeyHash }
-import ./trades { Terms, Trade }
+import ./trades { Lack, Terms, Trade }
 
 // How long a turn lasts before the others may skip it, counting from the server's start if that's
 // later. It's shorter for a player who seems to have gone, so that the rest can still finish.
@@ -31,6 +31,7 @@ pub type Action =
   | start(Laps)
   | order(Order)
   | offer(to: Name, terms: Terms)
+  | accept(Reference)
   | cancel(Reference)
   | end_turn(Round?)
   | skip
@@ -150,6 +151,7 @@ pub fn Room.act(edit self, player: Size, action: Action, now: Moment, uptime: Du
     :start(laps) => @start(laps, now)
     :order(order) => @play(player, order)
     :offer(to, terms) => @offer(player, to, terms)
+    :accept(reference) => @accept(player, reference)
     :cancel(reference) => @cancel(player, reference)
     :end_turn(round) => @end_own_turn(player, round, now)
     :skip => @skip(player, now, uptime)
@@ -273,6 +275,25 @@ fn Room.offer(edit self, maker: Size, to: Name, terms: Terms) {
   @news.add(narration.offer(offer, @names()))
 }
 
+fn Room.accept(edit self, player: Size, reference: Reference) {
+  names = @names()
+  edit game = @game else fail Refusal.not_started
+  if game.is_over() { fail Refusal.game_over }
+  offer = @offers.get(reference)
+  if player != offer.trade.taker { fail Refusal.not_taker }
+
+  game.trade(offer.trade) catch Lack(lack) {
+    match lack {
+      :goods(owner) => fail Refusal.lacks_goods(names[owner])
+      :room(owner) => fail Refusal.lacks_room(names[owner])
+    }
+  }
+
+  @offers.close(offer.number)
+  @news.add(narration.acceptance(game, offer, names))
+  if player == game.current_player() { @has_moved = true }
+}
+
 fn Room.cancel(edit self, player: Size, reference: Reference) {
   _ = @game_under_way()
   offer = @offers.get(reference)
@@ -343,6 +364,11 @@ pub spec fn Room.allows(self, player: Size, action: Action, now: Moment, uptime:
       and @number_of(to) is some(taker)
       and taker != player
       and @seats[taker].presence is not :retired
+    :accept(reference) => any offer in @offers.open {
+      reference == :number(offer.number)
+        and player == offer.trade.taker
+        and game.permits(offer.trade)
+    }
     :cancel(reference) => not game.is_over() and any offer in @offers.open {
       reference == :number(offer.number)
         and (player == offer.trade.maker or player == offer.trade.taker)
