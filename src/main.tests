@@ -570,7 +570,8 @@ fn expect_skip_after(connection: Str, from: Checkpoint, allowed: Duration) {
   wait_until(from, allowed - 1s)
   expect send(connection, "skip").starts_with("No: a turn may take 5 minutes")
   wait_until(from, allowed)
-  expect send(connection, "skip").starts_with("bo stops waiting for ann.\n")
+  (name, _) = connection.cut(' ')
+  expect send(connection, "skip").starts_with("{name} stops waiting for ann.\n")
 }
 
 // Stops the server for ten minutes, and returns when it started again.
@@ -699,6 +700,8 @@ test "a player who starts the game as they're being removed either plays in it o
 // The build from before trading saved this, in the last turn of round 9 of 21, which is bo's.
 const round_9: [(Str, [u8])] = embed "../test/round_9/"
 
+const traders_code = "kpac7mz5"
+
 const traders: [(Str, Str)] = [
   ("ann", "f553fe8d42a54f5fa6802265048def09"),
   ("bo", "2b2826d3484bac4c7261bbf8679bbfd4"),
@@ -707,7 +710,7 @@ const traders: [(Str, Str)] = [
 
 fn resume_traders() {
   for (name, key) in traders {
-    expect resume(name, Pass { code: "kpac7mz5", key }).starts_with("Welcome back")
+    expect resume(name, Pass { code: traders_code, key }).starts_with("Welcome back")
   }
 }
 
@@ -717,13 +720,19 @@ fn restart_and_resume() {
   resume_traders()
 }
 
-// The scene begins as ann's turn does, in round 10, with the lake at the rear. That round goes ann,
-// bo, cy, and the next goes bo, cy, ann.
-fn in_round_10(scene: fn()) {
+fn in_round_9(scene: fn()) {
   scenarios.run(main, autostart: false, () => {
     for (name, contents) in round_9 { write_file("data/{name}", contents) }
     start(["--listen", "127.0.0.1:8090"])
     resume_traders()
+    scene()
+  })
+}
+
+// The scene begins as ann's turn does, with the lake at the rear. That round goes ann, bo, cy, and
+// the next goes bo, cy, ann.
+fn in_round_10(scene: fn()) {
+  in_round_9(() => {
     play("bo", "end 9")
     expect send("ann", "look").ends_with(first_wagons)
     scene()
@@ -972,5 +981,104 @@ test "an offer waits for a turn of its players, and restarts lose neither it nor
     expect_refusal("bo", "accept 1", "offer 1 isn't open.")
     play("bo", "end")
     expect send("cy", "offer bo 1 clay for nothing").starts_with("Offer 2: ")
+  })
+}
+
+// Returns when the next turn began.
+fn pass_turn(connection: Str, round: Size) -> Checkpoint {
+  expect send(connection, "end {round}").ends_with("It's ann's turn.\n")
+  checkpoint()
+}
+
+test "trading doesn't put off a skip, and only a skipped player's own trading counts as acting" {
+  in_round_9(() => {
+    began = pass_turn("bo", 9)
+    wait_until(began, 4m)
+    play("ann", "offer bo 2 adobe for 2 straw")
+    play("bo", "accept 1")
+    play("ann", "offer cy 1 wood for 1 stone")
+    play("ann", "offer bo 1 adobe for 1 clay")
+    play("bo", "offer ann 1 clay for nothing")
+    expect_skip_after("cy", began, 5m)
+
+    _ = receive("ann")
+    (line, is_accepted) = each(
+      ("look", false),
+      ("offer bo 3 glass for nothing", false),
+      ("offer bo 1 straw for 1 clay", true),
+      ("accept 4", true),
+      ("cancel 4", true),
+    )
+    _ = send("ann", line)
+    _ = send("bo", "cancel 3")
+    play("bo", "end 10")
+    play("cy", "accept 2")
+    play("cy", "end")
+    play("bo", "end 11")
+    expect_skip_after("cy", pass_turn("cy", 11), if is_accepted { 5m } else { 30s })
+  })
+}
+
+test "making or canceling an offer in your own turn isn't a move" {
+  in_round_10(() => {
+    play("bo", "offer ann 1 clay for nothing")
+    for line in ["offer cy 1 wood for nothing", "cancel 1", "cancel 2"] {
+      play("ann", line)
+      expect_refusal("ann", "end", not_moved_in_round_10)
+    }
+  })
+}
+
+test "of the players who reach for the same wood at once, one gets it" {
+  in_round_10(() => {
+    play("ann", "offer bo 1 wood for 1 clay")
+    play("ann", "offer cy 1 wood for nothing")
+    lines = [("ann", "leave wood"), ("bo", "accept 1"), ("cy", "accept 2")]
+    replies = simulate(only: [], () => tasks.map(lines, ((name, line)) => send(name, line)))
+    expect replies.count(reply => reply.contains("No: ")) == 2
+
+    _ = receive("ann")
+    wagons = send("ann", "look").lines().filter(line => line.contains(", wagon ")).join("\n")
+    expect wagons.count("1 wood") == if replies[0].contains("No: ") { 1 } else { 0 }
+  })
+}
+
+test "an offer that's accepted as it's withdrawn or replaced is traded on its own terms, or not" {
+  in_round_10(() => {
+    play("ann", "offer bo 1 adobe for 1 clay")
+    lines = [("ann", each("cancel 1", "offer bo 1 wood for 4 straw")), ("bo", "accept 1")]
+    replies = simulate(only: [], () => tasks.map(lines, ((name, line)) => send(name, line)))
+
+    heard = receive("cy")
+    expect heard.count("offer 1.") + heard.count("Offer 1 lapses.") == 1
+    view = send("cy", "look")
+    if heard.contains("bo accepts offer 1.") {
+      expect view.contains("with 1 wood, 1 clay, 3 adobe\n")
+      expect view.contains("with 1 clay, 4 straw, 1 adobe\n")
+    } else {
+      expect view.contains(first_wagons) and replies[1].contains("No: offer 1 isn't open.")
+    }
+  })
+}
+
+test "whatever fails, a trade is saved whole or not at all, and trying again doesn't repeat it" {
+  in_round_10(() => {
+    play("ann", "offer cy 1 adobe for 1 stone")
+    reply = simulate(() => send("cy", "accept 1"))
+
+    traded = """
+      ann: 0 points, wagon 5/6 with 1 wood, 1 stone, 3 adobe
+      bo: 0 points, wagon 6/6 with 2 clay, 4 straw
+      cy: 0 points, wagon 2/6 with 1 stone, 1 adobe
+
+      """
+    view = resume("cy again", Pass { code: traders_code, key: traders[2].1 })
+    was_dropped = view.contains("{first_wagons}Offer 1: ")
+    expect was_dropped or view.ends_with(traded)
+    if reply.contains("cy accepts") { expect not was_dropped }
+    if reply.contains("No: ") { expect was_dropped }
+
+    expect send("cy again", "accept 1").starts_with("cy accepts") == was_dropped
+    expect send("cy again", "look").ends_with(traded)
   })
 }
