@@ -52,10 +52,15 @@ pub fn Pile.remove(edit self, count: Size, good: Good) {
 }
 
 pub fn Pile.holds(self, other: Pile) -> Bool {
+  claim result == every good: Good { @count(good) >= other.count(good) }
+
   every kind in 0..kinds { @counts[kind] >= other.counts[kind] }
 }
 
 pub fn Pile.plus(self, other: Pile) -> Pile {
+  claim every good: Good { result.count(good) == @count(good) + other.count(good) }
+  claim result.total() == @total() + other.total()
+
   var both = Pile {}
   for kind in 0..kinds { both.counts[kind] = @counts[kind] + other.counts[kind] }
   both
@@ -63,6 +68,9 @@ pub fn Pile.plus(self, other: Pile) -> Pile {
 
 pub fn Pile.minus(self, other: Pile) -> Pile {
   require @holds(other)
+
+  claim every good: Good { result.count(good) == @count(good) - other.count(good) }
+  claim result.total() == @total() - other.total()
 
   var rest = Pile {}
   for kind in 0..kinds { rest.counts[kind] = @counts[kind] - other.counts[kind] }

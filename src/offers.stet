@@ -33,7 +33,18 @@ pub Offers is store.Row
 
 pub fn Offers.new() -> Offers { Offers {} }
 
+// No offer has changed, and none that was closed has opened again.
+pub spec fn Offers.follow(self, before: Offers) -> Bool {
+  @count >= before.count
+    and every offer in @open { before.open.has(offer) or offer.number > before.count }
+}
+
 pub fn Offers.add(edit self, trade: Trade, last_round: Round) -> Offer {
+  claim @count == old @count + 1 and result == Offer { number: @count, trade, last_round }
+  claim every offer: Offer {
+    @open.has(offer) == ((old @open).has(offer) or offer == result)
+  }
+
   @count += 1
   offer = Offer { number: @count, trade, last_round }
   @open.push(offer)
@@ -41,11 +52,24 @@ pub fn Offers.add(edit self, trade: Trade, last_round: Round) -> Offer {
 }
 
 pub fn Offers.get(self, reference: Reference) -> Offer {
+  claim succeeds == any offer in @open { reference == :number(offer.number) }
+  claim if succeeds {
+    @open.has(result)
+      and every offer in @open { (offer == result) == (reference == :number(offer.number)) }
+  }
+
   @open.first_where(offer => reference == :number(offer.number))
     else fail Refusal.not_open("{reference}")
 }
 
-pub fn Offers.close(edit self, number: Size) { @open.retain(offer => offer.number != number) }
+pub fn Offers.close(edit self, number: Size) {
+  claim @count == old @count
+  claim every offer: Offer {
+    @open.has(offer) == ((old @open).has(offer) and offer.number != number)
+  }
+
+  @open.retain(offer => offer.number != number)
+}
 
 // Returns the offers that it closed.
 pub fn Offers.close_where(edit self, is_due: fn(Offer) -> Bool) -> List<Offer> {

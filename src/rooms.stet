@@ -103,9 +103,10 @@ pub fn Room.act(edit self, player: Size, action: Action, now: Moment, uptime: Du
   claim if succeeds { has_acted(old self, self, player, action, now) }
   claim if succeeds { @carries_on(old self) }
 
-  // Whatever the others do, a player has the game to themselves for 30 seconds of each turn.
+  // Whatever the others do, a player has the game to themselves for 30 seconds of each turn, but
+  // for the trades that they've offered.
   claim if old @game is some(game) and not has_turn(game, player) and now - old @turn_began < 30s {
-    identical(@game, old @game)
+    @is_undisturbed(old self, player, action)
   }
 
   // Nobody else can take a player's turn from them until the server has been up for their whole
@@ -113,7 +114,7 @@ pub fn Room.act(edit self, player: Size, action: Action, now: Moment, uptime: Du
   claim if old @game is some(game)
       and not has_turn(game, player)
       and uptime < (old self).wait_for_skip(game) {
-    identical(@game, old @game)
+    @is_undisturbed(old self, player, action)
   }
 
   // An `end` that has been accepted would be refused if it came again, however much later.
@@ -127,7 +128,7 @@ pub fn Room.act(edit self, player: Size, action: Action, now: Moment, uptime: Du
     every anyone: Size {
       if @allows(anyone, :end_turn(none), now, uptime)
           and not (old self).allows(anyone, :end_turn(none), now, uptime) {
-        anyone == player and action is :order(_)
+        anyone == player and action is :order(_) | :accept(_)
       }
     }
   }
@@ -143,6 +144,34 @@ pub fn Room.act(edit self, player: Size, action: Action, now: Moment, uptime: Du
 
   // The game is never left waiting for someone who has retired.
   claim if succeeds and old @game is not none and not (old self).is_stalled() { not @is_stalled() }
+
+  // A wagon only changes by its owner's order, or by a trade that they offered or are accepting.
+  claim if succeeds and old @game is some(was) and @game is some(game) {
+    every owner, caravan in was.caravans {
+      game.caravans[owner].wagon == caravan.wagon
+        or (owner == player and has_turn(was, player) and action is :order(_))
+        or any offer in old @offers.open {
+          is_accepting(player, action, offer) and (owner == offer.trade.maker or owner == player)
+        }
+    }
+  }
+
+  // Only a player can make an offer in their name, and it has the terms that they gave.
+  claim if succeeds {
+    every offer in @offers.open {
+      (old @offers.open).has(offer)
+        or (offer.trade.maker == player
+          and action == :offer(@seats[offer.trade.taker].name, offer.trade.terms))
+    }
+  }
+
+  // Once an offer has been accepted or canceled, nobody can accept it.
+  claim if succeeds and action is :accept(reference) | :cancel(reference) {
+    every anyone: Size { not @allows(anyone, :accept(reference), now, uptime) }
+  }
+
+  // No offer is left open after its round or the game, or with someone who has retired.
+  claim if succeeds and (old self).has_only_live_offers() { @has_only_live_offers() }
 
   @last_used = now
   @seats[player].presence = :present
@@ -207,6 +236,17 @@ fn Room.end_own_turn(edit self, player: Size, round: Round?, now: Moment) {
 
 // Also ends the turns of any retired players who come next.
 fn Room.end_turn(edit self, player: Size, now: Moment) {
+  claim succeeds == (old @game is some(game) and has_turn(game, player))
+  claim if fails { identical(@game, old @game) }
+  claim if succeeds and old @game is some(was) { identical(@game, passed_on(was, @seats)) }
+  claim if succeeds { @turn_began == now and not @has_moved and not @is_stalled() }
+  claim @offers.count == old @offers.count
+  claim if succeeds {
+    @game is some(game) and every offer: Offer {
+      @offers.open.has(offer) == ((old @offers.open).has(offer) and offer.last_round > game.round)
+    }
+  }
+
   names = @names()
   edit game = @game else fail Refusal.not_started
   var finishing = player
@@ -216,6 +256,11 @@ fn Room.end_turn(edit self, player: Size, now: Moment) {
     invariant (identical(game, first) and finishing == player)
       or (has_turn(first, player) and has_turn(game, finishing))
     invariant identical(passed_on(game, @seats), passed_on(first, @seats))
+    invariant @offers.count == old @offers.count
+    invariant every offer in @offers.open { (old @offers.open).has(offer) }
+    invariant every offer in old @offers.open {
+      @offers.open.has(offer) or offer.last_round <= game.round
+    }
 
     game.end_turn(finishing)
     lapsed = @offers.close_where(offer => offer.last_round <= game.round)
@@ -263,6 +308,9 @@ fn Room.game_under_way(self) -> read Game {
 }
 
 fn Room.offer(edit self, maker: Size, to: Name, terms: Terms) {
+  claim succeeds == (old self).may_offer(maker, to, terms)
+  claim if succeeds { has_updated_offers(old self, self, maker, :offer(to, terms)) }
+
   game = @game_under_way()
   taker = @seats.find_where(seat => seat.name == to) else fail Refusal.no_such_player
   if taker == maker { fail Refusal.offer_to_self }
@@ -276,6 +324,20 @@ fn Room.offer(edit self, maker: Size, to: Name, terms: Terms) {
 }
 
 fn Room.accept(edit self, player: Size, reference: Reference) {
+  spec action = Action.accept(reference)
+  claim succeeds == (old self).may_accept(player, reference)
+  claim if fails { identical(@game, old @game) }
+  claim if succeeds { has_updated_offers(old self, self, player, action) }
+  claim if succeeds {
+    @has_moved == (old @has_moved or old @game?.current_player() == player)
+  }
+
+  claim if succeeds {
+    any offer in old @offers.open {
+      is_accepting(player, action, offer) and @has_carried_out(old self, offer)
+    }
+  }
+
   names = @names()
   edit game = @game else fail Refusal.not_started
   if game.is_over() { fail Refusal.game_over }
@@ -295,6 +357,11 @@ fn Room.accept(edit self, player: Size, reference: Reference) {
 }
 
 fn Room.cancel(edit self, player: Size, reference: Reference) {
+  claim succeeds == (old self).may_cancel(player, reference)
+  claim if succeeds {
+    has_updated_offers(old self, self, player, :cancel(reference))
+  }
+
   _ = @game_under_way()
   offer = @offers.get(reference)
   if not offer.trade.involves(player) { fail Refusal.not_your_offer }
@@ -337,13 +404,53 @@ pub spec fn has_joined(
 
 // What holds across any change to a room, whoever makes it.
 pub spec fn Room.carries_on(self, before: Room) -> Bool {
+  if before.game is none and @offers != before.offers { return false }
   game = @game else return before.game is none
   was = before.game else return game.is_new(@seats.size, game.laps)
-  (identical(game, was) or game.is_a_move_after(was) or game.is_turns_after(was))
+  (identical(game, was)
+      or game.is_a_move_after(was)
+      or game.is_turns_after(was)
+      or any offer in before.offers.open { @has_carried_out(before, offer) })
+    and @offers.follow(before.offers)
     and @seats.size == before.seats.size
     and every number, seat in before.seats {
       @seats[number].name == seat.name and @seats[number].key_hash == seat.key_hash
     }
+}
+
+// The game has changed by just that offer's trade, which it permitted, and the offer has closed.
+spec fn Room.has_carried_out(self, before: Room, offer: Offer) -> Bool {
+  before.game is some(was)
+    and @game is some(game)
+    and was.permits(offer.trade)
+    and game.is_trade_after(was, offer.trade)
+    and every other in @offers.open { other.number != offer.number }
+}
+
+spec fn is_accepting(player: Size, action: Action, offer: Offer) -> Bool {
+  action == :accept(:number(offer.number)) and player == offer.trade.taker
+}
+
+// The game is as it was, unless an offer from the player whose turn it is has been accepted.
+spec fn Room.is_undisturbed(self, before: Room, player: Size, action: Action) -> Bool {
+  identical(@game, before.game) or any offer in before.offers.open {
+    offer.trade.maker == before.game?.current_player()
+      and is_accepting(player, action, offer)
+      and @has_carried_out(before, offer)
+  }
+}
+
+spec fn Room.has_only_live_offers(self) -> Bool {
+  every offer in @offers.open {
+    @game is some(game)
+      and game.round < offer.last_round <= game.laps * 7
+      and @is_playing(offer.trade.maker)
+      and @is_playing(offer.trade.taker)
+  }
+}
+
+spec fn Room.is_playing(self, player: Size) -> Bool {
+  @seats.get(player) is some(seat) and seat.presence is not :retired
 }
 
 pub spec fn Room.is_alone(self, player: Size) -> Bool {
@@ -359,20 +466,9 @@ pub spec fn Room.allows(self, player: Size, action: Action, now: Moment, uptime:
   match action {
     :remove(_) | :start(_) => false
     :order(order) => order.outcome(game, player) is not none
-    :offer(to, terms) => not game.is_over()
-      and game.carries(player, terms.gives)
-      and @number_of(to) is some(taker)
-      and taker != player
-      and @seats[taker].presence is not :retired
-    :accept(reference) => any offer in @offers.open {
-      reference == :number(offer.number)
-        and player == offer.trade.taker
-        and game.permits(offer.trade)
-    }
-    :cancel(reference) => not game.is_over() and any offer in @offers.open {
-      reference == :number(offer.number)
-        and (player == offer.trade.maker or player == offer.trade.taker)
-    }
+    :offer(to, terms) => @may_offer(player, to, terms)
+    :accept(reference) => @may_accept(player, reference)
+    :cancel(reference) => @may_cancel(player, reference)
     :end_turn(none) => has_turn(game, player) and @has_moved
     :end_turn(some(round)) => has_turn(game, player) and round - 1 == game.round
     :skip => not game.is_over()
@@ -380,6 +476,28 @@ pub spec fn Room.allows(self, player: Size, action: Action, now: Moment, uptime:
       and now - @turn_began >= @wait_for_skip(game)
       and uptime >= @wait_for_skip(game)
     :retire => true
+  }
+}
+
+spec fn Room.may_offer(self, player: Size, to: Name, terms: Terms) -> Bool {
+  @game is some(game)
+    and not game.is_over()
+    and game.carries(player, terms.gives)
+    and @number_of(to) is some(taker)
+    and taker != player
+    and @is_playing(taker)
+}
+
+spec fn Room.may_accept(self, player: Size, reference: Reference) -> Bool {
+  @game is some(game) and any offer in @offers.open {
+    reference == :number(offer.number) and player == offer.trade.taker and game.permits(offer.trade)
+  }
+}
+
+spec fn Room.may_cancel(self, player: Size, reference: Reference) -> Bool {
+  @game?.is_over() == false and any offer in @offers.open {
+    reference == :number(offer.number)
+      and (player == offer.trade.maker or player == offer.trade.taker)
   }
 }
 
@@ -408,20 +526,60 @@ pub spec fn has_acted(
   now: Moment,
 ) -> Bool {
   if after.last_used != now or not has_reseated(before, after, player, action) { return false }
+  if not has_updated_offers(before, after, player, action) { return false }
 
+  is_move =
+    action is :order(_) or (action is :accept(_) and before.game?.current_player() == player)
   is_new_turn = after.turn_began == now and not after.has_moved
-  is_same_turn = after.turn_began == before.turn_began
-    and after.has_moved == (before.has_moved or action is :order(_))
+  is_same_turn =
+    after.turn_began == before.turn_began and after.has_moved == (before.has_moved or is_move)
   match (before.game, action) {
     (none, :start(laps)) =>
       after.game is some(game) and game.is_new(before.seats.size, laps) and is_new_turn
     (some(game), :order(order)) =>
       identical(after.game, order.outcome(game, player)) and is_same_turn
+    (some(_), :accept(_)) => is_same_turn and any offer in before.offers.open {
+      is_accepting(player, action, offer) and after.has_carried_out(before, offer)
+    }
     (some(game), :end_turn(_) | :skip) =>
       identical(after.game, passed_on(game, after.seats)) and is_new_turn
     (some(game), :retire) if has_turn(game, player) =>
       identical(after.game, passed_on(game, after.seats)) and is_new_turn
     else => identical(after.game, before.game) and is_same_turn
+  }
+}
+
+// The open offers are those that the action doesn't close, and the one that it makes.
+spec fn has_updated_offers(before: Room, after: Room, player: Size, action: Action) -> Bool {
+  if before.game is none { return after.offers == before.offers }
+
+  after.offers.count == before.offers.count + if action is :offer(_, _) { 1 } else { 0 }
+    and every offer: Offer {
+      is_kept = before.offers.open.has(offer) and not closes(before, after, player, action, offer)
+      after.offers.open.has(offer) == (is_kept or makes(before, player, action, offer))
+    }
+}
+
+spec fn makes(before: Room, player: Size, action: Action, offer: Offer) -> Bool {
+  game = before.game else return false
+  :offer(to, terms) = action else return false
+  round = game.round + 1
+  offer.number == before.offers.count + 1
+    and (offer.trade.maker == player and offer.trade.taker == before.number_of(to))
+    and offer.trade.terms == terms
+    and offer.last_round == if round == game.laps * 7 { round } else { round + 1 }
+}
+
+spec fn closes(before: Room, after: Room, player: Size, action: Action, offer: Offer) -> Bool {
+  (maker, taker) = (offer.trade.maker, offer.trade.taker)
+  is_late = after.game is some(game) and game.round + 1 > offer.last_round
+  match action {
+    :offer(to, _) => maker == player and taker == before.number_of(to)
+    :accept(reference) | :cancel(reference) => reference == :number(offer.number)
+    :end_turn(_) | :skip => is_late
+    :retire => (maker == player or taker == player)
+      or (is_late and before.game is some(game) and has_turn(game, player))
+    :remove(_) | :start(_) | :order(_) => false
   }
 }
 

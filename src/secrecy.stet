@@ -109,7 +109,7 @@ pub proof fn other_news_tells_nothing(a: Game, b: Game, names: List<Name>) {
 }
 
 pub proof fn looking_tells_nothing(a: Room, b: Room, viewer: Size) {
-  require a.names() == b.names() and viewer < a.names().size
+  require a.offers == b.offers and a.names() == b.names() and viewer < a.names().size
   require a.game is some(one)
     and b.game is some(other)
     and one.caravans.size == a.names().size

@@ -30,7 +30,7 @@ pub State is saved_state.Stored {
     }
 
     // A game starts with nothing, keeps its players and their keys, and only changes by one legal
-    // move or by going on to a later turn.
+    // move, by going on to a later turn, or by the trade of an open offer, which then closes.
     proved require every code: Text {
       if after.rooms.row(code) is some(room) {
         room.carries_on(before.rooms.row(code) else Room.new())
