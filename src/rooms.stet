@@ -453,6 +453,10 @@ spec fn Room.is_playing(self, player: Size) -> Bool {
   @seats.get(player) is some(seat) and seat.presence is not :retired
 }
 
+pub spec fn Room.differs_only_in_game(self, other: Room) -> Bool {
+  identical(self, Room { ..other, game: @game })
+}
+
 pub spec fn Room.is_alone(self, player: Size) -> Bool {
   every other, seat in @seats { other == player or seat.presence is :retired }
 }

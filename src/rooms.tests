@@ -1,5 +1,6 @@
 import ./buildings { Building, Camp }
 import ./goods { Good }
+import ./protocol
 import ./recipes { Shelter }
 import ./tickets
 import ./view
@@ -60,6 +61,8 @@ fn every_action() -> List<Action> {
   actions
 }
 
+fn Room.seen_by(self, player: Size) -> Room { Room { ..self, game: @in_play().seen_by(player) } }
+
 // Returns the refusal, or else the news and then the player's view.
 fn told(before: Room, player: Size, action: Action) -> List<Text> {
   var room = before
@@ -79,7 +82,7 @@ test "whatever a player does, they're told the same as if the dark had been empt
   actions = every_action()
   while room.in_play().round <= ring.size {
     for player in 0..2 {
-      emptied = Room { ..room, game: room.in_play().seen_by(player) }
+      emptied = room.seen_by(player)
       for action in actions {
         expect told(room, player, action) == told(emptied, player, action)
       }
@@ -134,4 +137,47 @@ test "each kind of move lets a plain `end` through, once, for any number of play
   room.act(0, :order(order), now, uptime)
   room.act(0, :end_turn(none), now, uptime)
   expect room.act(room.in_play().current_player(), :end_turn(none), now, uptime) fails :not_moved(_)
+}
+
+fn action_in(line: Str) -> Action {
+  :act(action) = protocol.parse(line) else panic("that isn't an action")
+  action
+}
+
+test "whatever a player offers or answers, they're told the same as if the dark had been emptied" {
+  var room = Room.started(["ann", "bo"])
+  room.game = Game(2, 2, Terrain.all)
+  names = room.names()
+
+  // Each carries some wood, and has left more and some berries in the dark.
+  for player in 0..2 {
+    for line in ["gather wood", "gather berries", "haul 1 wood", "end"] {
+      room.act(player, action_in(line), Moment.epoch(), uptime)
+    }
+  }
+
+  var trades = 0
+  while room.in_play().round <= ring.size {
+    for maker in 0..2 {
+      for good in Good.all {
+        for terms in ["1 {good.name} for nothing", "nothing for 1 {good.name}"] {
+          offer = action_in("offer {names[1 - maker]} {terms}")
+          expect told(room, maker, offer) == told(room.seen_by(maker), maker, offer)
+
+          var offered = copy room
+          offered.act(maker, offer, Moment.epoch(), uptime) catch _ { continue }
+          for answer in [Action.accept(:number(1)), :cancel(:number(1))] {
+            lines = told(offered, 1 - maker, answer)
+            expect lines == told(offered.seen_by(1 - maker), 1 - maker, answer)
+            if lines[0].contains("accepts") { trades += 1 }
+          }
+        }
+      }
+    }
+
+    game = room.in_play()
+    room.act(game.current_player(), :end_turn(game.round + 1), Moment.epoch(), uptime)
+  }
+
+  expect trades == 14 * 4
 }

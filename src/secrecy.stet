@@ -1,12 +1,15 @@
-// Proves that the view, the narration and an order's refusal don't depend on what has happened in
-// the dark. Nothing calls this code. rooms.tests checks that a room tells its players nothing else.
+// Proves that the view, the narration and the refusal of an order or a trade don't depend on what
+// has happened in the dark. Nothing calls this code. rooms.tests checks that a room tells its
+// players nothing else.
 import ./game { Game, Move }
 import ./goods { equal_by_counts }
 import ./names { Name }
 import ./narration
+import ./offers { Offer }
 import ./orders { Order }
 import ./refusal { Refusal }
-import ./rooms { Room }
+import ./rooms { Action, Room }
+import ./trades { Lack, Trade }
 import ./view
 
 // The two games may differ in anything that's outside the twilight, apart from the ring, the camps
@@ -88,6 +91,46 @@ pub fn moves_tell_nothing(edit a: Game, edit b: Game, player: Size, move: Move) 
       identical(a.caravans[player].sites[place], b.caravans[player].sites[place])
     }
   }
+}
+
+// Whether a player may make, accept or cancel an offer doesn't depend on the dark.
+pub proof fn offers_tell_nothing(a: Room, b: Room, player: Size, action: Action) {
+  require action is :offer(_, _) | :accept(_) | :cancel(_)
+  require a.differs_only_in_game(b)
+  require a.game is some(one) and b.game is some(other) and look_alike(one, other, none)
+
+  claim every now: Moment, uptime: Duration {
+    a.allows(player, action, now, uptime) == b.allows(player, action, now, uptime)
+  }
+}
+
+type Exchange = made | refused(Refusal) | lacking(Lack)
+
+fn exchange(edit game: Game, trade: Trade) -> Exchange {
+  game.trade(trade) catch failure {
+    return match failure {
+      Refusal(refusal) => :refused(refusal)
+      Lack(lack) => :lacking(lack)
+    }
+  }
+
+  :made
+}
+
+// A trade is refused for the same reason, or has the same result, whatever is in the dark.
+pub fn trades_tell_nothing(edit a: Game, edit b: Game, trade: Trade) -> Bool fails nothing {
+  proved require look_alike(a, b, none)
+  claim result
+  claim look_alike(a, b, none)
+
+  exchange(edit a, trade) == exchange(edit b, trade)
+}
+
+pub proof fn news_of_a_trade_tells_nothing(a: Game, b: Game, offer: Offer, names: List<Name>) {
+  require look_alike(a, b, none) and names.size == a.caravans.size
+  require offer.trade.maker < names.size and offer.trade.taker < names.size
+
+  claim narration.acceptance(a, offer, names) == narration.acceptance(b, offer, names)
 }
 
 pub proof fn news_of_a_move_tells_nothing(a: Game, b: Game, name: Name, move: Move) {
