@@ -1,6 +1,7 @@
 #!/usr/bin/env python3
 """Plays the largest games on the built server: as many as one address may open, all at once, each
-with four players and four laps. Then it restarts the server, and checks that it kept the results."""
+with four players and four laps, and as many offers as can be open. Then it restarts the server, and
+checks that it kept the results."""
 import asyncio
 import os
 import re
@@ -20,6 +21,8 @@ def start_server():
 
 
 class Player:
+    trades_heard = 0
+
     async def connect(self, first_line, address="127.0.0.1"):
         self.reader, self.writer = await asyncio.open_connection(
             "127.0.0.1", PORT, local_addr=(address, 0)
@@ -35,17 +38,27 @@ class Player:
             line = (await self.reader.readline()).decode()
             assert line, "the server hung up"
             assert not re.search("Trouble|couldn't save|fell behind|isn't your turn", line), line
+            self.trades_heard += " accepts offer " in line
             if found := re.search(pattern, line):
                 return found
+
+    async def trade(self, name):
+        """Answers the offers in the view, and asks each of the others for wood."""
+        self.send("start")  # Its refusal marks the end of the view.
+        pattern = rf"^Offer (\d+): \w+ offers {name} |that game has started"
+        while number := (await self.wait_for(pattern))[1]:
+            self.send(f"accept {number}")
+        self.send(*(f"offer {other} nothing for 1 wood" for other in NAMES if other != name))
 
     async def results(self):
         return [(await self.wait_for(rf"^  {name}: (\d+) point.*")).group(0, 1) for name in NAMES]
 
-    async def play(self):
+    async def play(self, name):
         turns = 0
         while (await self.wait_for("your turn, with|The last dusk"))[0] != "The last dusk":
             turns += 1
             rear = await self.wait_for(r"^REAR +(\w+)")
+            await self.trade(name)
             self.send("leave wood", "leave straw", "leave adobe", "leave seed", "leave water")
             self.send(*(f"build {camp} at {rear[1]}" for camp in CAMPS))
             self.send(*(f"gather {good}" for good in ["wood", "seed", "water", "clay", "stone"]))
@@ -62,9 +75,10 @@ async def play_game():
         await players[-1].wait_for("You are")
 
     players[0].send("start 4")
-    results = await asyncio.gather(*(player.play() for player in players))
+    results = await asyncio.gather(*(player.play(name) for player, name in zip(players, NAMES)))
     assert all(each == results[0] for each in results), results
     assert any(int(points) > 0 for _, points in results[0]), results
+    assert len({player.trades_heard for player in players}) == 1 and players[0].trades_heard > 0
     return f"resume {code} {key}", results[0]
 
 

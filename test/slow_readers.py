@@ -2,6 +2,7 @@
 """Crowds a server that has little memory with clients that never read their replies, and checks that
 a player who was already there can go on playing. It tries each command that `help` lists."""
 import contextlib
+import itertools
 import os
 import re
 import socket
@@ -13,6 +14,8 @@ ADDRESS = ("127.0.0.1", int(os.environ["PORT"]))
 CROWD = 700
 GREETING_LINES = 2
 RAW_GOODS = ["wood", "clay", "stone", "seed", "water", "berries"]
+LONG_NAMES = [letter * 12 for letter in "abcd"]
+LONG_TERMS = "nothing for 1 charcoal, 1 berries, 1 sprouts, 1 stone, 1 straw, 1 glass"
 
 
 @contextlib.contextmanager
@@ -66,11 +69,28 @@ def slow_reader(text):
     return client
 
 
-def play_in_a_crowd(lines):
+def game_for_one():
+    return Player().ask("new bo\nstart 4", "Round 1 of")
+
+
+def game_full_of_offers():
+    """Each of four players has made a long offer to each of the others."""
+    players = {name: Player() for name in LONG_NAMES}
+    welcome = players[LONG_NAMES[0]].ask(f"new {LONG_NAMES[0]}", "Others can join")
+    code = re.search(r"resume (\w+)", "".join(welcome))[1]
+    for name in LONG_NAMES[1:]:
+        players[name].ask(f"join {code} {name}", "You are")
+    players[LONG_NAMES[0]].ask("start 4", "Round 1 of")
+    for number, (maker, taker) in enumerate(itertools.permutations(LONG_NAMES, 2), 1):
+        players[maker].ask(f"offer {taker} {LONG_TERMS}", f"Offer {number}:")
+    return welcome
+
+
+def play_in_a_crowd(lines, open_game=game_for_one):
     """The crowd shares a seat at a game of its own, and each of them repeats the lines."""
     player = Player()
     player.ask("new ann\nstart", "Round 1 of")
-    welcome = "".join(Player().ask("new bo\nstart 4", "Round 1 of"))
+    welcome = "".join(open_game())
     resume = re.search(r"resume \w+ \w+\n", welcome)[0]
     crowd = [slow_reader(resume + lines * (100_000 // len(lines))) for _ in range(CROWD)]
     for round in range(2, 12):
@@ -92,3 +112,8 @@ for lines in [f"{verb}\n" for verb in verbs] + ["mistake\n", endless_news, every
     print("the crowd sends", lines.split()[:2], flush=True)
     with small_server():
         play_in_a_crowd(lines)
+
+for lines in ["look\n", f"offer {LONG_NAMES[1]} {LONG_TERMS}\nlook\n", f"accept {'9' * 240}\n"]:
+    print("among open offers, the crowd sends", lines.split()[:1], flush=True)
+    with small_server():
+        play_in_a_crowd(lines, game_full_of_offers)
