@@ -13,7 +13,8 @@ the `resume` line that you're given brings you back to your seat.
 
 If someone's connection drops before they've seen that line, nobody holds their seat. Until the game
 starts, the first player in the list can free any other seat with `remove NAME`. That's whoever
-opened the game, until they retire. The removed seat's key never works again.
+opened the game, until they retire. The removed seat's key never works again. If the seat that
+nobody holds is the first, the others open another game.
 
 The server is for friends on a network that they trust. Nothing is encrypted, so anyone who can read
 your traffic can take your seat. Wrong codes aren't limited, so a stranger who can connect could
@@ -30,7 +31,9 @@ which goes dark next. In your turn you have two workers, and one more for each o
 | `haul [N] GOOD [from PLACE]` | Loads your wagon, which holds 6 goods and follows the dusk |
 | `leave [N] GOOD` | Unloads it, at the rear |
 | `build BUILDING at PLACE` | Builds a shelter or a camp, from your ground there and then your wagon |
-| `end` | Ends your turn, once you've made one of those four moves in it |
+| `offer NAME GOODS for GOODS` | Offers another player a trade, from wagon to wagon |
+| `accept OFFER`, `cancel OFFER` | Make the trade with that number, or close the offer |
+| `end` | Ends your turn, once you've gathered, hauled, left, built or accepted an offer in it |
 | `end ROUND` | Ends it with or without a move, if that's the round that `look` shows |
 | `look`, `rules`, `recipes`, `buildings`, `help` | Show the land, the rules and the commands |
 | `skip`, `retire`, `quit` | End a slow player's turn, give up your seat, or just disconnect |
@@ -73,6 +76,22 @@ player to camp in a territory gets 2 more points, and whoever has the most at th
 | inn | 2 | 3 brick, 3 grain, 2 wine | 13 |
 | observatory | 3 | 4 brick, 3 glass, 2 wine | 20 |
 
+## Trading
+`offer bo 2 adobe, 1 wood for 2 straw` offers bo the first goods in exchange for the second. Each side
+has 6 goods at most, one side may be `nothing`, and no kind of good may appear twice. Commas are
+optional. You can make an offer in anyone's turn, if your wagon holds what you'd give. Nothing is set
+aside, so you can offer the same goods to two players. Everyone hears it, and `look` lists it.
+
+    Offer 1: ann offers bo 1 wood, 2 adobe for 2 straw, until round 11 ends.
+    bo accepts offer 1. (ann's wagon: 2 straw; bo's wagon: 1 wood, 2 adobe)
+
+Only bo can `accept 1`, in his turn or ann's. Each wagon must then hold what it gives, and have 6 goods
+at most afterward, or else the offer stays open. Goods on the ground don't count. Accepting takes no
+worker, and in your own turn it's a move. Trading never restarts the wait before a `skip`.
+
+Either of the two can `cancel 1` at any time. Otherwise the offer lapses when the next round or the
+game ends, when either of them retires, or when ann makes bo another.
+
 ## What's proved
 The proofs are about calls that return, so they don't rule out a panic. They take the store's word
 for what it keeps.
@@ -80,8 +99,8 @@ for what it keeps.
 **The rules of play** (game.stet, sites.stet, recipes.stet, buildings.stet and orders.stet)
 - Workers act only inside the twilight, and no move changes anything outside it.
 - A move is accepted exactly when it's legal, and one that's refused leaves the game as it was.
-- Only the player whose turn it is can move, nobody has two turns in a round, and a move never
-  touches another player's goods. Nobody uses more workers than they have, or overloads a wagon.
+- Trades aside, only the player whose turn it is can move, and a move never touches another player's
+  goods. Nobody has two turns in a round. Nobody uses more workers than they have, or overloads a wagon.
 - A move takes goods from just the pile that it says, and puts them in just the one that it says. It
   creates none, and never lowers a score. An order becomes the move that its player meant.
 - Buildings take the goods and workers that are listed above, and camps score the points. Any other
@@ -95,6 +114,18 @@ for what it keeps.
   No piece is used twice, and no kind of good is an ingredient of two recipes.
 
 The claims have their own copies of the recipes and prices, so changing one takes two edits.
+
+**Trading** (game.stet, offers.stet and rooms.stet)
+- A wagon only changes by its owner's move in their own turn, or by a trade that they offered or
+  accepted. No wagon ever holds over 6 goods.
+- An offer only opens by its maker's `offer`, with the terms that they gave and the next number. It
+  never changes, and once it has closed it never opens again.
+- Once it has been read, an `offer`, `accept` or `cancel` succeeds exactly when the rules above allow it.
+- A trade moves just the goods in the offer, both ways, and closes it. It makes and destroys none, and
+  changes no other wagon, no ground and no workers. One that's refused leaves the game as it was.
+- An offer closes only when it's accepted, canceled or replaced, when its round ends or when one of
+  its players retires, and always then.
+- Trading doesn't end a turn or restart its wait, and only an `accept` in your own turn is a move.
 
 **Seats and saved games** (rooms.stet, state.stet and session.stet)
 - An action is accepted exactly when its key belongs to a seat in that game that hasn't retired, and
@@ -117,41 +148,50 @@ The claims have their own copies of the recipes and prices, so changing one take
   address from the last day, and it's then counted too.
 - A sweep removes exactly the games that have expired.
 - Whatever code saves a change, a started game keeps its players and keys, and changes only by one
-  legal move or by going on to a later turn. A game with two or more players left is only removed once it
-  has expired. That alone wouldn't stop new code from acting for the wrong player, passing over
-  turns, changing goods on the ground as it did so, or removing a game with one player left.
+  legal move, by going on to a later turn, or by the legal trade of an open offer, which then closes.
+  A game with two or more players left is only removed once it has expired. That alone wouldn't stop
+  new code from acting, offering or accepting for the wrong player, passing over turns, changing
+  goods on the ground as it did so, or removing a game with one player left.
 
 **The unseen land** (secrecy.stet). Take two games that differ only in the dark, and have the same
 ring, camps and founders.
 - Any order gets the same refusal in both, or makes the same move, with the same result in the twilight.
-- The lines that announce a move, a turn, a round and the results are the same in both.
-- A player's view is the same in both, if they left the same goods beside the same shelters.
+- Given the same seats and offers, an `offer`, `accept` or `cancel` succeeds in both or in neither. A
+  trade fails for the same lack of goods, room or turn, or has the same result.
+- The lines that announce a move, a trade, a turn, a round and the results are the same in both.
+- A player's view is the same in both, if they left the same goods beside the same shelters, and the
+  same offers are open.
 
 That's proved of each of those parts, and says nothing of timing. That rooms and connections send
 nothing else about the land is only tested.
 
 ## What's only tested
-- Reading a line as a command, and that `new` and `join` hand out a key that fits the new seat.
+- Reading a line as a command, including an offer's terms, and that `new` and `join` hand out a key
+  that fits the new seat.
 - That a removed seat's key is refused from then on, and that its connections are told and hear
   nothing more.
 - That the text is right: the view, the news, the pages, and the steps by which goods are said to
-  have changed. So is which goods each terrain offers, and the shuffling of the ring.
+  have changed. So is when lapses are announced, whose wagon a refused trade names, which goods each
+  terrain offers, and the shuffling of the ring.
+- That games from before trading open with no offers.
 - That news reaches the right players, and only once the change is saved.
-- That a confirmed move survives a crash, a power failure or a race, and that a change which fails is
-  undone. The store does both. It's only proved that an action waits for the store to accept it.
+- That a confirmed move, offer or trade survives a crash, a power failure or a race, and that a
+  change which fails is undone. The store does both. It's only proved that an action waits for the
+  store to accept it.
 - That the sweeper runs, that it keeps an address's count for the whole day, and that the rules are
   given the true time, uptime and address.
 - The limits on lines and silence, and that clients who never read can't use up the server's memory.
 
 ## What's checked at run time
 Indexes, sums and the ranges of numbers are checked wherever they aren't proved, as is that a room's
-ring has the terrain that an order names. If one fails, that connection ends, and a change that it
-was in the middle of isn't saved.
+ring has the terrain that an order names, and that an offer's terms are well formed. If one fails,
+that connection ends, and a change that it was in the middle of isn't saved.
 
 ## The code
-- **game**, **sites**, **recipes**, **ring**, **buildings** and **goods** are the rules of play.
+- **game**, **sites**, **recipes**, **ring**, **buildings**, **goods** and **trades** are the rules
+  of play.
 - **rooms** seats players at a game, and **state** stores the rooms, which **sweeper** expires.
-  **openings** counts the games that each address has opened.
+  **offers** keeps a room's open offers, and **openings** counts the games that each address has opened.
 - **talk** and **session** serve a connection. **protocol** and **orders** read what it sends, and
   **view**, **narration** and **manual** write what it's sent.
 - **secrecy** has only proofs, that what's sent doesn't depend on the unseen land.

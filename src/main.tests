@@ -182,7 +182,12 @@ test "the pages can be read without a seat" {
   with_server(() => {
     help = send("reader", "help")
     expect help.contains("\nend [ROUND] ") and help.contains("\nremove NAME ")
-    expect send("reader", "rules").contains("Your wagon holds 6 goods")
+    rules = send("reader", "rules")
+    expect rules.contains("Your wagon holds 6 goods")
+    for verb in ["offer", "accept", "cancel"] {
+      expect help.contains("\n{verb} ") and rules.contains("`{verb}")
+    }
+
     expect send("reader", "recipes").contains("seed + water")
     expect send("reader", "buildings").contains("  hut          1 worker   2 straw, 2 adobe  ")
   })

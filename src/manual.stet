@@ -22,6 +22,9 @@ pub fn rules() -> List<Text> {
       `gather` takes a worker, and puts {load} goods on your ground. Everyone shares the stock.
       `build` takes workers and goods, for a shelter or a camp. See `buildings`.
       `haul` and `leave` are free. Your wagon holds {wagon_size} goods, and unloads only at the rear.
+    Wagons can trade. In anyone's turn, `offer bo 2 adobe, 1 wood for 2 straw`. One side may be `nothing`.
+      Bo may `accept` it by its number, in his turn or yours, if both wagons have the goods and the room.
+      That takes no worker. Either of you may `cancel` it, and it lapses when the next round ends.
     What's on your ground when the night comes stays yours. It freezes, thaws and bakes out of
     sight, and you find it again {ring.size - 1} rounds later, changed by the `recipes` and by your shelter there.
     Good camps need goods that only the weather can make. When the laps are over, most points wins.
