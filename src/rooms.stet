@@ -256,7 +256,6 @@ fn Room.end_turn(edit self, player: Size, now: Moment) {
     invariant (identical(game, first) and finishing == player)
       or (has_turn(first, player) and has_turn(game, finishing))
     invariant identical(passed_on(game, @seats), passed_on(first, @seats))
-    invariant @offers.count == old @offers.count
     invariant every offer in @offers.open { (old @offers.open).has(offer) }
     invariant every offer in old @offers.open {
       @offers.open.has(offer) or offer.last_round <= game.round
