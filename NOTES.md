@@ -1,7 +1,11 @@
 # Notes
 
 ## Open questions about the spec
-None.
+- What should `undo` do if someone has accepted my offer since the move? That isn't a move of mine,
+  so the ticket would put my wagon back as it was before the move. That would take back my half of the
+  trade, and break rules 5, 11 and 13. For now the trade stands, and only the move's own goods go
+  back. If my wagon no longer has those goods, or room for them, there's nothing to take back. The
+  other choice is for any trade to make the move before it final.
 
 ## Rules that must always hold
 1. Workers act only inside the twilight.
@@ -23,6 +27,8 @@ None.
 12. Nothing enters or leaves my wagon but by my own move or a trade that I agreed to, and no wagon
     ever holds over 6.
 13. Trading makes and destroys no goods, and tells nobody anything about the dark.
+14. An `undo` takes back one move at most, and only one that I made in this turn.
+15. Sending `undo` twice in a row never takes back two moves.
 
 ## Other rules
 - Only dusk is livable. Dawn is when things thaw.
@@ -78,3 +84,11 @@ None.
 - An `accept` takes no worker, and in your own turn it's a move. No other trading is anyone's move.
 - Trading never restarts the wait before a `skip`. A skipped player has acted once their own `offer`,
   `accept` or `cancel` succeeds, but not when someone answers their offer.
+- `undo` takes back your last move in this turn, if that was a `gather`, `haul` or `leave`. Your wagon,
+  ground, workers and the stock are then as they were before it, but for any trade since.
+- A `build`, an `undo` and an `accept` in your own turn are moves that can't be taken back, and
+  neither can the moves before them. A refused command, an `offer` or a `cancel` doesn't get in the way.
+- An `undo` takes no worker, allows a plain `end`, and doesn't restart the wait before a `skip`.
+- An `undo` is refused for its form first, then for a game that's unstarted or over, then for the
+  turn, and then for having nothing to take back.
+- A move can be taken back after a restart, unless it was saved by a build from before `undo`.
