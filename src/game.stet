@@ -355,6 +355,36 @@ fn Game.build(edit self, player: Size, place: Place, building: Building) {
 
 pub fn Caravan.free_space(self) -> Int { wagon_size - @wagon.total() }
 
+// ## Taking back a move
+
+// Sends the move's goods back where they came from, and frees its worker. That it was the player's
+// last move is for the room to say.
+//
+// Someone may have accepted the player's offer since then. That trade stands, so the wagon may no
+// longer have the goods that were hauled, or room for those that were left.
+pub fn Game.take_back(edit self, player: Size, move: Move) {
+  @check_turn(player)
+  edit caravan = @caravans[player]
+  match move {
+    :gather(place, good) => {
+      caravan.sites[place].goods.remove(load, good)
+      @territories[place].stock.add(load, good)
+      @workers += 1
+    }
+    :haul(place, count, good) => {
+      if caravan.wagon.count(good) < count { fail Refusal.nothing_to_undo }
+      caravan.wagon.remove(count, good)
+      caravan.sites[place].goods.add(count, good)
+    }
+    :leave(count, good) => {
+      if count > caravan.free_space() { fail Refusal.nothing_to_undo }
+      caravan.sites[ring.rear(@round)].goods.remove(count, good)
+      caravan.wagon.add(count, good)
+    }
+    :build(_, _) => fail Refusal.nothing_to_undo
+  }
+}
+
 // ## Trades
 
 // Makes the exchange. That both players have agreed to it is for the room to say.

@@ -185,3 +185,53 @@ test "a trade that's refused says whose wagon lacks what, and goods on the groun
   expect game.trade(trade) fails Lack(found) and found == lack
   expect game.wagons() == ["5 wood", "5 clay"]
 }
+
+test "a move that's taken back leaves the game as it was" {
+  var game = with_wagons([clay(3), wood(1)])
+  for place in 0..2 { game.give(0, place, [(3, :wood)]) }
+  before = copy game
+
+  place: Place = each(0, 1)
+  move = each(Move.gather(place, :wood), :haul(place, 2, :wood), :leave(2, :clay))
+  game.play(0, move)
+  expect game.take_back(1, move) fails :not_your_turn
+  game.take_back(0, move)
+  expect game == before
+}
+
+test "building is final" {
+  var game = with_wagons([wood(5)])
+  move = Move.build(0, each(Building.shelter(:awning), :camp(:tent)))
+  game.play(0, move)
+  expect game.take_back(0, move) fails :nothing_to_undo
+}
+
+test "a haul can be taken back after a trade, as long as the wagon still has its goods" {
+  var game = with_wagons([wood(1), clay(1)])
+  game.give(0, 1, [(2, :wood)])
+  game.play(0, :haul(1, 2, :wood))
+  given = each(1, 2, 3)
+  game.trade(Trade { maker: 0, taker: 1, terms: Terms { gives: wood(given), gets: clay(1) } })
+  if given > 1 {
+    expect game.take_back(0, :haul(1, 2, :wood)) fails :nothing_to_undo
+    return
+  }
+
+  game.take_back(0, :haul(1, 2, :wood))
+  expect game.wagons() == ["1 clay", "1 wood"] and game.caravans[0].sites[1].goods == wood(2)
+}
+
+test "goods that were left can be taken back after a trade, as long as they all fit" {
+  var game = with_wagons([wood(5), clay(3)])
+  game.play(0, :leave(3, :wood))
+  gift = each(1, 2, 3)
+  game.trade(Trade { maker: 0, taker: 1, terms: Terms { gives: wood(0), gets: clay(gift) } })
+  if gift > 1 {
+    expect game.take_back(0, :leave(3, :wood)) fails :nothing_to_undo
+    return
+  }
+
+  game.take_back(0, :leave(3, :wood))
+  expect game.wagons() == ["5 wood, 1 clay", "2 clay"]
+    and game.caravans[0].sites[0].goods == wood(0)
+}

@@ -33,6 +33,7 @@ pub table Refusal    | wording: Str {
   no_such_building   | "there's no such building. Type `buildings` for the list."
   already_built      | "you have that there already, or a better camp."
   cannot_afford      | "your ground there and your wagon don't have the goods for that."
+  nothing_to_undo    | "there's no move that you can take back."
   own_turn           | "it's your own turn. Type `end` to end it."
   too_soon           | "a turn may take 5 minutes, or 30 seconds for a player who was just skipped."
   side_too_large     | "each side of an offer may have 6 goods at most."
