@@ -385,6 +385,18 @@ pub fn Game.take_back(edit self, player: Size, move: Move) {
   }
 }
 
+// It's the player's turn, the move wasn't a `build`, and the wagon has the goods or the room.
+pub spec fn Game.may_take_back(self, player: Size, move: Move) -> Bool {
+  if @is_over() or player != @current_player() { return false }
+  wagon = @caravans[player].wagon
+  match move {
+    :gather(_, _) => true
+    :haul(_, count, good) => wagon.count(good) >= count
+    :leave(count, _) => wagon.total() + count <= 6
+    :build(_, _) => false
+  }
+}
+
 // ## Trades
 
 // Makes the exchange. That both players have agreed to it is for the room to say.

@@ -1087,3 +1087,113 @@ test "whatever fails, a trade is saved whole or not at all, and trying again doe
     expect send("cy again", "look").ends_with(traded)
   })
 }
+
+// ## Taking back a move
+
+// The build from before `undo` saved this as ann and bo started a game, with the forest at the rear
+// and the quarry at the front.
+const round_1: [(Str, [u8])] = embed "../test/round_1/"
+
+const pair_code = "6dd87cue"
+
+const pair: [(Str, Str)] = [
+  ("ann", "8ca7de8d33de6467364186bb905fcaea"),
+  ("bo", "3dd89cd9deff5a0fbef5336ae5b3751b"),
+]
+
+const nothing_to_undo = "there's no move that you can take back."
+
+fn resume_pair() {
+  for (name, key) in pair {
+    expect resume(name, Pass { code: pair_code, key }).starts_with("Welcome back")
+  }
+}
+
+fn with_pair(saved: [(Str, [u8])], scene: fn()) {
+  scenarios.run(main, autostart: false, () => {
+    for (name, contents) in saved { write_file("data/{name}", contents) }
+    start(["--listen", "127.0.0.1:8090"])
+    resume_pair()
+    scene()
+  })
+}
+
+fn both_views() -> List<Text> { pair.map(((name, _)) => send(name, "look")) }
+
+fn expect_undo(taken_back: Str) {
+  news = "ann takes back {taken_back}\n"
+  expect send("ann", "undo") == news and receive("bo") == news
+}
+
+test "a gather that's taken back leaves no trace, and a plain `end` may follow" {
+  with_pair(round_1, () => {
+    views = both_views()
+    play("ann", "gather berries")
+    expect_undo("gathering 2 berries at the forest. (2 workers free)")
+    expect both_views() == views
+    expect send("ann", "end") == "It's bo's turn.\n"
+  })
+}
+
+test "an `undo` that's sent twice takes back one move" {
+  with_pair(round_1, () => {
+    play("ann", "gather clay\nhaul clay")
+    news = "ann takes back hauling 2 clay from the quarry. (wagon: nothing)\n"
+    expect send("ann", "undo\nundo") == "{news}No: {nothing_to_undo}\n"
+    expect receive("bo") == news
+
+    view = send("ann", "look")
+    expect view.contains("your turn, with 1 worker free")
+    expect view.contains("FRONT quarry offers 4 clay, 6 stone\n        ann has 2 clay\n")
+  })
+}
+
+test "after another move, a player may `undo` again" {
+  with_pair(round_1, () => {
+    play("ann", "gather clay\nhaul clay\nleave 1 clay")
+    expect_undo("leaving 1 clay at the forest. (wagon: 2 clay)")
+    play("ann", "leave clay")
+    expect_undo("leaving 2 clay at the forest. (wagon: 2 clay)")
+    expect not send("ann", "look").contains("ann has")
+  })
+}
+
+test "a refused command doesn't get in the way of `undo`, and a building does" {
+  with_pair(round_1, () => {
+    play("ann", "gather wood\ngather stone")
+    expect_refusal("ann", "gather clay", "you don't have enough free workers.")
+    expect_refusal("ann", "undo 1", "that isn't how the command goes. Type `help` to see its form.")
+    play("ann", "look")
+    expect_undo("gathering 2 stone at the quarry. (1 worker free)")
+    play("ann", "build awning at forest")
+    expect_refusal("ann", "undo", nothing_to_undo)
+  })
+}
+
+test "only a move of your own in this turn can be taken back, though you have two turns in a row" {
+  with_pair(round_1, () => {
+    expect_refusal("ann", "undo", nothing_to_undo)
+    play("ann", "gather wood")
+    expect_refusal("bo", "undo", "it isn't your turn.")
+    play("ann", "end")
+    expect_refusal("ann", "undo", "it isn't your turn.")
+    expect_refusal("bo", "undo", nothing_to_undo)
+
+    play("bo", "gather stone")
+    expect send("bo", "end").contains("--- Round 2 of 21: your turn")
+    expect_refusal("bo", "undo", nothing_to_undo)
+    expect send("bo", "end") == not_moved_in_round_2
+  })
+}
+
+test "`undo` needs a game that's under way" {
+  with_server(() => {
+    _ = seat_players(["ann"])
+    expect_refusal("ann", "undo", "the game hasn't started. Type `start` when all have come.")
+    _ = send("ann", "start 2")
+    for round in 1..=13 { _ = send("ann", "end {round}") }
+    gather("ann")
+    _ = send("ann", "end")
+    expect_refusal("ann", "undo", "the game is over.")
+  })
+}

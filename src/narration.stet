@@ -24,6 +24,21 @@ pub fn move(game: Game, name: Name, made: Move) -> Text {
   }
 }
 
+// `game` is as taking the move back has left it.
+pub fn undo(game: Game, name: Name, undone: Move) -> Text {
+  what: Text = match undone {
+    :gather(place, good) =>
+      "gathering {load} {good.name} at the {game.name_of(place)}. {free_workers(game)}"
+    :haul(place, count, good) =>
+      "hauling {count} {good.name} from the {game.name_of(place)}. {wagon(game)}"
+    :leave(count, good) =>
+      "leaving {count} {good.name} at the {game.name_of(ring.rear(game.round))}. {wagon(game)}"
+    :build(_, _) => panic("building is final")
+  }
+
+  "{name} takes back {what}"
+}
+
 fn free_workers(game: Game) -> Text { "({game.workers.with_noun("worker", "workers")} free)" }
 
 fn wagon(game: Game) -> Text { "(wagon: {game.caravans[game.current_player()].wagon})" }

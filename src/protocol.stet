@@ -35,6 +35,7 @@ pub table Verb | arguments: Str          | purpose: Str {
   haul         | "[N] GOOD [from PLACE]" | "load goods from your ground into the wagon"
   leave        | "[N] GOOD"              | "unload goods from the wagon, at the rear"
   build        | "BUILDING at PLACE"     | "build from your ground there, and then your wagon"
+  undo         | ""                      | "take back your last move this turn, if it was a gather, haul or leave"
   offer        | "NAME GOODS for GOODS"  | "offer a trade, as in `offer bo 2 adobe, 1 wood for 2 straw`"
   accept       | "OFFER"                 | "make the trade with that number, in your turn or its maker's"
   cancel       | "OFFER"                 | "close an offer that you made or got, by its number"
@@ -67,6 +68,7 @@ pub fn parse(line: [u8]) -> Command {
       building = Building.named(name) else fail Refusal.no_such_building
       :act(:order(:build(building, parse_place(words[2..]) else fail Refusal.bad_arguments)))
     }
+    (:undo, []) => :act(:undo)
     (:offer, [name, ..]) => :act(:offer(parse_name(name), parse_terms(words[2..].join(" "))))
     (:accept, [offer]) => :act(:accept(parse_reference(offer)))
     (:cancel, [offer]) => :act(:cancel(parse_reference(offer)))

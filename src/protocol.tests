@@ -8,6 +8,7 @@ test "each action is read as the one that was typed" {
     ("END 12", :end_turn(12)),
     ("Accept 1", :accept(:number(1))),
     ("cancel 12", :cancel(:number(12))),
+    ("Undo", :undo),
     ("skip", :skip),
     ("retire", :retire),
     ("gather clay", :order(:gather(:clay, none))),
@@ -28,6 +29,7 @@ test "an action with a word too many or too few is refused, and isn't guessed at
     each("end now", "retire bo", "skip bo", "remove", "remove bo cy", "start 2 3", "build hut")
   ) fails :bad_arguments
   expect parse(each("end 0", "end -1", "end +2", "end 2.0", "end 2 2")) fails :bad_arguments
+  expect parse(each("undo 1", "undo gather", "undo undo")) fails :bad_arguments
   expect parse(each("accept", "accept 1 2", "cancel", "cancel 1 2")) fails :bad_arguments
   expect parse(each("cancel 0", "cancel 00", "cancel -1", "accept bo")) fails :bad_offer_number
   expect parse(each("start 1", "start 5", "start two")) fails :bad_laps

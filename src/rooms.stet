@@ -1,7 +1,7 @@
 // A room is one game, with the players who sit at it and the news that they're sent.
 import random
 import server/store
-import ./game { Game, Laps, Round, max_players }
+import ./game { Game, Laps, Move, Round, max_players }
 import ./names { Name }
 import ./narration
 import ./news { News }
@@ -30,6 +30,7 @@ pub type Action =
   | remove(Name)
   | start(Laps)
   | order(Order)
+  | undo
   | offer(to: Name, terms: Terms)
   | accept(Reference)
   | cancel(Reference)
@@ -47,6 +48,8 @@ pub type Room {
   has_moved: Bool = true,
   last_used: Moment = Moment.epoch(),
   pub readonly offers: Offers = Offers.new(),
+  // This turn's last move, unless that was an `accept` or an `undo`.
+  last_move: Move? = none,
 }
 
 pub Room is store.Row
@@ -179,6 +182,7 @@ pub fn Room.act(edit self, player: Size, action: Action, now: Moment, uptime: Du
     :remove(name) => @remove(player, name)
     :start(laps) => @start(laps, now)
     :order(order) => @play(player, order)
+    :undo => @undo(player)
     :offer(to, terms) => @offer(player, to, terms)
     :accept(reference) => @accept(player, reference)
     :cancel(reference) => @cancel(player, reference)
@@ -212,6 +216,7 @@ fn Room.start(edit self, laps: Laps, now: Moment) {
 fn Room.begin_turn(edit self, now: Moment) {
   @turn_began = now
   @has_moved = false
+  @last_move = none
 }
 
 fn Room.play(edit self, player: Size, order: Order) {
@@ -220,6 +225,17 @@ fn Room.play(edit self, player: Size, order: Order) {
   game.play(player, move)
   @news.add(narration.move(game, @seats[player].name, move))
   @has_moved = true
+  @last_move = move
+}
+
+fn Room.undo(edit self, player: Size) {
+  edit game = @game else fail Refusal.not_started
+  game.check_turn(player)
+  move = @last_move else fail Refusal.nothing_to_undo
+  game.take_back(player, move)
+  @news.add(narration.undo(game, @seats[player].name, move))
+  @has_moved = true
+  @last_move = none
 }
 
 // A player may have two turns in a row. So that an `end` which is repeated or late can't end the
@@ -352,7 +368,10 @@ fn Room.accept(edit self, player: Size, reference: Reference) {
 
   @offers.close(offer.number)
   @news.add(narration.acceptance(game, offer, names))
-  if player == game.current_player() { @has_moved = true }
+  if player == game.current_player() {
+    @has_moved = true
+    @last_move = none
+  }
 }
 
 fn Room.cancel(edit self, player: Size, reference: Reference) {
@@ -469,6 +488,7 @@ pub spec fn Room.allows(self, player: Size, action: Action, now: Moment, uptime:
   match action {
     :remove(_) | :start(_) => false
     :order(order) => order.outcome(game, player) is not none
+    :undo => @last_move is some(move) and game.may_take_back(player, move)
     :offer(to, terms) => @may_offer(player, to, terms)
     :accept(reference) => @may_accept(player, reference)
     :cancel(reference) => @may_cancel(player, reference)
@@ -582,7 +602,7 @@ spec fn closes(before: Room, after: Room, player: Size, action: Action, offer: O
     :end_turn(_) | :skip => is_late
     :retire => (maker == player or taker == player)
       or (is_late and before.game is some(game) and has_turn(game, player))
-    :remove(_) | :start(_) | :order(_) => false
+    :remove(_) | :start(_) | :order(_) | :undo => false
   }
 }
 

@@ -1,0 +1,2 @@
+
+1807353251 3979 7 2 2364
