@@ -1197,3 +1197,88 @@ test "`undo` needs a game that's under way" {
     expect_refusal("ann", "undo", "the game is over.")
   })
 }
+
+fn restart_pair() {
+  kill()
+  for (name, _) in pair { close(name) }
+  start([])
+  resume_pair()
+}
+
+test "a move can be taken back after a restart, and then stays taken back" {
+  with_pair(round_1, () => {
+    views = both_views()
+    play("ann", "gather wood")
+    restart_pair()
+    expect_undo("gathering 2 wood at the forest. (2 workers free)")
+    restart_pair()
+    expect both_views() == views
+    expect views[0].contains("2 workers free ---\nREAR  forest offers 6 wood, 6 berries ")
+    expect_refusal("ann", "undo", nothing_to_undo)
+  })
+}
+
+// The same build saved this, once ann had typed `gather wood` in that game.
+const gathered_wood: [(Str, [u8])] = embed "../test/gathered_wood/"
+
+test "a move that an older build saved can't be taken back, and the next one can" {
+  with_pair(gathered_wood, () => {
+    expect_refusal("ann", "undo", nothing_to_undo)
+    expect send("ann", "look").contains("ann has 2 wood\n")
+    play("ann", "haul 1 wood")
+    expect_undo("hauling 1 wood from the forest. (wagon: nothing)")
+  })
+}
+
+test "an `undo` doesn't put off a skip, after which the move is final" {
+  with_server(() => {
+    _ = seat_players(["ann", "bo"])
+    _ = send("bo", "start")
+    began = checkpoint()
+    gather("ann")
+    wait_until(began, 4m)
+    expect send("ann", "undo").starts_with("ann takes back gathering")
+    gather("ann")
+    _ = receive("bo")
+    expect_skip_after("bo", began, 5m)
+
+    expect_refusal("bo", "undo", nothing_to_undo)
+    for round in 1..=2 { play("bo", "end {round}") }
+    expect_refusal("ann", "undo", nothing_to_undo)
+  })
+}
+
+test "an `undo` on three connections at once takes back one move" {
+  with_pair(round_1, () => {
+    play("ann", "gather wood")
+    views = both_views()
+    play("ann", "gather wood")
+    for i in 0..3 {
+      _ = resume("ann {i}", Pass { code: pair_code, key: pair[0].1 })
+    }
+
+    replies = simulate(only: [], () => tasks.map_index(3, i => send("ann {i}", "undo")))
+    expect replies.count(reply => reply.contains("No: {nothing_to_undo}")) == 2
+    for (name, _) in pair { expect receive(name).count("takes back") == 1 }
+    expect both_views() == views
+  })
+}
+
+test "whatever fails, an `undo` is saved whole or not at all, and trying again takes back no more" {
+  with_pair(round_1, () => {
+    play("ann", "gather wood")
+    undone = send("ann", "look")
+    play("ann", "gather clay")
+    kept = send("ann", "look")
+    reply = simulate(() => send("ann", "undo"))
+
+    view = resume("ann again", Pass { code: pair_code, key: pair[0].1 })
+    was_dropped = view.ends_with(kept)
+    expect was_dropped or view.ends_with(undone)
+    if reply.contains("ann takes back") { expect not was_dropped }
+    if reply.contains("No: ") { expect was_dropped }
+
+    expect send("ann again", "undo").starts_with("ann takes back") == was_dropped
+    expect send("ann again", "look") == undone
+  })
+}

@@ -1,0 +1,2 @@
+
+1034664216 4811 5 3 3569
