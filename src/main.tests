@@ -734,8 +734,8 @@ fn in_round_9(scene: fn()) {
   })
 }
 
-// The scene begins as ann's turn does, with the lake at the rear. That round goes ann, bo, cy, and
-// the next goes bo, cy, ann.
+// The scene begins as ann's turn does, with the meadow at the rear and the lake at the front. That
+// round goes ann, bo, cy, and the next goes bo, cy, ann.
 fn in_round_10(scene: fn()) {
   in_round_9(() => {
     play("bo", "end 9")
@@ -1280,5 +1280,73 @@ test "whatever fails, an `undo` is saved whole or not at all, and trying again t
 
     expect send("ann again", "undo").starts_with("ann takes back") == was_dropped
     expect send("ann again", "look") == undone
+  })
+}
+
+// ## Taking back a move among trades
+
+test "accepting an offer is a move, so neither it nor the move before it can be taken back" {
+  in_round_10(() => {
+    play("cy", "offer ann 1 stone for 1 adobe")
+    play("ann", "gather water\naccept 1")
+    expect_refusal("ann", "undo", nothing_to_undo)
+  })
+}
+
+test "other trading doesn't get in the way of `undo`, and neither does someone retiring" {
+  in_round_10(() => {
+    play("ann", "leave 1 adobe\noffer bo 1 wood for 1 clay\ncancel 1")
+    play("cy", "offer ann 1 stone for nothing")
+    expect_refusal("ann", "accept 1", "offer 1 isn't open.")
+    play("bo", "retire")
+    expect send("ann", "undo")
+      == "ann takes back leaving 1 adobe at the meadow. (wagon: 1 wood, 4 adobe)\n"
+  })
+}
+
+test "a trade that someone accepts after a move stands when the move is taken back" {
+  in_round_10(() => {
+    (lines, taken_back) = each(
+      ("gather water", "gathering 2 water at the lake. (2 workers free)"),
+      ("gather water\nhaul 1 water", "hauling 1 water from the lake. (wagon: 1 clay, 4 adobe)"),
+      ("leave 2 adobe", "leaving 2 adobe at the meadow. (wagon: 1 clay, 4 adobe)"),
+    )
+    play("ann", "offer bo 1 wood for 1 clay\n{lines}")
+    play("bo", "accept 1")
+    expect_news("ann", "undo", "ann takes back {taken_back}")
+    expect send("ann", "look").ends_with("""
+      ann: 0 points, wagon 5/6 with 1 clay, 4 adobe
+      bo: 0 points, wagon 6/6 with 1 wood, 1 clay, 4 straw
+      cy: 0 points, wagon 2/6 with 2 stone
+
+      """)
+  })
+}
+
+test "a move can't be taken back once a trade has taken its goods, or their room" {
+  in_round_10(() => {
+    lines = each(
+      "gather water\nhaul 1 water\noffer cy 1 water for nothing",
+      "leave 2 adobe\noffer cy nothing for 2 stone",
+    )
+    play("ann", lines)
+    play("cy", "accept 1")
+    expect_refusal("ann", "undo", nothing_to_undo)
+  })
+}
+
+test "goods that are accepted as their haul is taken back end up in just one place" {
+  in_round_10(() => {
+    play("ann", "gather water\nhaul 1 water\noffer cy 1 water for nothing")
+    lines = [("ann", "undo"), ("cy", "accept 1")]
+    replies = simulate(only: [], () => tasks.map(lines, ((name, line)) => send(name, line)))
+    expect replies.count(reply => reply.contains("No: ")) == 1
+
+    _ = receive("bo")
+    view = send("bo", "look")
+    was_traded = replies[0].contains("No: {nothing_to_undo}")
+    expect view.contains("ann has {if was_traded { 1 } else { 2 }} water\n")
+    expect view.contains("cy: 0 points, wagon 3/6 with 2 stone, 1 water\n") == was_traded
+    expect view.contains("ann: 0 points, wagon 5/6 with 1 wood, 4 adobe\n")
   })
 }
