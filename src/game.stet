@@ -145,13 +145,7 @@ pub fn Game.play(edit self, player: Size, move: Move) {
   // **Twilight.** No move changes anything in a territory that's outside it.
   claim @round == old @round and @turns_taken == old @turns_taken and @laps == old @laps
   claim @caravans.size == old @caravans.size
-  claim every place in 0..ring.size {
-    if place != ring.rear(@round) and place != ring.front(@round) {
-      @territories[place] == (old @territories)[place] and every owner, caravan in @caravans {
-        identical(caravan.sites[place], (old @caravans)[owner].sites[place])
-      }
-    }
-  }
+  claim is_same_in_the_dark(old self, self)
 
   // **Ownership.** Only the caravan whose turn it is can change.
   claim every owner, caravan in @caravans {
@@ -285,6 +279,17 @@ spec fn is_lit(game: Game, place: Place) -> Bool {
   place == game.round % ring.size or place == (game.round + 1) % ring.size
 }
 
+spec fn is_same_in_the_dark(before: Game, after: Game) -> Bool {
+  after.caravans.size == before.caravans.size and every place in 0..ring.size {
+    if not is_lit(before, place) {
+      after.territories[place] == before.territories[place]
+        and every owner, caravan in after.caravans {
+          identical(caravan.sites[place], before.caravans[owner].sites[place])
+        }
+    }
+  }
+}
+
 // How much of a good is in the player's wagon, at their sites in the twilight or in the stock
 // there.
 spec fn within_reach(game: Game, player: Size, good: Good) -> Int {
@@ -363,7 +368,23 @@ pub fn Caravan.free_space(self) -> Int { wagon_size - @wagon.total() }
 // Someone may have accepted the player's offer since then. That trade stands, so the wagon may no
 // longer have the goods that were hauled, or room for those that were left.
 pub fn Game.take_back(edit self, player: Size, move: Move) {
+  claim succeeds == (old self).may_take_back(player, move)
+  claim if fails { identical(self, old self) }
+  claim if succeeds { @is_undo_after(old self, move) }
+
+  // **Twilight.** Nothing changes in a territory that's outside it.
+  claim is_same_in_the_dark(old self, self)
+
+  // **Conservation.** No goods are made or lost.
+  claim if succeeds {
+    every good: Good {
+      within_reach(self, player, good) == within_reach(old self, player, good)
+    }
+  }
+
   @check_turn(player)
+  if move is :gather(place, _) | :haul(place, _, _) { @check_twilight(place) }
+
   edit caravan = @caravans[player]
   match move {
     :gather(place, good) => {
@@ -390,11 +411,71 @@ pub spec fn Game.may_take_back(self, player: Size, move: Move) -> Bool {
   if @is_over() or player != @current_player() { return false }
   wagon = @caravans[player].wagon
   match move {
-    :gather(_, _) => true
-    :haul(_, count, good) => wagon.count(good) >= count
+    :gather(place, _) => is_lit(self, place)
+    :haul(place, count, good) => is_lit(self, place) and wagon.count(good) >= count
     :leave(count, _) => wagon.total() + count <= 6
     :build(_, _) => false
   }
+}
+
+// Making the move again would change this game into the earlier one, in its workers and every pile,
+// and they differ in nothing else.
+pub spec fn Game.is_undo_after(self, before: Game, move: Move) -> Bool {
+  before.may_take_back(before.current_player(), move) and before.differs_by(self, move)
+}
+
+// Right after a gather, a haul or a leave, taking it back is accepted, and leaves the whole game
+// just as it was.
+pub fn taking_back_restores(edit game: Game, player: Size, move: Move) {
+  proved require is_legal(game, player, move) and move is not :build(_, _)
+  claim succeeds and identical(game, old game)
+
+  game.play(player, move)
+  game.take_back(player, move)
+}
+
+// If there was a trade in between, it's as if there had only been the trade.
+pub proof fn taking_back_keeps_a_trade(
+  first: Game,
+  moved: Game,
+  traded: Game,
+  last: Game,
+  move: Move,
+  trade: Trade,
+) {
+  require moved.is_move_after(first, move)
+  require traded.is_trade_after(moved, trade)
+  require last.is_undo_after(traded, move)
+
+  claim last.is_trade_after(first, trade)
+
+  player = first.current_player()
+  prove last.current_player() == player
+    and traded.current_player() == player
+    and moved.current_player() == player
+  prove every good: Good {
+    move.transfer(first, first.caravans[player], good)
+      == move.transfer(last, last.caravans[player], good)
+  }
+
+  prove every place in 0..ring.size {
+    last.territories[place].stock == first.territories[place].stock
+  } by {
+    goods.equal_by_counts(last.territories[place].stock, first.territories[place].stock)
+  }
+
+  prove every place in 0..ring.size {
+    last.caravans[player].sites[place].goods == first.caravans[player].sites[place].goods
+  } by {
+    goods.equal_by_counts(
+      last.caravans[player].sites[place].goods,
+      first.caravans[player].sites[place].goods,
+    )
+  }
+
+  prove last.territories == first.territories
+  prove identical(last.caravans[player].sites, first.caravans[player].sites)
+  goods.equal_by_counts(last.caravans[player].wagon, first.caravans[player].wagon)
 }
 
 // ## Trades
@@ -644,7 +725,9 @@ spec fn is_veiled(caravan: Caravan, seen: Caravan, round: Size, is_own: Bool) ->
 // A claim can't call a method that edits, so these two call one on a copy. They return none if it's
 // refused.
 pub fn Game.after_move(self, player: Size, move: Move) -> Game? {
-  claim if result is some(after) { after.is_a_move_after(self) }
+  claim if result is some(after) {
+    after.is_move_after(self, move) and after.is_a_move_after(self)
+  }
 
   var game = copy self
   game.play(player, move) catch _ { return none }
@@ -661,6 +744,15 @@ pub fn Game.after_turn(self) -> Game? {
 
 // The player whose turn it is has made one legal move.
 pub spec fn Game.is_a_move_after(self, before: Game) -> Bool {
+  any move: Move { @is_move_after(before, move) }
+}
+
+pub spec fn Game.is_move_after(self, before: Game, move: Move) -> Bool {
+  is_legal(before, before.current_player(), move) and @differs_by(before, move)
+}
+
+// The games differ by just what that move does for the player whose turn it is.
+spec fn Game.differs_by(self, before: Game, move: Move) -> Bool {
   player = before.current_player()
   @round == before.round
     and @turns_taken == before.turns_taken
@@ -672,12 +764,9 @@ pub spec fn Game.is_a_move_after(self, before: Game) -> Bool {
       was = before.caravans[player].sites[place]
       site.left == was.left and site.changes == was.changes
     }
-    and any move: Move {
-      is_legal(before, player, move)
-        and @workers == before.workers - move.workers()
-        and every good: Good { has_transferred(before, self, player, move, good) }
-        and every place in 0..ring.size { has_only_built(before, self, player, move, place) }
-    }
+    and @workers == before.workers - move.workers()
+    and every good: Good { has_transferred(before, self, player, move, good) }
+    and every place in 0..ring.size { has_only_built(before, self, player, move, place) }
 }
 
 // It's a later turn, and no wagon or building has changed.

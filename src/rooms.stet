@@ -131,8 +131,15 @@ pub fn Room.act(edit self, player: Size, action: Action, now: Moment, uptime: Du
     every anyone: Size {
       if @allows(anyone, :end_turn(none), now, uptime)
           and not (old self).allows(anyone, :end_turn(none), now, uptime) {
-        anyone == player and action is :order(_) | :accept(_)
+        anyone == player and action is :order(_) | :undo | :accept(_)
       }
+    }
+  }
+
+  // After an `undo`, or once the turn has passed, nobody has anything to take back.
+  claim if succeeds and (action is :undo or not @is_in_turn_of(old self)) {
+    every anyone: Size, later: Moment, later_uptime: Duration {
+      not @allows(anyone, :undo, later, later_uptime)
     }
   }
 
@@ -148,11 +155,12 @@ pub fn Room.act(edit self, player: Size, action: Action, now: Moment, uptime: Du
   // The game is never left waiting for someone who has retired.
   claim if succeeds and old @game is not none and not (old self).is_stalled() { not @is_stalled() }
 
-  // A wagon only changes by its owner's order, or by a trade that they offered or are accepting.
+  // A wagon only changes by its owner's order or `undo`, or by a trade that they offered or are
+  // accepting.
   claim if succeeds and old @game is some(was) and @game is some(game) {
     every owner, caravan in was.caravans {
       game.caravans[owner].wagon == caravan.wagon
-        or (owner == player and has_turn(was, player) and action is :order(_))
+        or (owner == player and has_turn(was, player) and action is :order(_) | :undo)
         or any offer in old @offers.open {
           is_accepting(player, action, offer) and (owner == offer.trade.maker or owner == player)
         }
@@ -256,6 +264,7 @@ fn Room.end_turn(edit self, player: Size, now: Moment) {
   claim if fails { identical(@game, old @game) }
   claim if succeeds and old @game is some(was) { identical(@game, passed_on(was, @seats)) }
   claim if succeeds { @turn_began == now and not @has_moved and not @is_stalled() }
+  claim if succeeds { @last_move is none }
   claim @offers.count == old @offers.count
   claim if succeeds {
     @game is some(game) and every offer: Offer {
@@ -344,7 +353,9 @@ fn Room.accept(edit self, player: Size, reference: Reference) {
   claim if fails { identical(@game, old @game) }
   claim if succeeds { has_updated_offers(old self, self, player, action) }
   claim if succeeds {
-    @has_moved == (old @has_moved or old @game?.current_player() == player)
+    is_move = old @game?.current_player() == player
+    @has_moved == (old @has_moved or is_move)
+      and @last_move == if is_move { none } else { old @last_move }
   }
 
   claim if succeeds {
@@ -424,16 +435,43 @@ pub spec fn has_joined(
 pub spec fn Room.carries_on(self, before: Room) -> Bool {
   if before.game is none and @offers != before.offers { return false }
   game = @game else return before.game is none
-  was = before.game else return game.is_new(@seats.size, game.laps)
+  was = before.game else return game.is_new(@seats.size, game.laps) and @last_move is none
   (identical(game, was)
       or game.is_a_move_after(was)
+      or @has_taken_back(before)
       or game.is_turns_after(was)
       or any offer in before.offers.open { @has_carried_out(before, offer) })
+    and @has_true_last_move(before)
     and @offers.follow(before.offers)
     and @seats.size == before.seats.size
     and every number, seat in before.seats {
       @seats[number].name == seat.name and @seats[number].key_hash == seat.key_hash
     }
+}
+
+// The game has changed by just taking back the last move, which can't be taken back again.
+spec fn Room.has_taken_back(self, before: Room) -> Bool {
+  before.game is some(was)
+    and @game is some(game)
+    and before.last_move is some(move)
+    and game.is_undo_after(was, move)
+    and @last_move is none
+}
+
+// A move is only noted as it's made, and only kept while nothing but a trade changes the game.
+spec fn Room.has_true_last_move(self, before: Room) -> Bool {
+  move = @last_move else return true
+  if before.game is some(was) and @game is some(game) and game.is_move_after(was, move) {
+    return true
+  }
+
+  before.last_move == move
+    and (identical(@game, before.game)
+      or any offer in before.offers.open { @has_carried_out(before, offer) })
+}
+
+spec fn Room.is_in_turn_of(self, before: Room) -> Bool {
+  @game?.round == before.game?.round and @game?.turns_taken == before.game?.turns_taken
 }
 
 // The game has changed by just that offer's trade, which it permitted, and the offer has closed.
@@ -551,16 +589,23 @@ pub spec fn has_acted(
   if after.last_used != now or not has_reseated(before, after, player, action) { return false }
   if not has_updated_offers(before, after, player, action) { return false }
 
-  is_move =
-    action is :order(_) or (action is :accept(_) and before.game?.current_player() == player)
-  is_new_turn = after.turn_began == now and not after.has_moved
-  is_same_turn =
-    after.turn_began == before.turn_began and after.has_moved == (before.has_moved or is_move)
+  is_move = action is :order(_) | :undo
+    or (action is :accept(_) and before.game?.current_player() == player)
+  last_move: Move? = match (before.game, action) {
+    (some(game), :order(order)) => order.to_move(game, player)
+    else => if is_move { none } else { before.last_move }
+  }
+
+  is_new_turn = after.turn_began == now and not after.has_moved and after.last_move is none
+  is_same_turn = after.turn_began == before.turn_began
+    and after.has_moved == (before.has_moved or is_move)
+    and after.last_move == last_move
   match (before.game, action) {
     (none, :start(laps)) =>
       after.game is some(game) and game.is_new(before.seats.size, laps) and is_new_turn
     (some(game), :order(order)) =>
       identical(after.game, order.outcome(game, player)) and is_same_turn
+    (some(_), :undo) => after.has_taken_back(before) and is_same_turn
     (some(_), :accept(_)) => is_same_turn and any offer in before.offers.open {
       is_accepting(player, action, offer) and after.has_carried_out(before, offer)
     }

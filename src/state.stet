@@ -30,7 +30,8 @@ pub State is saved_state.Stored {
     }
 
     // A game starts with nothing, keeps its players and their keys, and only changes by one legal
-    // move, by going on to a later turn, or by the trade of an open offer, which then closes.
+    // move, by taking back this turn's last move, by going on to a later turn, or by the trade of
+    // an open offer, which then closes.
     proved require every code: Text {
       if after.rooms.row(code) is some(room) {
         room.carries_on(before.rooms.row(code) else Room.new())
