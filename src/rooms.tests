@@ -35,7 +35,7 @@ test "the last player left has one turn a round, however many have retired in a 
 }
 
 fn every_action() -> List<Action> {
-  var actions: List<Action> = [:remove("bo"), :start(2), :end_turn(none), :skip, :retire]
+  var actions: List<Action> = [:remove("bo"), :start(2), :undo, :end_turn(none), :skip, :retire]
   for round in 1..=14 { actions.push(:end_turn(round)) }
   for good in Good.all {
     actions += [
@@ -91,7 +91,10 @@ test "whatever a player does, they're told the same as if the dark had been empt
     // Each player leaves some of everything, everywhere.
     game = room.in_play()
     for good in game.territories[ring.rear(game.round)].terrain.goods {
-      room.act(game.current_player(), :order(:gather(good, none)), Moment.epoch(), uptime)
+      player = game.current_player()
+      room.act(player, :order(:gather(good, none)), Moment.epoch(), uptime)
+      lines = told(room, player, :undo)
+      expect lines[0].contains("takes back") and lines == told(room.seen_by(player), player, :undo)
     }
 
     room.act(game.current_player(), :end_turn(none), Moment.epoch(), uptime)

@@ -1,4 +1,4 @@
-// Proves that the view, the narration and the refusal of an order or a trade don't depend on what
+// Proves that the view, the narration and the refusal of a move or a trade don't depend on what
 // has happened in the dark. Nothing calls this code. rooms.tests checks that a room tells its
 // players nothing else.
 import ./game { Game, Move }
@@ -93,14 +93,52 @@ pub fn moves_tell_nothing(edit a: Game, edit b: Game, player: Size, move: Move) 
   }
 }
 
-// Whether a player may make, accept or cancel an offer doesn't depend on the dark.
-pub proof fn offers_tell_nothing(a: Room, b: Room, player: Size, action: Action) {
-  require action is :offer(_, _) | :accept(_) | :cancel(_)
+// Whether a player may `undo`, or make, accept or cancel an offer, doesn't depend on the dark.
+pub proof fn permission_tells_nothing(a: Room, b: Room, player: Size, action: Action) {
+  require action is :undo | :offer(_, _) | :accept(_) | :cancel(_)
   require a.differs_only_in_game(b)
   require a.game is some(one) and b.game is some(other) and look_alike(one, other, none)
 
   claim every now: Moment, uptime: Duration {
     a.allows(player, action, now, uptime) == b.allows(player, action, now, uptime)
+  }
+}
+
+fn take_back(edit game: Game, player: Size, move: Move) -> Outcome {
+  game.take_back(player, move) catch refusal { return :refused(refusal) }
+  :made(move)
+}
+
+// Taking back a move gets the same refusal, or none, whatever is in the dark.
+pub fn taking_back_tells_nothing(edit a: Game, edit b: Game, player: Size, move: Move) -> Bool
+    fails nothing {
+  proved require look_alike(a, b, none)
+  claim result
+
+  take_back(edit a, player, move) == take_back(edit b, player, move)
+}
+
+// Nor does the dark make a difference to what that does in the twilight.
+pub proof fn what_goes_back_tells_nothing(was_a: Game, was_b: Game, a: Game, b: Game, move: Move) {
+  require look_alike(was_a, was_b, none)
+  require a.is_undo_after(was_a, move) and b.is_undo_after(was_b, move)
+
+  claim look_alike(a, b, none)
+
+  player = a.current_player()
+  equal_by_counts(a.caravans[player].wagon, b.caravans[player].wagon)
+  prove every place in 0..7 {
+    if not is_dark(a, place) { a.territories[place].stock == b.territories[place].stock }
+  } by {
+    equal_by_counts(a.territories[place].stock, b.territories[place].stock)
+  }
+
+  prove every place in 0..7 {
+    if not is_dark(a, place) {
+      a.caravans[player].sites[place].goods == b.caravans[player].sites[place].goods
+    }
+  } by {
+    equal_by_counts(a.caravans[player].sites[place].goods, b.caravans[player].sites[place].goods)
   }
 }
 
@@ -137,6 +175,9 @@ pub proof fn news_of_a_move_tells_nothing(a: Game, b: Game, name: Name, move: Mo
   require look_alike(a, b, none)
 
   claim narration.move(a, name, move) == narration.move(b, name, move)
+  claim if move is not :build(_, _) {
+    narration.undo(a, name, move) == narration.undo(b, name, move)
+  }
 }
 
 pub proof fn other_news_tells_nothing(a: Game, b: Game, names: List<Name>) {
