@@ -1,7 +1,7 @@
 #!/usr/bin/env python3
 """Plays the largest games on the built server: as many as one address may open, all at once, each
-with four players and four laps, and as many offers as can be open. Then it restarts the server, and
-checks that it kept the results."""
+with four players and four laps, as many offers as can be open, and slips that are taken back. Then it
+restarts the server, and checks that it kept the results."""
 import asyncio
 import os
 import re
@@ -50,6 +50,12 @@ class Player:
             self.send(f"accept {number}")
         self.send(*(f"offer {other} nothing for 1 wood" for other in NAMES if other != name))
 
+    async def slip(self, name, good):
+        """Gathers a good that's in stock, takes that back, and tries to take back more."""
+        self.send(f"gather {good}", "undo", "undo")
+        await self.wait_for(f"^{name} takes back gathering 2 {good} ")
+        assert (await self.wait_for("^No: .*|takes back"))[0].endswith("that you can take back.")
+
     async def results(self):
         return [(await self.wait_for(rf"^  {name}: (\d+) point.*")).group(0, 1) for name in NAMES]
 
@@ -58,11 +64,14 @@ class Player:
         while (await self.wait_for("your turn, with|The last dusk"))[0] != "The last dusk":
             turns += 1
             rear = await self.wait_for(r"^REAR +(\w+)")
+            front = await self.wait_for(r"^FRONT \w+ offers (?:\d+ (\w+)|nothing)")
             await self.trade(name)
+            if front[1]:
+                await self.slip(name, front[1])
             self.send("leave wood", "leave straw", "leave adobe", "leave seed", "leave water")
             self.send(*(f"build {camp} at {rear[1]}" for camp in CAMPS))
             self.send(*(f"gather {good}" for good in ["wood", "seed", "water", "clay", "stone"]))
-            self.send("haul wood", "haul straw", "haul seed", f"end {turns}")
+            self.send("haul wood", "undo", "haul wood", "haul straw", "haul seed", f"end {turns}")
         assert turns == 28, turns
         return await self.results()
 

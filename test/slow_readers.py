@@ -105,10 +105,11 @@ with small_server():
 
 # These moves take no workers, so there's no end to the news that they make.
 endless_news = "".join(f"gather {good}\nhaul {good}\nleave {good}\nlook\n" for good in RAW_GOODS)
+endless_slips = "".join(f"gather {good}\nundo\n" for good in RAW_GOODS)
 
 every_round = "".join(f"end {round}\n" for round in range(1, 29))
 
-for lines in [f"{verb}\n" for verb in verbs] + ["mistake\n", endless_news, every_round]:
+for lines in [f"{verb}\n" for verb in verbs] + ["mistake\n", endless_news, endless_slips, every_round]:
     print("the crowd sends", lines.split()[:2], flush=True)
     with small_server():
         play_in_a_crowd(lines)
