@@ -31,6 +31,7 @@ which goes dark next. In your turn you have two workers, and one more for each o
 | `haul [N] GOOD [from PLACE]` | Loads your wagon, which holds 6 goods and follows the dusk |
 | `leave [N] GOOD` | Unloads it, at the rear |
 | `build BUILDING at PLACE` | Builds a shelter or a camp, from your ground there and then your wagon |
+| `undo` | Takes back your last move in this turn, if that was a `gather`, `haul` or `leave` |
 | `offer NAME GOODS for GOODS` | Offers another player a trade, from wagon to wagon |
 | `accept OFFER`, `cancel OFFER` | Make the trade with that number, or close the offer |
 | `end` | Ends your turn, once you've gathered, hauled, left, built or accepted an offer in it |
@@ -92,6 +93,20 @@ worker, and in your own turn it's a move. Trading never restarts the wait before
 Either of the two can `cancel 1` at any time. Otherwise the offer lapses when the next round or the
 game ends, when either of them retires, or when ann makes bo another.
 
+## Taking back a slip
+`undo` takes back your last move in this turn, if that was a `gather`, `haul` or `leave`. Your wagon,
+your ground, the stock and your free workers are then as they were before it. Everyone hears it.
+
+    ann takes back gathering 2 berries at the forest. (2 workers free)
+
+Building is final, and so is accepting an offer. An `undo` is a move too, which takes no worker. So a
+plain `end` may follow it, and a second `undo` is refused until you gather, haul or leave again. A
+refused command doesn't get in the way, and neither does a restart of the server. It never restarts
+the wait before a `skip`.
+
+If someone has accepted your offer since the move, that trade stands, and only the move's own goods
+go back. If your wagon no longer has what you hauled, or room for what you left, `undo` is refused.
+
 ## What's proved
 The proofs are about calls that return, so they don't rule out a panic. They take the store's word
 for what it keeps.
@@ -127,6 +142,16 @@ The claims have their own copies of the recipes and prices, so changing one take
   its players retires, and always then.
 - Trading doesn't end a turn or restart its wait, and only an `accept` in your own turn is a move.
 
+**Taking back a move** (game.stet and rooms.stet)
+- An `undo` is accepted exactly when it's your turn, your last move in it was a `gather`, `haul` or
+  `leave`, and your wagon has the goods or the room, unless an older build saved that move. One that's
+  refused leaves the game as it was.
+- It sends back just that move's goods, and frees just its worker. Right after the move, it's always
+  accepted, and leaves the game just as it was. After a trade, it leaves the game as if there had
+  only been the trade.
+- Once a move has been taken back, or the turn has passed, nobody has anything to take back.
+- It allows a plain `end`, and doesn't end the turn, restart its wait or close an offer.
+
 **Seats and saved games** (rooms.stet, state.stet and session.stet)
 - An action is accepted exactly when its key belongs to a seat in that game that hasn't retired, and
   that seat may take it. It's taken for that seat, and changes no other game.
@@ -149,16 +174,18 @@ The claims have their own copies of the recipes and prices, so changing one take
 - A sweep removes exactly the games that have expired.
 - Whatever code saves a change, a started game keeps its players and keys, and changes only by one
   legal move, by going on to a later turn, or by the legal trade of an open offer, which then closes.
-  A game with two or more players left is only removed once it has expired. That alone wouldn't stop
-  new code from acting, offering or accepting for the wrong player, passing over turns, changing
-  goods on the ground as it did so, or removing a game with one player left.
+  Or else a move is taken back, once, which only trades have followed. A game with two or more players
+  left is only removed once it has expired. That alone wouldn't stop new code from acting, offering or
+  accepting for the wrong player, passing over turns, changing goods on the ground as it did so, or
+  removing a game with one player left.
 
 **The unseen land** (secrecy.stet). Take two games that differ only in the dark, and have the same
 ring, camps and founders.
 - Any order gets the same refusal in both, or makes the same move, with the same result in the twilight.
-- Given the same seats and offers, an `offer`, `accept` or `cancel` succeeds in both or in neither. A
-  trade fails for the same lack of goods, room or turn, or has the same result.
-- The lines that announce a move, a trade, a turn, a round and the results are the same in both.
+- Given the same seats, offers and last move, an `undo`, `offer`, `accept` or `cancel` succeeds in
+  both or in neither. A trade or an `undo` fails for the same lack of goods, room or turn, or has the
+  same result.
+- The lines that announce a move, an `undo`, a trade, a turn, a round and the results are the same in both.
 - A player's view is the same in both, if they left the same goods beside the same shelters, and the
   same offers are open.
 
@@ -173,19 +200,21 @@ nothing else about the land is only tested.
 - That the text is right: the view, the news, the pages, and the steps by which goods are said to
   have changed. So is when lapses are announced, whose wagon a refused trade names, which goods each
   terrain offers, and the shuffling of the ring.
-- That games from before trading open with no offers.
+- That games from before trading open with no offers, and those from before `undo` with nothing to
+  take back.
 - That news reaches the right players, and only once the change is saved.
 - That a confirmed move, offer or trade survives a crash, a power failure or a race, and that a
   change which fails is undone. The store does both. It's only proved that an action waits for the
-  store to accept it.
+  store to accept it. That a move can be taken back after a restart is only tested too.
 - That the sweeper runs, that it keeps an address's count for the whole day, and that the rules are
   given the true time, uptime and address.
 - The limits on lines and silence, and that clients who never read can't use up the server's memory.
 
 ## What's checked at run time
 Indexes, sums and the ranges of numbers are checked wherever they aren't proved, as is that a room's
-ring has the terrain that an order names, and that an offer's terms are well formed. If one fails,
-that connection ends, and a change that it was in the middle of isn't saved.
+ring has the terrain that an order names, that an offer's terms are well formed, and that the ground
+still has the goods that an `undo` takes from it. If one fails, that connection ends, and a change
+that it was in the middle of isn't saved.
 
 ## The code
 - **game**, **sites**, **recipes**, **ring**, **buildings**, **goods** and **trades** are the rules

@@ -184,7 +184,7 @@ test "the pages can be read without a seat" {
     expect help.contains("\nend [ROUND] ") and help.contains("\nremove NAME ")
     rules = send("reader", "rules")
     expect rules.contains("Your wagon holds 6 goods")
-    for verb in ["offer", "accept", "cancel"] {
+    for verb in ["undo", "offer", "accept", "cancel"] {
       expect help.contains("\n{verb} ") and rules.contains("`{verb}")
     }
 

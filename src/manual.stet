@@ -22,6 +22,8 @@ pub fn rules() -> List<Text> {
       `gather` takes a worker, and puts {load} goods on your ground. Everyone shares the stock.
       `build` takes workers and goods, for a shelter or a camp. See `buildings`.
       `haul` and `leave` are free. Your wagon holds {wagon_size} goods, and unloads only at the rear.
+      `undo` takes back your last move this turn, if it was a `gather`, `haul` or `leave`.
+      It's free, and is a move itself, so it only goes back one. Building and trading are final.
     Wagons can trade. In anyone's turn, `offer bo 2 adobe, 1 wood for 2 straw`. One side may be `nothing`.
       Bo may `accept` it by its number, in his turn or yours, if both wagons have the goods and the room.
       That takes no worker. Either of you may `cancel` it, and it lapses when the next round ends.
