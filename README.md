@@ -108,111 +108,119 @@ If someone has accepted your offer since the move, that trade stands, and only t
 go back. If your wagon no longer has what you hauled, or room for what you left, `undo` is refused.
 
 ## What's proved
-The proofs are about calls that return, so they don't rule out a panic. They take the store's word
-for what it keeps.
+These proofs are about what the rules do with a command that reaches them. Getting it there and
+telling players the answer are only tested, and so is opening a game that an older build saved. The
+proofs don't rule out a panic, and they trust the machine's clock and the store, which is the library
+that saves games. A command that the rules accept can still fail if it can't be saved.
 
 **The rules of play** (game.stet, sites.stet, recipes.stet, buildings.stet and orders.stet)
 - Workers act only inside the twilight, and no move changes anything outside it.
 - A move is accepted exactly when it's legal, and one that's refused leaves the game as it was.
+- The move is the one that was asked for, with a missing place or count filled in as NOTES.md says.
 - Trades aside, only the player whose turn it is can move, and a move never touches another player's
   goods. Nobody has two turns in a round. Nobody uses more workers than they have, or overloads a wagon.
-- A move takes goods from just the pile that it says, and puts them in just the one that it says. It
-  creates none, and never lowers a score. An order becomes the move that its player meant.
+- A move takes goods only from where it says, and puts them only where it says. It creates none, and
+  never lowers a score.
 - Buildings take the goods and workers that are listed above, and camps score the points. Any other
-  shelter can replace a shelter, and only a better camp a camp. The highest score wins.
+  shelter can replace a shelter, but only a better camp can replace a camp. The highest score wins.
 - Players start with nothing. A territory starts with 2 of each of its goods for each player and 2
   more, and grows back to that once a lap, in the dark.
-- After each round, every player's goods in every territory are aged. What's left at the rear is
-  frozen, thawed and baked, once each and in that order, before it comes back. Goods that stay in the
-  twilight aren't changed.
-- Each of those gives exactly what the table of recipes says, and never more goods than it found.
-  No piece is used twice, and no kind of good is an ingredient of two recipes.
+- Whatever anyone leaves at the rear is frozen, thawed and baked, once each and in that order, before
+  it comes back. Goods that stay in the twilight aren't changed.
+- Each spell of weather gives exactly what the table of recipes says, and never more goods than it
+  found. No piece is used twice, and no kind of good is an ingredient of two recipes.
 
-The claims have their own copies of the recipes and prices, so changing one takes two edits.
+The proofs have their own copies of the recipes and prices, so changing one takes two edits.
 
 **Trading** (game.stet, offers.stet and rooms.stet)
 - A wagon only changes by its owner's move in their own turn, or by a trade that they offered or
   accepted. No wagon ever holds over 6 goods.
 - An offer only opens by its maker's `offer`, with the terms that they gave and the next number. It
   never changes, and once it has closed it never opens again.
-- Once it has been read, an `offer`, `accept` or `cancel` succeeds exactly when the rules above allow it.
+- An `offer`, `accept` or `cancel` succeeds exactly when the rules above allow it.
 - A trade moves just the goods in the offer, both ways, and closes it. It makes and destroys none, and
   changes no other wagon, no ground and no workers. One that's refused leaves the game as it was.
-- An offer closes only when it's accepted, canceled or replaced, when its round ends or when one of
-  its players retires, and always then.
-- Trading doesn't end a turn or restart its wait, and only an `accept` in your own turn is a move.
+- An offer closes exactly when it's accepted, canceled or replaced, when one of its players retires,
+  or when the round that it names ends. It names the next round, unless it's made in the last.
+- Trading doesn't end a turn or restart the wait before a `skip`. The only trading that counts as a
+  move is an `accept` in your own turn.
 
 **Taking back a move** (game.stet and rooms.stet)
 - An `undo` is accepted exactly when it's your turn, your last move in it was a `gather`, `haul` or
-  `leave`, and your wagon has the goods or the room, unless an older build saved that move. One that's
-  refused leaves the game as it was.
+  `leave`, and your wagon still has what you hauled, or room for what you left. One that's refused
+  leaves the game as it was.
 - It sends back just that move's goods, and frees just its worker. Right after the move, it's always
-  accepted, and leaves the game just as it was. After a trade, it leaves the game as if there had
-  only been the trade.
-- Once a move has been taken back, or the turn has passed, nobody has anything to take back.
-- It allows a plain `end`, and doesn't end the turn, restart its wait or close an offer.
+  accepted, and leaves the game as it was before the move. If a trade came in between, it leaves the
+  game as if there had only been the trade.
+- After an `undo`, or when a turn ends, nobody has anything to take back until there's another move.
+- It allows a plain `end`, and doesn't end the turn, restart the wait before a `skip` or close an offer.
 
-**Seats and saved games** (rooms.stet, state.stet and session.stet)
-- An action is accepted exactly when its key belongs to a seat in that game that hasn't retired, and
-  that seat may take it. It's taken for that seat, and changes no other game.
-- An order changes the game by just its move. A turn ends only by its player's `end` or `retire`, or
-  by a `skip` once its time is up, and the only other turns that pass are those of retired players.
-- Nobody can be skipped until their turn has lasted their whole wait, which is 5 minutes or 30
-  seconds, and the server has been up for that long too.
+**Turns, seats and saved games** (rooms.stet, state.stet and session.stet)
+- A command to change your game is accepted exactly when your key fits a seat there that hasn't
+  retired, and the rules allow it. It's carried out for that seat, and changes no other game.
+- A `gather`, `haul`, `leave` or `build` changes the game by that one move and no more.
+- A turn ends only by its player's `end` or `retire`, or by a `skip` once its time is up. The only
+  other turns that pass are those of retired players.
+- Nobody can be skipped until their turn has lasted 5 minutes, or 30 seconds if they were skipped and
+  haven't acted since. The server must have been up for that long too.
 - A plain `end` needs a move by its player in that turn, and `end ROUND` needs the current round. Once
-  either has been accepted, the same one would be refused if it came next. A turn that was under way
-  when an older build saved it counts as having a move, which is only tested.
-- Only a connection's own command acts in a game, and only with the key that the connection holds. It
-  only gets a key by `new`, `join` or `resume`, and `resume` gives it the one that was typed.
-- A command makes at most one saved change. If it's refused, the store has accepted none.
+  either has been accepted, the same line would be refused if it came next.
+- A connection only acts when it sends a command, and only with the key that it holds. It only gets a
+  key by `new`, `join` or `resume`, and `resume` gives it the one that was typed.
+- A command saves one change at most. If it's refused, the store has accepted none.
 - Joining adds one seat to a game that hasn't started, and opening a game never replaces another.
 - Only the first player can remove a seat, only before the start, and never their own. Just the seat
   with that name goes, and the others keep their order and their keys.
-- Once a game has started, no action takes a seat from its key, except that player's own `retire`.
-- A game is opened exactly when the server has room and fewer than 50 are counted against that
-  address from the last day, and it's then counted too.
-- A sweep removes exactly the games that have expired.
-- Whatever code saves a change, a started game keeps its players and keys, and changes only by one
-  legal move, by going on to a later turn, or by the legal trade of an open offer, which then closes.
-  Or else a move is taken back, once, which only trades have followed. A game with two or more players
-  left is only removed once it has expired. That alone wouldn't stop new code from acting, offering or
-  accepting for the wrong player, passing over turns, changing goods on the ground as it did so, or
-  removing a game with one player left.
+- Once a game has started, no command takes your seat from you but your own `retire`.
+- `new` opens a game exactly when the server holds fewer than 10,000, and has counted fewer than 50
+  from your address in the last day. The new game is then counted too.
+- Clearing out old games removes exactly those that haven't changed for 30 days, or for one day if
+  they're unstarted or finished.
 
-**The unseen land** (secrecy.stet). Take two games that differ only in the dark, and have the same
-ring, camps and founders.
-- Any order gets the same refusal in both, or makes the same move, with the same result in the twilight.
-- Given the same seats, offers and last move, an `undo`, `offer`, `accept` or `cancel` succeeds in
-  both or in neither. A trade or an `undo` fails for the same lack of goods, room or turn, or has the
-  same result.
-- The lines that announce a move, an `undo`, a trade, a turn, a round and the results are the same in both.
-- A player's view is the same in both, if they left the same goods beside the same shelters, and the
-  same offers are open.
+Two rules are proved of every change that's saved, so they also bind code that's added later.
+- A started game keeps its players and keys. It changes only by one legal move, by taking back the
+  last one, by the legal trade of an open offer, or by going on to a later turn.
+- A game with two or more players left is only removed once it has expired.
 
-That's proved of each of those parts, and says nothing of timing. That rooms and connections send
-nothing else about the land is only tested.
+Those two alone wouldn't stop new code from acting for the wrong player, passing over turns, or
+changing goods on the ground as a turn passes.
+
+**The unseen land** (secrecy.stet). These are the same whatever has happened in the dark, given the
+same ring, the same camps and the same player first to camp in each territory:
+- Whether a `gather`, `haul`, `leave` or `build` is refused and why, or else what it does in the twilight.
+- Whether an `undo`, `offer`, `accept` or `cancel` succeeds, what a trade or an `undo` does, and
+  whether it's the turn, the goods or the room that stops one.
+- The lines that announce a move, an `undo`, a trade, a turn, a round and the results.
+- A player's view, if they left the same goods beside the same shelters.
+
+That says nothing of how long a reply takes. That the server sends nothing else about the land is
+only tested.
 
 ## What's only tested
-- Reading a line as a command, including an offer's terms, and that `new` and `join` hand out a key
-  that fits the new seat.
+- Reading a line as a command, including an offer's terms, and passing every command on to the rules.
+- That `new` and `join` hand out a key that fits the new seat and no other. Keys are 16 random bytes,
+  and nothing proves that they can't be guessed.
 - That a removed seat's key is refused from then on, and that its connections are told and hear
   nothing more.
 - That the text is right: the view, the news, the pages, and the steps by which goods are said to
   have changed. So is when lapses are announced, whose wagon a refused trade names, which goods each
   terrain offers, and the shuffling of the ring.
-- That games from before trading open with no offers, and those from before `undo` with nothing to
-  take back.
-- That news reaches the right players, and only once the change is saved.
+- That older builds' games open. Those from before trading have no offers, and those from before
+  `undo` have nothing to take back. In those from before `end` needed a move, the turn that was under
+  way counts as having one.
+- That each player is shown their own view, and that news reaches the right players, and only once
+  the change is saved.
 - That a confirmed move, offer or trade survives a crash, a power failure or a race, and that a
-  change which fails is undone. The store does both. It's only proved that an action waits for the
-  store to accept it. That a move can be taken back after a restart is only tested too.
-- That the sweeper runs, that it keeps an address's count for the whole day, and that the rules are
-  given the true time, uptime and address.
+  change which fails is undone. The store does both. It's only proved that a command to change your
+  game waits for the store to accept it.
+- That a move can be taken back after a restart.
+- That the clearing out of old games runs, that an address's count is kept for the whole day, and
+  that the rules are given the right time, uptime and address.
 - The limits on lines and silence, and that clients who never read can't use up the server's memory.
 
 ## What's checked at run time
-Indexes, sums and the ranges of numbers are checked wherever they aren't proved, as is that a room's
-ring has the terrain that an order names, that an offer's terms are well formed, and that the ground
+Indexes, sums and the ranges of numbers are checked wherever they aren't proved, as is that a game's
+ring has the territory that a move names, that an offer's terms are well formed, and that the ground
 still has the goods that an `undo` takes from it. If one fails, that connection ends, and a change
 that it was in the middle of isn't saved.
 
