@@ -628,6 +628,63 @@ test "a turn that begins an hour after the server's start has the usual 5 minute
   })
 }
 
+// ## Commands that can't be saved
+
+const too_soon = "No: a turn may take 5 minutes, or 30 seconds for a player who was just skipped.\n"
+const not_saved = "No: the server couldn't save that. Try again later.\n"
+
+// Returns when ann's first turn began.
+fn start_with_ann_and_bo() -> Checkpoint {
+  _ = seat_players(["ann", "bo"])
+  _ = send("bo", "start")
+  began = checkpoint()
+  _ = receive("ann")
+  began
+}
+
+fn send_at(from: Checkpoint, elapsed: Duration, connection: Str, line: Str) -> Text {
+  wait_until(from, elapsed)
+  send(connection, line)
+}
+
+test "the wait begins again when a move can't be saved, and is still short for a skipped player" {
+  with_server(() => {
+    began = start_with_ann_and_bo()
+    (view, good) = (send("ann", "look"), good_at_rear("ann"))
+    set_disk_fault(:full)
+    for elapsed in [10s, 4m + 50s] {
+      expect send_at(began, elapsed, "ann", "gather {good}") == not_saved
+    }
+
+    expect send("ann", "look") == view
+    wait_until(began, 5m)
+    set_disk_fault(:ok)
+    for elapsed in [5m + 5s, 9m + 45s] { expect send_at(began, elapsed, "bo", "skip") == too_soon }
+    expect send_at(began, 9m + 55s, "bo", "skip").starts_with("bo stops waiting for ann.\n")
+
+    _ = send("bo", "end 1")
+    again = pass_turn("bo", 2)
+    _ = receive("ann")
+    next_good = good_at_rear("ann")
+    set_disk_fault(:full)
+    expect send_at(again, 20s, "ann", "gather {next_good}") == not_saved
+    wait_until(again, 25s)
+    set_disk_fault(:ok)
+    expect send_at(again, 45s, "bo", "skip") == too_soon
+    expect send_at(again, 55s, "bo", "skip").starts_with("bo stops waiting for ann.\n")
+  })
+}
+
+test "a command that the rules refuse doesn't restart the wait" {
+  with_server(() => {
+    began = start_with_ann_and_bo()
+    expect send_at(began, 4m + 50s, "ann", "gather glass")
+      == "No: there's none of that to gather there.\n"
+    expect send("bo", "skip") == too_soon
+    expect send_at(began, 5m + 5s, "bo", "skip").starts_with("bo stops waiting for ann.\n")
+  })
+}
+
 // ## Removing a seat
 
 const unseated = "You no longer have a seat at that game.\n"
