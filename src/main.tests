@@ -1,7 +1,8 @@
 // These tests run the real main on a simulated network, disk and clock.
+import sim
 import tasks
 import server/scenarios {
-  Checkpoint, checkpoint, close, count_writes_containing, kill, move_clock, power_loss,
+  Checkpoint, DiskFault, checkpoint, close, count_writes_containing, kill, move_clock, power_loss,
   send_sigterm, set_disk_fault, start, stored_rows, wait, write_bytes, write_file,
 }
 
@@ -565,9 +566,9 @@ test "an older build's game opens, and a plain `end` ends just the turn that was
 
 // ## Outages
 
-fn wait_until(from: Checkpoint, elapsed: Duration) {
-  wait(elapsed - Duration.from_ms(checkpoint().since - from.since))
-}
+fn time_since(from: Checkpoint) -> Duration { Duration.from_ms(checkpoint().since - from.since) }
+
+fn wait_until(from: Checkpoint, elapsed: Duration) { wait(elapsed - time_since(from)) }
 
 // Expects that a player can first be skipped this long after the checkpoint.
 fn expect_skip_after(connection: Str, from: Checkpoint, allowed: Duration) {
@@ -682,6 +683,129 @@ test "a command that the rules refuse doesn't restart the wait" {
       == "No: there's none of that to gather there.\n"
     expect send("bo", "skip") == too_soon
     expect send_at(began, 5m + 5s, "bo", "skip").starts_with("bo stops waiting for ann.\n")
+  })
+}
+
+// ## Whatever happens in a turn
+
+// Each of these is a command that the rules accept, in ann's game or in cy's.
+type Attempt = move | offer | opening | joining | retiring
+
+fn attempt(kind: Attempt, cy: Pass) -> Text {
+  match kind {
+    :move => send("ann", "gather {good_at_rear("ann")}")
+    :offer => send("bo", "offer ann nothing for 1 wood")
+    :opening => send("cy", "new di")
+    :joining => send("cy", "join {cy.code} di")
+    :retiring => send("cy", "retire")
+  }
+}
+
+type Incident =
+  | disk_full(Attempt)
+  | sync_fails(Attempt)
+  | refusal(is_disk_full: Bool)
+  | trading
+  | restart
+  | next_turn
+
+type Pause = Int where 0 <= it <= 200  // In seconds.
+
+type Incidents = List<(Pause, Incident)> where it.size <= 4
+
+test "a skip is accepted just when the whole wait has passed since it last began" (
+  was_skipped: Bool,
+  incidents: Incidents,
+) {
+  set_time_limit(120s)
+  with_server(() => {
+    cy = open_game("cy")
+    passes = seat_players(["ann", "bo"])
+    _ = send("bo", "start 4")
+    var began = checkpoint(), round = 1, is_absent = was_skipped
+    if was_skipped {
+      wait(5m)
+      _ = send("bo", "skip\nend 1")
+      began = pass_turn("bo", 2)
+      round = 2
+    }
+
+    for (pause, incident) in incidents {
+      wait(1s * pause)
+      match incident {
+        :disk_full(kind) => {
+          set_disk_fault(:full)
+          expect attempt(kind, cy).ends_with(not_saved)
+          began = checkpoint()
+          set_disk_fault(:ok)
+        }
+        :sync_fails(kind) => {
+          set_disk_fault(:error)
+          expect attempt(kind, cy).contains("Trouble: ")
+          began = checkpoint()
+          set_disk_fault(:ok)
+
+          // The store recovers at the first change after a pause.
+          wait(10s)
+          expect attempt(:offer, cy).contains("bo offers ann")
+        }
+        :refusal(is_disk_full) => {
+          if is_disk_full { set_disk_fault(:full, optional: true) }
+          expect send("ann", "gather glass").ends_with("none of that to gather there.\n")
+          set_disk_fault(:ok)
+        }
+        :trading => expect attempt(:offer, cy).contains("bo offers ann")
+        :restart => {
+          kill()
+          start([])
+          began = checkpoint()
+          for (name, pass) in [("ann", passes[0]), ("bo", passes[1]), ("cy", cy)] {
+            close(name)
+            _ = resume(name, pass)
+          }
+        }
+        :next_turn => {
+          // She ends each even round and leads the next, and then he has two turns.
+          _ = send("ann", "end {round}")
+          if round % 2 == 1 { _ = send("bo", "end {round}\nend {round + 1}") }
+          began = checkpoint()
+          round += 1
+          is_absent = false
+        }
+      }
+    }
+
+    allowed = if is_absent { 30s } else { 5m }
+    if time_since(began) < allowed - 1s {
+      expect send_at(began, allowed - 1s, "bo", "skip").ends_with(too_soon)
+    }
+
+    if time_since(began) < allowed { wait_until(began, allowed) }
+    expect send("bo", "skip").contains("bo stops waiting for ann.\n")
+  })
+}
+
+test "a skip that races a move which can't be saved isn't accepted, however soon the disk recovers" {
+  with_server(() => {
+    began = start_with_ann_and_bo()
+    good = good_at_rear("ann")
+    wait_until(began, 5m)
+    set_disk_fault(each(DiskFault.full, :error), optional: true)
+    (moved, skipped, _) = simulate(
+      only: [],
+      () => tasks.all(
+        () => send("ann", "gather {good}"),
+        () => send("bo", "skip"),
+        () => {
+          for _ in 0..Sim.below(40) { _ = tasks.yield_now() }
+          set_disk_fault(:ok)
+        },
+      ),
+    )
+
+    // A move that came after the skip would have been refused by the rules.
+    has_failed = moved.starts_with(not_saved) or moved.starts_with("Trouble: ")
+    expect not (has_failed and skipped.starts_with("bo stops waiting"))
   })
 }
 
