@@ -20,6 +20,12 @@ The server is for friends on a network that they trust. Nothing is encrypted, so
 your traffic can take your seat. Wrong codes aren't limited, so a stranger who can connect could
 keep guessing until they join a game that hasn't started.
 
+## Running the server
+A slow player can be skipped after 5 minutes, or 30 seconds if they were skipped and haven't acted
+since. That wait begins again in every game when the server starts, and whenever it fails to save a
+player's command or can't tell whether it did. The server doesn't notice trouble that no command ran
+into, or that it was paused, so a player can be skipped for that time.
+
 ## How to play
 Dusk moves around a ring of seven territories, one each round, for three laps (`start 2` and
 `start 4` change that). Two are in the twilight: the **front**, fresh from the day, and the **rear**,

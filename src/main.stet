@@ -12,6 +12,7 @@ import ./session { Session }
 import ./state { database, State }
 import ./sweeper
 import ./talk
+import ./waits { Waits }
 
 // Nothing but a player's command acts in a room, and nothing but that or the sweeper saves a
 // change.
@@ -24,14 +25,12 @@ data Options is cli.Cli {
 }
 
 fn serve(address: net.Address) {
-  // The games have been loaded by now, so the time that took isn't counted as uptime.
-  started = Clock.monotonic()
   has_listened = listener.serve(
     address.host,
     address.port,
     talk.options,
     port => Console.line("listening on {address.line_with_port(port)}"),
-    connection => talk.handle_connection(edit connection, started),
+    connection => talk.handle_connection(edit connection),
     talk.send_goodbye,
     background: sweeper.run,
   )
@@ -43,6 +42,7 @@ fn main() {
   options = cli.read<Options>("dusk")
   folder: Path = options.data?.path() else "data"
   with saved_state.Store = database.open_in(folder, saved_state.Options {}) {
-    database.upkeep().run(() => serve(options.listen))
+    // The games have been loaded by now, so the time that took isn't counted in any wait.
+    with Waits = waits.Timer.new() { database.upkeep().run(() => serve(options.listen)) }
   }
 }

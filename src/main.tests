@@ -686,6 +686,35 @@ test "a command that the rules refuse doesn't restart the wait" {
   })
 }
 
+test "a player can't restart the wait by hanging up on a command" {
+  with_server(() => {
+    began = start_with_ann_and_bo()
+    wait_until(began, 4m)
+    set_disk_fault(:slow(2s))
+    _ = write_bytes("ann", "offer bo nothing for 1 wood\n", 1ms)
+    close("ann")
+    wait(5s)
+    set_disk_fault(:ok)
+    expect receive("bo").starts_with("Offer 1: ")
+    expect send_at(began, 5m, "bo", "skip").starts_with("bo stops waiting for ann.\n")
+  })
+}
+
+test "a sweep that can't be saved doesn't restart the wait" {
+  with_server(() => {
+    server_started = checkpoint()
+    _ = open_game("cy")
+    move_clock(24h)
+    wait(57m, jumps: 5)
+    began = start_with_ann_and_bo()
+    set_disk_fault(:error)
+    wait_until(server_started, 61m)
+    expect server_started.was_logged("can't remove old games")
+    set_disk_fault(:ok)
+    expect_skip_after("bo", began, 5m)
+  })
+}
+
 // ## Whatever happens in a turn
 
 // Each of these is a command that the rules accept, in ann's game or in cy's.
@@ -693,7 +722,10 @@ type Attempt = move | offer | opening | joining | retiring
 
 fn attempt(kind: Attempt, cy: Pass) -> Text {
   match kind {
-    :move => send("ann", "gather {good_at_rear("ann")}")
+    :move => {
+      _ = receive("ann")
+      send("ann", "gather {good_at_rear("ann")}")
+    }
     :offer => send("bo", "offer ann nothing for 1 wood")
     :opening => send("cy", "new di")
     :joining => send("cy", "join {cy.code} di")

@@ -23,6 +23,8 @@ pub type Command =
   | look
   | act(Action)
 
+pub fn Command.is_change(self) -> Bool { self is :new(_) | :join(_, _) | :act(_) }
+
 // Each command's first word, with what `help` says of it.
 pub table Verb | arguments: Str          | purpose: Str {
   new          | "NAME"                  | "open a game, and get a code for others to join it by"

@@ -12,8 +12,9 @@ import ./ring { Terrain }
 import ./tickets { KeyHash }
 import ./trades { Lack, Terms, Trade }
 
-// How long a turn lasts before the others may skip it, counting from the server's start if that's
-// later. It's shorter for a player who seems to have gone, so that the rest can still finish.
+// How long a turn lasts before the others may skip it, counting from the server's start or its last
+// failure to save a command if that's later. It's shorter for a player who seems to have gone, so
+// that the rest can still finish.
 const turn_time = 5m
 const absent_turn_time = 30s
 
@@ -99,8 +100,8 @@ pub fn Room.join(edit self, name: Name, key_hash: KeyHash, now: Moment) {
   @news.add("{name} joins. Players: {@names().join(", ")}.")
 }
 
-// `uptime` is how long it is since the server last started. It's measured on the steady clock,
-// since a machine that has just come up may yet put its date right.
+// `uptime` is how long it is since the server last started, or failed to save a command. It's
+// measured on the steady clock, since a machine that has just come up may yet put its date right.
 pub fn Room.act(edit self, player: Size, action: Action, now: Moment, uptime: Duration) {
   claim succeeds == (old self).allows(player, action, now, uptime)
   claim if succeeds { has_acted(old self, self, player, action, now) }

@@ -32,6 +32,7 @@ pub fn Session.run(edit self, command: Command, uptime: Duration) -> List<Text>
     uses saved_state.Store, Log, Random, tasks {
   // A command makes at most one change, so one that's refused has saved nothing.
   claim saved_state.Database.change.calls.size <= 1
+  claim if not command.is_change() { saved_state.Database.change never called }
   claim if fails {
     saved_state.Database.change never returned _ and self == old self
   }

@@ -3,10 +3,11 @@ import error
 import net
 import server/listener
 import ./manual
-import ./protocol
+import ./protocol { Command }
 import ./refusal { Refusal }
 import ./session { Session }
 import ./state { database }
+import ./waits { Waits }
 
 const max_line_size = 256
 const unseated_timeout = 10m
@@ -24,7 +25,7 @@ pub const options: listener.Options = listener.Options {
 
 data Reply { lines: List<Text>, is_last: Bool = false }
 
-pub fn handle_connection(edit connection: listener.Connection, server_started: MonotonicTime) {
+pub fn handle_connection(edit connection: listener.Connection) {
   connection.send("{manual.greeting}\n")
   var session = Session(connection.source()), is_first_line = true
   loop {
@@ -32,7 +33,7 @@ pub fn handle_connection(edit connection: listener.Connection, server_started: M
     line = read_line_or_news(edit connection, session) else continue
     if line.trim().is_empty() { continue }
 
-    reply = respond(edit session, line, is_first_line, Clock.monotonic() - server_started)
+    reply = respond(edit session, line, is_first_line)
     send_lines(edit connection, reply.lines)
     if reply.is_last { return }
     is_first_line = false
@@ -58,10 +59,10 @@ fn read_line_or_news(edit connection: listener.Connection, session: Session) -> 
   connection.read_line_or(max_line_size, news.key, () => news.is_due())
 }
 
-fn respond(edit session: Session, line: [u8], is_first_line: Bool, uptime: Duration) -> Reply {
+fn respond(edit session: Session, line: [u8], is_first_line: Bool) -> Reply {
   {
     command = protocol.parse(line)
-    Reply { lines: session.run(command, uptime), is_last: command is :quit }
+    Reply { lines: run(edit session, command), is_last: command is :quit }
   } catch e {
     match e {
       // A player may mistype, but a client that opens with something else may be speaking another
@@ -74,6 +75,19 @@ fn respond(edit session: Session, line: [u8], is_first_line: Bool, uptime: Durat
       error.Error(failure) => Reply { lines: [describe_trouble(failure)] }
     }
   }
+}
+
+fn run(edit session: Session, command: Command) -> List<Text> {
+  if not command.is_change() { return session.run(command, Waits.elapsed()) }
+  save = Waits.begin_save(is_skip: command is :act(:skip))
+  save.wait_in_line()
+  lines = session.run(command, Waits.elapsed()) catch Refusal(reason) {
+    save.settle()
+    fail reason
+  }
+
+  save.settle()
+  lines
 }
 
 fn describe_trouble(failure: error.Error) -> Text {
