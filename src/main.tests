@@ -715,6 +715,35 @@ test "a sweep that can't be saved doesn't restart the wait" {
   })
 }
 
+// ## Changing the date
+
+test "changing the date in a turn makes its wait no shorter and no longer" {
+  with_server(() => {
+    _ = start_game(["ann", "bo"])
+    wait(6m)
+    _ = send("ann", "end 1")
+    began = checkpoint()
+    move_clock(each(1h, -2h))
+    expect send("ann", "skip") == too_soon
+    expect send_at(began, 4m + 55s, "ann", "skip") == too_soon
+    expect send_at(began, 5m + 5s, "ann", "skip").starts_with("ann stops waiting for bo.\n")
+  })
+}
+
+test "a date that's put back while the server is down doesn't lengthen the wait" {
+  with_server(() => {
+    passes = start_game(["ann", "bo"])
+    wait(1m)
+    send_sigterm()
+    move_clock(each(-2h, -4m))
+    start([])
+    restart = checkpoint()
+    _ = resume("bo again", passes[1])
+    expect send_at(restart, 4m + 55s, "bo again", "skip") == too_soon
+    expect send_at(restart, 5m + 5s, "bo again", "skip").starts_with("bo stops waiting for ann.\n")
+  })
+}
+
 // ## Whatever happens in a turn
 
 // Each of these is a command that the rules accept, in ann's game or in cy's.
