@@ -767,8 +767,12 @@ type Incident =
   | sync_fails(Attempt)
   | refusal(is_disk_full: Bool)
   | trading
-  | restart
+  | date_moves(Shift)
+  | restart(while_down: Shift)
   | next_turn
+
+// The games would expire if the date went much further.
+type Shift = Int where -300 <= it <= 300  // In minutes.
 
 type Pause = Int where 0 <= it <= 200  // In seconds.
 
@@ -816,8 +820,10 @@ test "a skip is accepted just when the whole wait has passed since it last began
           set_disk_fault(:ok)
         }
         :trading => expect attempt(:offer, cy).contains("bo offers ann")
-        :restart => {
+        :date_moves(shift) => move_clock(1m * shift)
+        :restart(shift) => {
           kill()
+          move_clock(1m * shift)
           start([])
           began = checkpoint()
           for (name, pass) in [("ann", passes[0]), ("bo", passes[1]), ("cy", cy)] {

@@ -107,6 +107,9 @@ pub fn Room.act(edit self, player: Size, action: Action, now: Moment, uptime: Du
   claim if succeeds { has_acted(old self, self, player, action, now) }
   claim if succeeds { @carries_on(old self) }
 
+  // The date makes no difference to what a player may do.
+  claim every date: Moment { succeeds == (old self).allows(player, action, date, uptime) }
+
   // Whatever the others do, a player has the game to themselves for 30 seconds of each turn, but
   // for the trades that they've offered.
   claim if old @game is some(game) and not has_turn(game, player) and now - old @turn_began < 30s {
