@@ -20,8 +20,8 @@
 6. Nobody sees what has happened to the land before the twilight comes back to it.
 7. A move that the server has confirmed is never lost, and one that it refused changes nothing.
 8. Sending the same `end` line twice in a row never ends two turns.
-9. Nobody can be skipped until their whole wait has passed since their turn began, since the server
-   started, and since it last failed to save a command.
+9. Nobody can be skipped until their whole wait has really passed since their turn began, since the
+   server started, and since it last failed to save a command.
 10. Nobody loses a seat in a started game except by retiring, for as long as that game is kept.
 11. A trade happens whole or not at all, once at most, and on exactly the terms that one player
     offered and the other accepted.
@@ -47,12 +47,13 @@
 - In a game that was saved before moves were tracked, the turn that was under way counts as
   having one.
 - Others may skip a turn after 5 minutes, or after 30 seconds if that player was skipped and hasn't
-  acted since. Putting the machine's clock forward doesn't add to how long the server has been up.
-  A turn never ends by itself.
+  acted since. That's time that has really passed, whatever is done to the date while the server is up
+  or down. A turn never ends by itself.
 - When any player's command can't be saved, or may not have been, the wait begins again in every
   game, and stays as long as it was. That goes for `new`, `join` and `skip` too, but not for a command
   that the rules refuse, or for the sweep. A `skip` is judged once earlier commands have been saved.
 - A retired player's turns pass, their goods still age, and their camps still score and can win.
+- Expiry, and an address's 50 games a day, go by the machine's date.
 - A game expires 30 days after its last change, or after one day if it's unstarted or finished, and
   the next hourly sweep removes it. It can be played until then, and the first sweep is an hour after
   the server starts. A game is removed at once when everyone has retired.

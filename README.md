@@ -26,6 +26,11 @@ since. That wait begins again in every game when the server starts, and whenever
 player's command or can't tell whether it did. The server doesn't notice trouble that no command ran
 into, or that it was paused, so a player can be skipped for that time.
 
+Those waits are time that has really passed, whatever is done to the machine's date. But games expire
+by the date, 30 days after their last change, or one day if they're unstarted or finished. **A date
+that's far ahead removes games for good,** at the next hourly sweep, and putting it right doesn't
+bring them back. An address's 50 games a day go by the date too.
+
 ## How to play
 Dusk moves around a ring of seven territories, one each round, for three laps (`start 2` and
 `start 4` change that). Two are in the twilight: the **front**, fresh from the day, and the **rear**,

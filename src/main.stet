@@ -43,6 +43,7 @@ fn main() {
   folder: Path = options.data?.path() else "data"
   with saved_state.Store = database.open_in(folder, saved_state.Options {}) {
     // The games have been loaded by now, so the time that took isn't counted in any wait.
-    with Waits = waits.Timer.new() { database.upkeep().run(() => serve(options.listen)) }
+    timer = waits.Timer(database.state().latest_turn_start())
+    with Waits = timer { database.upkeep().run(() => serve(options.listen)) }
   }
 }

@@ -744,6 +744,17 @@ test "a date that's put back while the server is down doesn't lengthen the wait"
   })
 }
 
+test "a turn that an older build dated has the usual wait, whatever the date is now" {
+  scenarios.run(main, autostart: false, () => {
+    for (name, contents) in round_1 { write_file("data/{name}", contents) }
+    move_clock(24h * each(-3650, 3650))
+    start(["--listen", "127.0.0.1:8090"])
+    restart = checkpoint()
+    resume_pair()
+    expect_skip_after("bo", restart, 5m)
+  })
+}
+
 // ## Whatever happens in a turn
 
 // Each of these is a command that the rules accept, in ann's game or in cy's.

@@ -9,6 +9,7 @@ import ./offers { Offer, Offers, Reference }
 import ./orders { Order }
 import ./refusal { Refusal }
 import ./ring { Terrain }
+import ./steady_clock { SteadyTime }
 import ./tickets { KeyHash }
 import ./trades { Lack, Terms, Trade }
 
@@ -44,7 +45,7 @@ pub type Room {
   seats: List<Seat> = [],
   pub readonly game: Game? = none,
   pub readonly news: News = News.new(),
-  turn_began: Moment = Moment.epoch(),
+  turn_began: Moment = Moment.epoch(),  // By the steady clock.
   // Whether this turn has had a move. The default is for games that were saved without this.
   has_moved: Bool = true,
   last_used: Moment = Moment.epoch(),
@@ -67,6 +68,8 @@ pub fn Room.player_with(self, key_hash: KeyHash) -> Size {
 }
 
 pub fn Room.names(self) -> List<Name> { @seats.map(seat => seat.name) }
+
+pub fn Room.turn_start(self) -> Moment { @turn_began }
 
 pub fn Room.is_deserted(self) -> Bool {
   claim result == not any seat in @seats { seat.presence is :present | :absent }
@@ -100,41 +103,40 @@ pub fn Room.join(edit self, name: Name, key_hash: KeyHash, now: Moment) {
   @news.add("{name} joins. Players: {@names().join(", ")}.")
 }
 
-// `uptime` is how long it is since the server last started, or failed to save a command. It's
-// measured on the steady clock, since a machine that has just come up may yet put its date right.
-pub fn Room.act(edit self, player: Size, action: Action, now: Moment, uptime: Duration) {
-  claim succeeds == (old self).allows(player, action, now, uptime)
-  claim if succeeds { has_acted(old self, self, player, action, now) }
-  claim if succeeds { @carries_on(old self) }
-
+// `now` is the date, which only says when the room expires.
+pub fn Room.act(edit self, player: Size, action: Action, now: Moment, steady: SteadyTime) {
   // The date makes no difference to what a player may do.
-  claim every date: Moment { succeeds == (old self).allows(player, action, date, uptime) }
+  claim succeeds == (old self).allows(player, action, steady)
+  claim if succeeds { has_acted(old self, self, player, action, now, steady) }
+  claim if succeeds { @carries_on(old self) }
 
   // Whatever the others do, a player has the game to themselves for 30 seconds of each turn, but
   // for the trades that they've offered.
-  claim if old @game is some(game) and not has_turn(game, player) and now - old @turn_began < 30s {
+  claim if old @game is some(game)
+      and not has_turn(game, player)
+      and steady.now - old @turn_began < 30s {
     @is_undisturbed(old self, player, action)
   }
 
-  // Nobody else can take a player's turn from them until the server has been up for their whole
-  // wait.
+  // Nobody else can take a player's turn from them until their whole wait has passed, both since
+  // it began and since the waits were restarted.
   claim if old @game is some(game)
       and not has_turn(game, player)
-      and uptime < (old self).wait_for_skip(game) {
+      and steady.now - max(old @turn_began, steady.restarted) < (old self).wait_for_skip(game) {
     @is_undisturbed(old self, player, action)
   }
 
   // An `end` that has been accepted would be refused if it came again, however much later.
   claim if succeeds and action is :end_turn(_) {
-    every later: Moment, later_uptime: Duration { not @allows(player, action, later, later_uptime) }
+    every later: SteadyTime { not @allows(player, action, later) }
   }
 
   // Only a player's own move makes a plain `end` from them acceptable, so one that's held up while
   // the others play can't end their next turn either.
   claim if succeeds {
     every anyone: Size {
-      if @allows(anyone, :end_turn(none), now, uptime)
-          and not (old self).allows(anyone, :end_turn(none), now, uptime) {
+      if @allows(anyone, :end_turn(none), steady)
+          and not (old self).allows(anyone, :end_turn(none), steady) {
         anyone == player and action is :order(_) | :undo | :accept(_)
       }
     }
@@ -142,9 +144,7 @@ pub fn Room.act(edit self, player: Size, action: Action, now: Moment, uptime: Du
 
   // After an `undo`, or once the turn has passed, nobody has anything to take back.
   claim if succeeds and (action is :undo or not @is_in_turn_of(old self)) {
-    every anyone: Size, later: Moment, later_uptime: Duration {
-      not @allows(anyone, :undo, later, later_uptime)
-    }
+    every anyone: Size, later: SteadyTime { not @allows(anyone, :undo, later) }
   }
 
   // Once the game has started, a key goes on fitting its seat unless its own player retires.
@@ -182,7 +182,7 @@ pub fn Room.act(edit self, player: Size, action: Action, now: Moment, uptime: Du
 
   // Once an offer has been accepted or canceled, nobody can accept it.
   claim if succeeds and action is :accept(reference) | :cancel(reference) {
-    every anyone: Size { not @allows(anyone, :accept(reference), now, uptime) }
+    every anyone: Size { not @allows(anyone, :accept(reference), steady) }
   }
 
   // No offer is left open after its round or the game, or with someone who has retired.
@@ -192,15 +192,15 @@ pub fn Room.act(edit self, player: Size, action: Action, now: Moment, uptime: Du
   @seats[player].presence = :present
   match action {
     :remove(name) => @remove(player, name)
-    :start(laps) => @start(laps, now)
+    :start(laps) => @start(laps, steady)
     :order(order) => @play(player, order)
     :undo => @undo(player)
     :offer(to, terms) => @offer(player, to, terms)
     :accept(reference) => @accept(player, reference)
     :cancel(reference) => @cancel(player, reference)
-    :end_turn(round) => @end_own_turn(player, round, now)
-    :skip => @skip(player, now, uptime)
-    :retire => @retire(player, now)
+    :end_turn(round) => @end_own_turn(player, round, steady)
+    :skip => @skip(player, steady)
+    :retire => @retire(player, steady)
   }
 }
 
@@ -214,7 +214,7 @@ fn Room.remove(edit self, player: Size, name: Name) {
   @news.add("{@seats[player].name} removes {name}. Players: {@names().join(", ")}.")
 }
 
-fn Room.start(edit self, laps: Laps, now: Moment) {
+fn Room.start(edit self, laps: Laps, steady: SteadyTime) {
   if @game is not none { fail Refusal.already_started }
 
   var terrains = Terrain.all, rng = random.new(Random.below(Int.max_value()))
@@ -222,11 +222,11 @@ fn Room.start(edit self, laps: Laps, now: Moment) {
   game = Game(@seats.size, laps, terrains)
   @news.add_all(narration.start(game) + narration.new_turn(game, @names()))
   @game = game
-  @begin_turn(now)
+  @begin_turn(steady)
 }
 
-fn Room.begin_turn(edit self, now: Moment) {
-  @turn_began = now
+fn Room.begin_turn(edit self, steady: SteadyTime) {
+  @turn_began = steady.now
   @has_moved = false
   @last_move = none
 }
@@ -252,22 +252,25 @@ fn Room.undo(edit self, player: Size) {
 
 // A player may have two turns in a row. So that an `end` which is repeated or late can't end the
 // second, it has to name the round or follow a move.
-fn Room.end_own_turn(edit self, player: Size, round: Round?, now: Moment) {
+fn Room.end_own_turn(edit self, player: Size, round: Round?, steady: SteadyTime) {
   game = @game else fail Refusal.not_started
   game.check_turn(player)
   current = game.round + 1
   if round is none and not @has_moved { fail Refusal.not_moved(current) }
   if round is some(named) and named != current { fail Refusal.wrong_round(current) }
 
-  @end_turn(player, now)
+  @end_turn(player, steady)
 }
 
 // Also ends the turns of any retired players who come next.
-fn Room.end_turn(edit self, player: Size, now: Moment) {
+fn Room.end_turn(edit self, player: Size, steady: SteadyTime) {
   claim succeeds == (old @game is some(game) and has_turn(game, player))
   claim if fails { identical(@game, old @game) }
   claim if succeeds and old @game is some(was) { identical(@game, passed_on(was, @seats)) }
-  claim if succeeds { @turn_began == now and not @has_moved and not @is_stalled() }
+  claim if succeeds {
+    @turn_began == steady.now and not @has_moved and not @is_stalled()
+  }
+
   claim if succeeds { @last_move is none }
   claim @offers.count == old @offers.count
   claim if succeeds {
@@ -299,23 +302,23 @@ fn Room.end_turn(edit self, player: Size, now: Moment) {
   }
 
   @news.add_all(narration.new_turn(game, names))
-  @begin_turn(now)
+  @begin_turn(steady)
 }
 
-fn Room.skip(edit self, player: Size, now: Moment, uptime: Duration) {
+fn Room.skip(edit self, player: Size, steady: SteadyTime) {
   game = @game else fail Refusal.not_started
   if game.is_over() { fail Refusal.game_over }
   late = game.current_player()
   if late == player { fail Refusal.own_turn }
   allowed = if @seats[late].presence is :absent { absent_turn_time } else { turn_time }
-  if min(now - @turn_began, uptime) < allowed { fail Refusal.too_soon }
+  if steady.now - max(@turn_began, steady.restarted) < allowed { fail Refusal.too_soon }
 
   @seats[late].presence = :absent
   @news.add("{@seats[player].name} stops waiting for {@seats[late].name}.")
-  @end_turn(late, now)
+  @end_turn(late, steady)
 }
 
-fn Room.retire(edit self, player: Size, now: Moment) {
+fn Room.retire(edit self, player: Size, steady: SteadyTime) {
   @news.add("{@seats[player].name} retires from the game.")
   if @game is none {
     _ = @seats.remove(player)
@@ -324,7 +327,7 @@ fn Room.retire(edit self, player: Size, now: Moment) {
 
   @seats[player].presence = :retired
   @lapse_offers(offer => offer.trade.involves(player))
-  if @round_in_play(player) is not none { @end_turn(player, now) }
+  if @round_in_play(player) is not none { @end_turn(player, steady) }
 }
 
 // ## Trading
@@ -521,7 +524,7 @@ pub spec fn Room.is_alone(self, player: Size) -> Bool {
   every other, seat in @seats { other == player or seat.presence is :retired }
 }
 
-pub spec fn Room.allows(self, player: Size, action: Action, now: Moment, uptime: Duration) -> Bool {
+pub spec fn Room.allows(self, player: Size, action: Action, steady: SteadyTime) -> Bool {
   if @game is none and action is :remove(name) {
     return player == 0 and @seats.first()?.name != name and any seat in @seats { seat.name == name }
   }
@@ -538,8 +541,8 @@ pub spec fn Room.allows(self, player: Size, action: Action, now: Moment, uptime:
     :end_turn(some(round)) => has_turn(game, player) and round - 1 == game.round
     :skip => not game.is_over()
       and not has_turn(game, player)
-      and now - @turn_began >= @wait_for_skip(game)
-      and uptime >= @wait_for_skip(game)
+      and steady.now - @turn_began >= @wait_for_skip(game)
+      and steady.now - steady.restarted >= @wait_for_skip(game)
     :retire => true
   }
 }
@@ -589,6 +592,7 @@ pub spec fn has_acted(
   player: Size,
   action: Action,
   now: Moment,
+  steady: SteadyTime,
 ) -> Bool {
   if after.last_used != now or not has_reseated(before, after, player, action) { return false }
   if not has_updated_offers(before, after, player, action) { return false }
@@ -600,7 +604,7 @@ pub spec fn has_acted(
     else => if is_move { none } else { before.last_move }
   }
 
-  is_new_turn = after.turn_began == now and not after.has_moved and after.last_move is none
+  is_new_turn = after.turn_began == steady.now and not after.has_moved and after.last_move is none
   is_same_turn = after.turn_began == before.turn_began
     and after.has_moved == (before.has_moved or is_move)
     and after.last_move == last_move

@@ -5,12 +5,12 @@ import ./recipes { Shelter }
 import ./tickets
 import ./view
 
-const uptime = 1h
+const steady = steady_clock.after(0s)
 
 fn Room.started(names: [Name]) -> Room {
   var room = Room.new()
   for name in names { room.join(name, tickets.hash_key(name), Moment.epoch()) }
-  room.act(0, :start(2), Moment.epoch(), uptime)
+  room.act(0, :start(2), Moment.epoch(), steady)
   room
 }
 
@@ -24,11 +24,11 @@ test "each ring has every terrain, in an order of its own" {
 
 test "the last player left has one turn a round, however many have retired in a row" {
   var room = Room.started(["ann", "bo", "cy", "di"])
-  for player in 1..4 { room.act(player, :retire, Moment.epoch(), uptime) }
+  for player in 1..4 { room.act(player, :retire, Moment.epoch(), steady) }
   var turns = 0
   while not room.in_play().is_over() {
     turns += 1
-    room.act(0, :end_turn(turns), Moment.epoch(), uptime)
+    room.act(0, :end_turn(turns), Moment.epoch(), steady)
   }
 
   expect turns == 14
@@ -66,7 +66,8 @@ fn Room.seen_by(self, player: Size) -> Room { Room { ..self, game: @in_play().se
 // Returns the refusal, or else the news and then the player's view.
 fn told(before: Room, player: Size, action: Action) -> List<Text> {
   var room = before
-  room.act(player, action, Moment.epoch() + 1h, uptime) catch refusal { return [refusal.message()] }
+  later = steady_clock.after(1h)
+  room.act(player, action, Moment.epoch() + 1h, later) catch refusal { return [refusal.message()] }
   news = room.news.since(before.news.count)
 
   // A new round does show one territory, and view.tests has what's then said of it.
@@ -92,12 +93,12 @@ test "whatever a player does, they're told the same as if the dark had been empt
     game = room.in_play()
     for good in game.territories[ring.rear(game.round)].terrain.goods {
       player = game.current_player()
-      room.act(player, :order(:gather(good, none)), Moment.epoch(), uptime)
+      room.act(player, :order(:gather(good, none)), Moment.epoch(), steady)
       lines = told(room, player, :undo)
       expect lines[0].contains("takes back") and lines == told(room.seen_by(player), player, :undo)
     }
 
-    room.act(game.current_player(), :end_turn(none), Moment.epoch(), uptime)
+    room.act(game.current_player(), :end_turn(none), Moment.epoch(), steady)
   }
 }
 
@@ -105,8 +106,8 @@ test "each player's view has what they left in the dark" {
   var room = Room.started(["ann", "bo"])
   goods = room.in_play().territories[0].terrain.goods
   for player, good in goods {
-    room.act(player, :order(:gather(good, none)), Moment.epoch(), uptime)
-    room.act(player, :end_turn(none), Moment.epoch(), uptime)
+    room.act(player, :order(:gather(good, none)), Moment.epoch(), steady)
+    room.act(player, :end_turn(none), Moment.epoch(), steady)
   }
 
   for player, good in goods {
@@ -123,23 +124,23 @@ test "each kind of move lets a plain `end` through, once, for any number of play
   // Ann carries stone into round 2, and has more on the ground at its rear.
   room.game = Game(room.seats.size, 2, [:cliffs, :quarry, :forest, :grove, :marsh, :lake, :meadow])
   for order in [Order.gather(:stone, :quarry), :gather(:stone, none), :haul(none, :stone, none)] {
-    room.act(0, :order(order), now, uptime)
+    room.act(0, :order(order), now, steady)
   }
 
   while room.round_in_play(0) != 1 {
-    room.act(room.in_play().current_player(), :end_turn(room.in_play().round + 1), now, uptime)
+    room.act(room.in_play().current_player(), :end_turn(room.in_play().round + 1), now, steady)
   }
 
-  expect room.act(0, :end_turn(none), now, uptime) fails :not_moved(2)
+  expect room.act(0, :end_turn(none), now, steady) fails :not_moved(2)
   order = each(
     Order.gather(:clay, none),
     :haul(none, :stone, none),
     :leave(none, :stone),
     :build(:shelter(:kiln), :quarry),
   )
-  room.act(0, :order(order), now, uptime)
-  room.act(0, :end_turn(none), now, uptime)
-  expect room.act(room.in_play().current_player(), :end_turn(none), now, uptime) fails :not_moved(_)
+  room.act(0, :order(order), now, steady)
+  room.act(0, :end_turn(none), now, steady)
+  expect room.act(room.in_play().current_player(), :end_turn(none), now, steady) fails :not_moved(_)
 }
 
 fn action_in(line: Str) -> Action {
@@ -155,7 +156,7 @@ test "whatever a player offers or answers, they're told the same as if the dark 
   // Each carries some wood, and has left more and some berries in the dark.
   for player in 0..2 {
     for line in ["gather wood", "gather berries", "haul 1 wood", "end"] {
-      room.act(player, action_in(line), Moment.epoch(), uptime)
+      room.act(player, action_in(line), Moment.epoch(), steady)
     }
   }
 
@@ -168,7 +169,7 @@ test "whatever a player offers or answers, they're told the same as if the dark 
           expect told(room, maker, offer) == told(room.seen_by(maker), maker, offer)
 
           var offered = copy room
-          offered.act(maker, offer, Moment.epoch(), uptime) catch _ { continue }
+          offered.act(maker, offer, Moment.epoch(), steady) catch _ { continue }
           for answer in [Action.accept(:number(1)), :cancel(:number(1))] {
             lines = told(offered, 1 - maker, answer)
             expect lines == told(offered.seen_by(1 - maker), 1 - maker, answer)
@@ -179,7 +180,7 @@ test "whatever a player offers or answers, they're told the same as if the dark 
     }
 
     game = room.in_play()
-    room.act(game.current_player(), :end_turn(game.round + 1), Moment.epoch(), uptime)
+    room.act(game.current_player(), :end_turn(game.round + 1), Moment.epoch(), steady)
   }
 
   expect trades == 14 * 4

@@ -9,6 +9,7 @@ import ./offers { Offer }
 import ./orders { Order }
 import ./refusal { Refusal }
 import ./rooms { Action, Room }
+import ./steady_clock { SteadyTime }
 import ./trades { Lack, Trade }
 import ./view
 
@@ -99,8 +100,8 @@ pub proof fn permission_tells_nothing(a: Room, b: Room, player: Size, action: Ac
   require a.differs_only_in_game(b)
   require a.game is some(one) and b.game is some(other) and look_alike(one, other, none)
 
-  claim every now: Moment, uptime: Duration {
-    a.allows(player, action, now, uptime) == b.allows(player, action, now, uptime)
+  claim every steady: SteadyTime {
+    a.allows(player, action, steady) == b.allows(player, action, steady)
   }
 }
 

@@ -9,6 +9,7 @@ import ./protocol { Command }
 import ./refusal { Refusal }
 import ./rooms { Room }
 import ./state { database, State }
+import ./steady_clock { SteadyClock }
 import ./tickets { Ticket }
 import ./view
 
@@ -28,8 +29,8 @@ pub fn Session.is_seated(self) -> Bool { @ticket is not none }
 //
 // The store undoes a change that fails, and nothing else would be undone. So a command has no port
 // that could keep anything outside the store.
-pub fn Session.run(edit self, command: Command, uptime: Duration) -> List<Text>
-    uses saved_state.Store, Log, Random, tasks {
+pub fn Session.run(edit self, command: Command, clock: SteadyClock) -> List<Text>
+    uses saved_state.Store, Clock, Log, Random, tasks {
   // A command makes at most one change, so one that's refused has saved nothing.
   claim saved_state.Database.change.calls.size <= 1
   claim if not command.is_change() { saved_state.Database.change never called }
@@ -38,9 +39,9 @@ pub fn Session.run(edit self, command: Command, uptime: Duration) -> List<Text>
   }
 
   // A room only gets the action that was asked for, with this connection's own ticket and the
-  // same uptime.
+  // same time at which the waits were restarted.
   claim before State.act(_, ticket, action, _, given) {
-    ticket == old @ticket and command == :act(action) and given == uptime
+    ticket == old @ticket and command == :act(action) and given.restarted == clock.restarted
   }
 
   // An action is only confirmed once the store has saved a change.
@@ -68,7 +69,10 @@ pub fn Session.run(edit self, command: Command, uptime: Duration) -> List<Text>
     }
     :act(action) => {
       ticket = @ticket else fail Refusal.not_seated
-      database.change(rules.no_caller(), (state, tx) => state.act(ticket, action, tx.now, uptime))
+      database.change(
+        rules.no_caller(),
+        (state, tx) => state.act(ticket, action, tx.now, clock.read()),
+      )
       []
     }
   }

@@ -5,6 +5,7 @@ import ./names { Name }
 import ./openings { Openings }
 import ./refusal { Refusal }
 import ./rooms { Action, Room, has_acted, has_joined }
+import ./steady_clock { SteadyTime }
 import ./tickets { KeyHash, Ticket }
 
 const max_rooms = 10_000
@@ -43,6 +44,17 @@ pub State is saved_state.Stored {
 pub fn State.room(self, code: Str) -> Room { @rooms.get(code) else fail Refusal.no_such_game }
 
 pub fn State.news_count(self, code: Str) -> Size? { @rooms.read(code, room => room.news.count) }
+
+// By the steady clock.
+pub fn State.latest_turn_start(self) -> Moment {
+  claim every code: Text {
+    if @rooms.row(code) is some(room) { room.turn_start() <= result }
+  }
+
+  var latest = Moment.epoch()
+  for row in @rooms.all() { latest = max(latest, row.value().turn_start()) }
+  latest
+}
 
 // Returns the new room's code.
 pub fn State.open_room(edit self, source: u64, name: Name, key_hash: KeyHash, now: Moment) -> Text {
@@ -94,30 +106,44 @@ pub fn State.join_room(edit self, ticket: Ticket, name: Name, now: Moment) -> Si
   earlier_news
 }
 
-pub fn State.act(edit self, ticket: Ticket, action: Action, now: Moment, uptime: Duration) {
+pub fn State.act(edit self, ticket: Ticket, action: Action, now: Moment, steady: SteadyTime) {
   // It's accepted exactly when the key is that of a seat in that room, which may take the action.
   claim succeeds
     == ((old @rooms).row(ticket.code) is some(was)
       and was.player_with(ticket.key_hash) returns player
-      and was.allows(player, action, now, uptime))
+      and was.allows(player, action, steady))
 
   // The action is taken for that seat, and no other room changes.
   claim @rooms.differs_only_at(old @rooms, ticket.code)
   claim if succeeds {
     (old @rooms).row(ticket.code) is some(was)
-      and is_outcome(was, @rooms.row(ticket.code), was.player_with(ticket.key_hash), action, now)
+      and is_outcome(
+        was,
+        @rooms.row(ticket.code),
+        was.player_with(ticket.key_hash),
+        action,
+        now,
+        steady,
+      )
   }
 
   edit room = @rooms.get_to_edit(ticket.code) else fail Refusal.no_such_game
-  room.act(room.player_with(ticket.key_hash), action, now, uptime)
+  room.act(room.player_with(ticket.key_hash), action, now, steady)
   if room.is_deserted() { @rooms.remove(ticket.code) }
 }
 
 // A room is removed when its last player retires, and otherwise is as the action leaves it.
-spec fn is_outcome(before: Room, after: Room?, player: Size, action: Action, now: Moment) -> Bool {
+spec fn is_outcome(
+  before: Room,
+  after: Room?,
+  player: Size,
+  action: Action,
+  now: Moment,
+  steady: SteadyTime,
+) -> Bool {
   is_last_to_go = action is :retire and before.is_alone(player)
   room = after else return is_last_to_go
-  not is_last_to_go and has_acted(before, room, player, action, now)
+  not is_last_to_go and has_acted(before, room, player, action, now, steady)
 }
 
 fn State.expired_codes(self, now: Moment) -> List<Text> {

@@ -78,10 +78,10 @@ fn respond(edit session: Session, line: [u8], is_first_line: Bool) -> Reply {
 }
 
 fn run(edit session: Session, command: Command) -> List<Text> {
-  if not command.is_change() { return session.run(command, Waits.elapsed()) }
+  if not command.is_change() { return session.run(command, Waits.clock()) }
   save = Waits.begin_save(is_skip: command is :act(:skip))
   save.wait_in_line()
-  lines = session.run(command, Waits.elapsed()) catch Refusal(reason) {
+  lines = session.run(command, Waits.clock()) catch Refusal(reason) {
     save.settle()
     fail reason
   }

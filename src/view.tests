@@ -1,11 +1,12 @@
 import ./protocol
+import ./steady_clock
 import ./tickets
 
-const uptime = 1h
+const steady = steady_clock.after(0s)
 
 fn Room.obey(edit self, line: Str) {
   :act(action) = protocol.parse(line) else panic("that isn't an action")
-  @act(0, action, Moment.epoch(), uptime)
+  @act(0, action, Moment.epoch(), steady)
 }
 
 fn Room.pass(edit self) { @obey("end {(@game else panic("no game")).round + 1}") }

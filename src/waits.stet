@@ -4,22 +4,23 @@
 // A command that's being saved may yet fail. So a `skip` goes to the store alone, after the
 // commands that came before it, and before those that come after.
 import tasks
+import ./steady_clock { SteadyClock }
 
 const became_oldest = tasks.Notify.new()
 
-pub shared port Waits = Timer { elapsed, begin_save, end_save, oldest_save }
+pub shared port Waits = Timer { clock, begin_save, end_save, oldest_save }
 
 // Saves are numbered from 1, as their commands arrive.
 pub type Timer {
-  restarted: MonotonicTime,
+  steady: SteadyClock,
   last_save: Int = 0,
   last_skip: Int = 0,
   unfinished: List<Int> = [],
 }
 
-pub fn Timer.new() -> Timer { Timer { restarted: Clock.monotonic() } }
+pub fn Timer.new(origin: Moment) -> Timer { Timer { steady: SteadyClock(origin) } }
 
-pub fn Timer.elapsed(self) -> Duration { Clock.monotonic() - @restarted }
+pub fn Timer.clock(self) -> SteadyClock { @steady }
 
 // A command on its way to the store, which waits for the saves that are numbered below `barrier`.
 // Unless it's settled, it restarts the waits, even if its connection's task is stopped.
@@ -44,7 +45,7 @@ pub fn Timer.begin_save(edit self, is_skip: Bool) -> Save {
 }
 
 pub fn Timer.end_save(edit self, number: Int, has_failed: Bool) {
-  if has_failed { @restarted = Clock.monotonic() }
+  if has_failed { @steady.restart_waits() }
   was_oldest = @oldest_save()
   @unfinished.retain(other => other != number)
   for barrier in was_oldest + 1..=@oldest_save() { became_oldest.derive(barrier).wake_all() }
