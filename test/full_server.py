@@ -1,27 +1,38 @@
 #!/usr/bin/env python3
-"""Opens games on a server with 64 MB until it has no room for another. Then it plays them all to the
-end, and checks that neither they nor an earlier game are refused anything."""
+"""Fills a server that has 64 MB in each way that `new` can: with games, and with addresses that have
+opened one. It plays all the games to the end at once, making them large, while the other connections
+go to clients that never read. Neither they nor an earlier game may be refused anything."""
 import asyncio
+import contextlib
 import itertools
 import os
 import re
+import socket
 import subprocess
 
 PORT = int(os.environ["PORT"])
 NO_ROOM = "No: the server has no room for another game.\n"
 NAMES = [letter * 12 for letter in "abcd"]
 LONG_TERMS = "nothing for 1 charcoal, 1 berries, 1 sprouts, 1 stone, 1 straw, 1 glass"
+CONNECTIONS = 256  # As many as 64 MB allows, which may take half of it.
+ROOM_FOR_GAMES = 16 << 20  # The store refuses to add data once three quarters is in use.
+LARGEST_GAME = 120 << 10  # With every recipe at every site, and the longest news and offers.
 ADDRESSES = (f"127.{n >> 16}.{n >> 8 & 255}.{n & 255}" for n in itertools.count(1 << 16))
 
 
-def start_server(memory):
+@contextlib.contextmanager
+def server_with(memory, folder):
     server = subprocess.Popen(
-        [os.environ["PROGRAM"], "--listen", f"127.0.0.1:{PORT}", "--data", "games"],
+        [os.environ["PROGRAM"], "--listen", f"127.0.0.1:{PORT}", "--data", folder],
         env={**os.environ, "STET_MEMORY": memory},
         stdout=subprocess.PIPE,
     )
-    assert server.stdout.readline().startswith(b"listening on")
-    return server
+    try:
+        assert server.stdout.readline().startswith(b"listening on")
+        yield
+    finally:
+        server.kill()
+        server.wait()
 
 
 class Client:
@@ -67,34 +78,64 @@ async def open_games():
                 seats.append(seat_in(reply))
 
 
+async def use_up_addresses():
+    """Each is remembered for a day, though its game is removed at once. Returns how many came."""
+    for count in range(5000):
+        async with Client() as client:
+            if NO_ROOM in await client.send("new eve", "retire"):
+                return count
+    raise AssertionError("there's no end to the addresses that are remembered")
+
+
+def slow_reader(seat):
+    client = socket.socket()
+    client.setsockopt(socket.SOL_SOCKET, socket.SO_RCVBUF, 1024)
+    client.setsockopt(socket.IPPROTO_TCP, socket.TCP_MAXSEG, 536)
+    client.bind((next(ADDRESSES), 0))
+    client.connect(("127.0.0.1", PORT))
+    client.setblocking(False)
+    client.send((f"{seat}\n" + "look\n" * 20_000).encode())
+    return client
+
+
 async def play_to_the_end(first_seat):
+    # A site keeps a record of each recipe that works there, so these leave a little of many goods.
+    goods = ["berries", "stone", "clay"]
+    moves = [f"{verb} {good}" for verb in ["gather", "haul 1", "leave 1"] for good in goods]
+    offers = [f"offer {name} {LONG_TERMS}" for name in NAMES]
     async with Client() as client:
         code = first_seat.split()[1]
         seats = [first_seat] + [seat_in(await client.play(f"join {code} {n}")) for n in NAMES[1:]]
-        await client.play("start 2", *[f"offer {NAMES[0]} {LONG_TERMS}"] * 100)
+        await client.play("start 2")
         for round in range(14):
             for turn in range(4):
-                reply = await client.play(seats[(round + turn) % 4], f"end {round + 1}")
+                await client.play(seats[(round + turn) % 4])
+                await client.send(*moves, *offers)
+                if (round, turn) == (13, 0):
+                    await client.play(*[offers[0]] * 100)
+                reply = await client.play(f"end {round + 1}")
         assert "The last dusk has passed." in reply, reply
 
 
-async def play_all(seats):
-    for first in range(0, len(seats), 128):
-        await asyncio.gather(*map(play_to_the_end, seats[first : first + 128]))
-
-
-async def main():
-    server = start_server("64M")
-    try:
-        async with Client() as ann, Client() as bo:
+async def crowd_out_a_game():
+    with server_with("64M", "crowded"):
+        async with Client() as ann, Client() as bo, Client() as cy:
             code = seat_in(await ann.play("new ann")).split()[1]
             await bo.play(f"join {code} bo", "start")
 
-            await play_all(await open_games())
+            # Cy gives up her game afterward, so that only the addresses can then run out.
+            await cy.play("new cy")
+            seats = await open_games()
+            assert (len(seats) + 2) * LARGEST_GAME <= ROOM_FOR_GAMES, f"{len(seats)} games may not fit"
+            await cy.play("retire")
+            await use_up_addresses()
+
+            crowd = [slow_reader(seats[n % len(seats)]) for n in range(CONNECTIONS - len(seats) - 4)]
+            await asyncio.gather(*map(play_to_the_end, seats))
             assert "Offer 1: ann offers bo" in await ann.play("offer bo nothing for 1 wood")
             assert "no longer have a seat" in await ann.play("retire")
-    finally:
-        server.kill()
+            for client in crowd:
+                client.close()
 
 
-asyncio.run(asyncio.wait_for(main(), 240))
+asyncio.run(asyncio.wait_for(crowd_out_a_game(), 240))
