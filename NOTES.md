@@ -30,6 +30,8 @@
 13. Trading makes and destroys no goods, and tells nobody anything about the dark.
 14. An `undo` takes back one move at most, and only one that I made in this turn.
 15. Sending `undo` twice in a row never takes back two moves.
+16. However many games others open, mine is never refused a command for lack of memory, on a server
+    that's within the limits in README.md.
 
 ## Other rules
 - Only dusk is livable. Dawn is when things thaw.
@@ -57,8 +59,8 @@
 - A game expires 30 days after its last change, or after one day if it's unstarted or finished, and
   the next hourly sweep removes it. It can be played until then, and the first sweep is an hour after
   the server starts. A game is removed at once when everyone has retired.
-- The server holds 10,000 games, and one address may open 50 in any 24 hours. A refused `new` isn't
-  counted, and a restart resets the count.
+- One address may open 50 games in any 24 hours. A refused `new` isn't counted, and a restart resets
+  the count. That refusal comes before the one for a server that has no room.
 - The server takes 4,096 connections for each GB of its memory, or fewer if it's short of file descriptors.
 - A name is 1 to 12 letters or digits. Capitals are ignored, there and in commands.
 - A refusal begins with `No:`. A reply that begins with `Trouble:` means that the change may have been saved.

@@ -31,6 +31,25 @@ by the date, 30 days after their last change, or one day if they're unstarted or
 that's far ahead removes games for good,** at the next hourly sweep, and putting it right doesn't
 bring them back. An address's 50 games a day go by the date too.
 
+The server's memory is the machine's or its container's, unless you set less, as in `STET_MEMORY=256M`.
+It holds one game for each 640 KB of that, up to 10,000, and then answers `new` with "No: the server has
+no room for another game." That leaves room for every game to grow as large as a game can, which is
+about 120 KB, and to be saved while all the connections are busy.
+
+| Memory | Games | Connections, at most | Addresses that opened a game in the last day |
+|-|-|-|-|
+| 64 MB | 102 | 256 | 1,024 |
+| 256 MB | 409 | 1,024 | 4,096 |
+| 1 GB | 1,638 | 4,096 | 16,384 |
+| 6,250 MB | 10,000 | 25,000 | 100,000 |
+
+Once the server is counting that many addresses, `new` from any other gets the same answer, until
+a sweep or a restart forgets some.
+
+Give it at least 64 MB. With less, it runs by the same rules, but may run out of memory when it's
+full and busy. So may a server that starts with more saved games than its limit. It keeps them all and
+lets them be played, and only refuses `new` until enough have gone.
+
 ## How to play
 Dusk moves around a ring of seven territories, one each round, for three laps (`start 2` and
 `start 4` change that). Two are in the twilight: the **front**, fresh from the day, and the **rear**,

@@ -3,6 +3,7 @@
 import sha256
 import server/rules
 import server/saved_state
+import ./capacity { Capacity }
 import ./manual
 import ./names { Name }
 import ./protocol { Command }
@@ -83,9 +84,10 @@ pub fn Session.run(edit self, command: Command, clock: SteadyClock) -> List<Text
 fn Session.open(edit self, name: Name) -> List<Text> {
   key = tickets.new_key()
   key_hash = tickets.hash_key(key)
+  limit = Capacity.of_this_server()
   code = database.change(
     rules.no_caller(),
-    (state, tx) => state.open_room(@source, name, key_hash, tx.now),
+    (state, tx) => state.open_room(@source, name, key_hash, tx.now, limit),
   )
   @sit(Ticket { code, key_hash }, 0)
   welcome(name, code, key) + ["Others can join with: join {code} NAME"]

@@ -1,14 +1,13 @@
 // The stored data, which is a room for each game.
 import server/saved_state
 import server/store
+import ./capacity { Capacity, max_rooms }
 import ./names { Name }
 import ./openings { Openings }
 import ./refusal { Refusal }
 import ./rooms { Action, Room, has_acted, has_joined }
 import ./steady_clock { SteadyTime }
 import ./tickets { KeyHash, Ticket }
-
-const max_rooms = 10_000
 
 pub type State {
   rooms: store.Table<Text, Room> = store.Table(max_rows: max_rooms),
@@ -57,8 +56,24 @@ pub fn State.latest_turn_start(self) -> Moment {
 }
 
 // Returns the new room's code.
-pub fn State.open_room(edit self, source: u64, name: Name, key_hash: KeyHash, now: Moment) -> Text {
-  claim succeeds == (old @rooms.size() < 10_000 and (old self).opened_today(source, now).size < 50)
+pub fn State.open_room(
+  edit self,
+  source: u64,
+  name: Name,
+  key_hash: KeyHash,
+  now: Moment,
+  limit: Capacity,
+) -> Text {
+  claim succeeds
+    == (old @rooms.size() < limit.rooms
+      and ((old @openings).row(source) is not none or old @openings.size() < limit.addresses)
+      and (old self).opened_today(source, now).size < 50)
+
+  // It never takes the server over either limit.
+  claim if succeeds {
+    @rooms.size() <= limit.rooms and @openings.size() <= max(old @openings.size(), limit.addresses)
+  }
+
   claim if succeeds {
     @openings.differs_only_at(old @openings, source)
       and @openings.row(source)?.times == (old self).opened_today(source, now) + [now]
@@ -74,9 +89,10 @@ pub fn State.open_room(edit self, source: u64, name: Name, key_hash: KeyHash, no
 
   var openings = @openings.get(source) else Openings {}
   openings.add(now)
+  can_be_counted = @openings.has(source) or @openings.size() < limit.addresses
+  if @rooms.size() >= limit.rooms or not can_be_counted { fail Refusal.server_full }
   @openings.put(source, openings)
 
-  if @rooms.size() >= max_rooms { fail Refusal.server_full }
   var code = names.new_code()
   while @rooms.has(code) { code = names.new_code() }
 
@@ -186,12 +202,21 @@ pub fn State.remove_lapsed_openings(edit self, now: Moment) {
 }
 
 test "each address has its own count, which is forgotten once all of it has lapsed" {
-  start = Moment.epoch()
+  (start, limit) = (Moment.epoch(), Capacity.given(64 << 20))
   var state = State {}
-  for _ in 0..50 { _ = state.open_room(1, "ann", [0; 32], start) }
-  expect state.open_room(1, "ann", [0; 32], start + 1h) fails :too_many_games
-  _ = state.open_room(2, "bo", [0; 32], start + 1h)
+  for _ in 0..50 { _ = state.open_room(1, "ann", [0; 32], start, limit) }
+  expect state.open_room(1, "ann", [0; 32], start + 1h, limit) fails :too_many_games
+  _ = state.open_room(2, "bo", [0; 32], start + 1h, limit)
 
   state.remove_lapsed_openings(start + 24h)
   expect not state.openings.has(1) and state.openings.has(2)
+}
+
+test "a full server refuses a game, and one that can count no more addresses refuses a new one" {
+  (now, limit) = (Moment.epoch(), Capacity { rooms: 3, addresses: 2 })
+  var state = State {}
+  for source in 1..=2 { _ = state.open_room(u64(source), "ann", [0; 32], now, limit) }
+  expect state.open_room(3, "ann", [0; 32], now, limit) fails :server_full
+  _ = state.open_room(1, "ann", [0; 32], now, limit)
+  expect state.open_room(1, "ann", [0; 32], now, limit) fails :server_full
 }

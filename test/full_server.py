@@ -79,11 +79,11 @@ async def open_games():
 
 
 async def use_up_addresses():
-    """Each is remembered for a day, though its game is removed at once. Returns how many came."""
-    for count in range(5000):
+    """Each is remembered for a day, though its game is removed at once."""
+    for _ in range(5000):
         async with Client() as client:
             if NO_ROOM in await client.send("new eve", "retire"):
-                return count
+                return
     raise AssertionError("there's no end to the addresses that are remembered")
 
 
@@ -127,6 +127,7 @@ async def crowd_out_a_game():
             await cy.play("new cy")
             seats = await open_games()
             assert (len(seats) + 2) * LARGEST_GAME <= ROOM_FOR_GAMES, f"{len(seats)} games may not fit"
+            assert len(seats) + 2 == 102, len(seats)
             await cy.play("retire")
             await use_up_addresses()
 
@@ -138,4 +139,19 @@ async def crowd_out_a_game():
                 client.close()
 
 
-asyncio.run(asyncio.wait_for(crowd_out_a_game(), 240))
+async def move_to_a_smaller_server():
+    """It keeps the games that are over its limit, and they can still be played."""
+    with server_with("1G", "moved"):
+        seats = await open_games()
+        assert len(seats) == 1638, len(seats)
+
+    with server_with("64M", "moved"):
+        assert await open_games() == []
+        async with Client() as client:
+            for seat in seats:
+                await client.play(seat)
+        await play_to_the_end(seats[-1])
+
+
+for scene in [crowd_out_a_game, move_to_a_smaller_server]:
+    asyncio.run(asyncio.wait_for(scene(), 120))
