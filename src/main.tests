@@ -959,6 +959,33 @@ test "a player who starts the game as they're being removed either plays in it o
   })
 }
 
+// ## Silence after losing a seat
+
+const too_quiet = "You've been quiet for too long. Goodbye.\n"
+
+fn expect_goodbye_after(connection: Str, from: Checkpoint, allowed: Duration) {
+  wait_until(from, allowed - 2s)
+  expect receive(connection) == ""
+  wait_until(from, allowed + 1s)
+  expect receive(connection) == too_quiet
+}
+
+test "a player who is removed after a long silence has ten more minutes to join again" {
+  with_server(() => {
+    passes = seat_players(["ann", "bo"])
+    wait(11m, jumps: 5)
+    _ = send("ann", "remove bo")
+    removed = checkpoint()
+    expect receive("bo") == unseated
+
+    if each(true, false) {
+      expect send_at(removed, 9m, "bo", "join {passes[0].code} bo").starts_with("You are bo")
+    } else {
+      expect_goodbye_after("bo", removed, 10m)
+    }
+  })
+}
+
 // ## Trading
 
 // The build from before trading saved this, in the last turn of round 9 of 21, which is bo's.
