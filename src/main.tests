@@ -986,6 +986,51 @@ test "a player who is removed after a long silence has ten more minutes to join 
   })
 }
 
+type Loss = removal | retiring_elsewhere | retiring_slowly(lines: Text) | expiry
+
+test "however a seat is lost, ten minutes of silence count from then, or from a later line" {
+  loss = each(
+    Loss.removal,
+    :retiring_elsewhere,
+    :retiring_slowly("retire\n"),
+    :retiring_slowly("retire\n\n"),
+    :expiry,
+  )
+  (silence, later_line) = (each(5m, 55m), each(none, some(""), some("look")))
+  with_server(() => {
+    server_started = checkpoint()
+    passes = seat_players(["ann", "bo"])
+    wait(1h - silence, jumps: 5)
+    _ = send("bo", "look")
+    if loss is :expiry { move_clock(24h) }
+    wait(silence - 1m, jumps: 5)
+
+    match loss {
+      :removal => _ = send("ann", "remove bo")
+      :retiring_elsewhere => {
+        _ = resume("bo's phone", passes[1])
+        _ = send("bo's phone", "retire")
+      }
+      :retiring_slowly(lines) => {
+        set_disk_fault(:slow(20s))
+        _ = write_bytes("bo", lines, 1ms)
+      }
+      :expiry => wait_until(server_started, 1h - 2s)
+    }
+
+    expect write_bytes("bo", "", 1m).bytes().utf8_lossy() == unseated
+    var quiet_since = checkpoint()
+    set_disk_fault(:ok)
+    if later_line is some(line) {
+      wait(9m)
+      quiet_since = checkpoint()
+      _ = send("bo", line)
+    }
+
+    expect_goodbye_after("bo", quiet_since, 10m)
+  })
+}
+
 // ## Trading
 
 // The build from before trading saved this, in the last turn of round 9 of 21, which is bo's.
