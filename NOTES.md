@@ -67,7 +67,8 @@
 - A connection has one seat at a time, so `new`, `join` and `resume` leave the last one waiting. A
   seat may have several connections.
 - A connection is closed if its first line isn't a command, if a line is over 256 bytes or takes over
-  2 minutes to arrive, or after 10 minutes of silence (12 hours with a seat).
+  2 minutes to arrive, or after 10 minutes of silence (12 hours with a seat). However it loses its
+  seat, its 10 minutes count from then, or from its last line if that's later.
 - A removed player's connections are told only that they no longer have a seat. They stay open, and
   the player may `join` again, as the last in the list and with a new key.
 - If the seat that nobody holds is first in the list, nobody can remove it, and the others open

@@ -17,6 +17,7 @@ import ./view
 pub type Session {
   source: u64,  // Stands for the client's address.
   ticket: Ticket? = none,
+  was_ever_seated: Bool = false,
   news_seen: Size = 0,
   // The last round in which the player was shown the start of their turn.
   round_shown: Size? = none,
@@ -25,6 +26,8 @@ pub type Session {
 pub fn Session.new(source: u64) -> Session { Session { source } }
 
 pub fn Session.is_seated(self) -> Bool { @ticket is not none }
+
+pub fn Session.has_lost_seat(self) -> Bool { @was_ever_seated and not @is_seated() }
 
 // Returns the lines of the reply. A command that makes news has that as its reply.
 //
@@ -113,6 +116,7 @@ fn Session.resume(edit self, code: Str, key: Str) -> List<Text> {
 
 fn Session.sit(edit self, ticket: Ticket, news_seen: Size) {
   @ticket = ticket
+  @was_ever_seated = true
   @news_seen = news_seen
   @round_shown = none
 }

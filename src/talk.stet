@@ -56,6 +56,15 @@ fn read_line_or_news(edit connection: listener.Connection, session: Session) -> 
 
   connection.idle_timeout = if session.is_seated() { seated_timeout } else { unseated_timeout }
   connection.mark_idle()  // A shutdown doesn't wait for a connection that is between commands.
+
+  // A read counts silence from the client's last input, which may have been long before it lost its
+  // seat. This counts from now, when it has just lost that or sent a line, since it gets no news.
+  // It isn't for newcomers, because a full listener can only evict those who are in a read.
+  if session.has_lost_seat()
+      and connection.wait_for_input_or(news.key, unseated_timeout, () => false) is :timed_out {
+    fail listener.EndReason.idle
+  }
+
   connection.read_line_or(max_line_size, news.key, () => news.is_due())
 }
 

@@ -118,3 +118,9 @@ for lines in ["look\n", f"offer {LONG_NAMES[1]} {LONG_TERMS}\nlook\n", f"accept 
     print("among open offers, the crowd sends", lines.split()[:1], flush=True)
     with small_server():
         play_in_a_crowd(lines, game_full_of_offers)
+
+print("the crowd says nothing, and a newcomer takes one of its places", flush=True)
+with small_server():
+    crowd = [Player() for _ in range(CROWD // 4)]
+    time.sleep(6)
+    game_for_one()
