@@ -1116,6 +1116,22 @@ test "everyone hears an offer, and `look` ends with the open ones, even after a 
   })
 }
 
+test "a comma may come before or after the name in an offer, and is no space in other commands" {
+  with_server(() => {
+    _ = start_game(["ann", "bo"])
+    (line, goods) = each(
+      ("offer bo, nothing for 1 wood", "1 wood"),
+      ("offer bo,nothing for 1 wood", "1 wood"),
+      ("offer ,bo nothing for 1 wood", "1 wood"),
+      ("offer, bo nothing for 1 wood", "1 wood"),
+      ("offer bo, nothing for 5 adobe, 1 wood", "1 wood, 5 adobe"),
+    )
+    expect send("ann", line) == "Offer 1: ann offers bo nothing for {goods}, until round 2 ends.\n"
+    expect_refusal("ann", "new a,b", "a name is 1 to 12 letters or digits.")
+    expect_refusal("bo", "accept 1,", "an offer's number is a whole number, from 1 up.")
+  })
+}
+
 test "an offer replaces its maker's last one to that player, unless it's refused" {
   in_round_10(() => {
     play("ann", "offer bo 2 adobe for 1 straw")
