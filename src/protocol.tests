@@ -43,6 +43,28 @@ test "an offer is read with or without commas, whatever the other player is call
   expect parse("offer {name} {gives} FOR 6 straw") == :act(:offer(name, terms))
 }
 
+fn outcome(line: Str) -> (Command?, Refusal?) {
+  (parse(line) catch refusal { return (none, refusal) }, none)
+}
+
+test "a comma anywhere after the word `offer` is read as a space would be" {
+  line = each("offer bo 2 adobe 1 wood for nothing", " OFFER for nothing for 1 clay", "offer")
+  word_end = (line.lower_ascii().find('r') else panic("no verb")) + 1
+  for at in word_end..=line.size {
+    for rest in [line[at..], line[at..].trim_start()] {
+      expect outcome("{line[..at]},{rest}") == outcome("{line[..at]} {rest}")
+    }
+  }
+}
+
+test "a comma is no space before the word `offer`, or in another command" {
+  expect parse(
+    each(",offer bo nothing for 1 wood", "off,er bo", "offers, bo", "look,", "new,a")
+  ) fails :unknown_command
+  expect parse("join a,b offer") == :join("a,b", "offer")
+  expect parse("haul 1, wood") fails :bad_count
+}
+
 test "an offer that's badly formed is told why" {
   for (terms, refusal) in [
     ("nothing for nothing", Refusal.empty_offer),
