@@ -75,7 +75,8 @@
   another game.
 - News isn't replayed on `resume`, and a client that's over 100 lines behind is told that it missed some.
 - A side of an offer is `nothing` or up to 6 goods, each with its count. Only one side may be
-  `nothing`, and no kind may appear twice in an offer. A comma counts as a space.
+  `nothing`, and no kind may appear twice in an offer. A comma counts as a space anywhere after the
+  word `offer`, and in no other command.
 - An offer needs a game that's under way, another player who hasn't retired, and the goods in its
   maker's wagon. It may be made in anyone's turn, and sets nothing aside.
 - Each game numbers its offers from 1, and never reuses a number. `look` ends with the open ones.

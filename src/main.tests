@@ -1126,7 +1126,8 @@ test "a comma may come before or after the name in an offer, and is no space in 
       ("offer, bo nothing for 1 wood", "1 wood"),
       ("offer bo, nothing for 5 adobe, 1 wood", "1 wood, 5 adobe"),
     )
-    expect send("ann", line) == "Offer 1: ann offers bo nothing for {goods}, until round 2 ends.\n"
+    news = "Offer 1: ann offers bo nothing for {goods}, until round 2 ends.\n"
+    expect send("ann", line) == news and receive("bo") == news
     expect_refusal("ann", "new a,b", "a name is 1 to 12 letters or digits.")
     expect_refusal("bo", "accept 1,", "an offer's number is a whole number, from 1 up.")
   })

@@ -51,9 +51,10 @@ pub table Verb | arguments: Str          | purpose: Str {
   quit         | ""                      | "disconnect, and keep your seat"
 }
 
-// Capital letters and extra spaces are ignored.
+// Capital letters and extra spaces are ignored. After the word `offer`, a comma counts as a space.
 pub fn parse(line: [u8]) -> Command {
-  text = line.utf8_lossy().lower_ascii()
+  var text = line.utf8_lossy().lower_ascii()
+  if text.words().first()?.cut(',').0 == "offer" { text = text.replace(",", " ") }
   words = text.words().list()
   verb = Verb.from_name(words.first() else "") else fail Refusal.unknown_command
   match (verb, words[1..]) {
@@ -71,7 +72,7 @@ pub fn parse(line: [u8]) -> Command {
       :act(:order(:build(building, parse_place(words[2..]) else fail Refusal.bad_arguments)))
     }
     (:undo, []) => :act(:undo)
-    (:offer, [name, ..]) => :act(:offer(parse_name(name), parse_terms(words[2..].join(" "))))
+    (:offer, [name, ..]) => :act(:offer(parse_name(name), parse_terms(words[2..])))
     (:accept, [offer]) => :act(:accept(parse_reference(offer)))
     (:cancel, [offer]) => :act(:cancel(parse_reference(offer)))
     (:end, []) => :act(:end_turn(none))
@@ -98,9 +99,7 @@ fn parse_carrying(verb: Verb, words: [Str]) -> Command {
   }
 }
 
-fn parse_terms(text: Str) -> Terms {
-  spaced = text.replace(",", " ")
-  words = spaced.words().list()
+fn parse_terms(words: [Str]) -> Terms {
   middle = words.find("for") else fail Refusal.bad_arguments
   (gives, gets) = (parse_side(words[..middle]), parse_side(words[middle + 1..]))
   if gives.total() + gets.total() == 0 { fail Refusal.empty_offer }
