@@ -1,11 +1,7 @@
 # Notes
 
 ## Open questions about the spec
-- What should `undo` do if someone has accepted my offer since the move? That isn't a move of mine,
-  so the ticket would put my wagon back as it was before the move. That would take back my half of the
-  trade, and break rules 5, 11 and 13. For now the trade stands, and only the move's own goods go
-  back. If my wagon no longer has those goods, or room for them, there's nothing to take back. The
-  other choice is for any trade to make the move before it final.
+None.
 
 ## Rules that must always hold
 1. Workers act only inside the twilight.
@@ -93,7 +89,9 @@
 - Trading never restarts the wait before a `skip`. A skipped player has acted once their own `offer`,
   `accept` or `cancel` succeeds, but not when someone answers their offer.
 - `undo` takes back your last move in this turn, if that was a `gather`, `haul` or `leave`. Your wagon,
-  ground, workers and the stock are then as they were before it, but for any trade since.
+  ground, workers and the stock are then as they were before it, but for any trade since. That trade
+  stands, and only the move's own goods go back. If your wagon lacks those goods or the room, there's
+  nothing to take back.
 - A `build`, an `undo` and an `accept` in your own turn are moves that can't be taken back, and
   neither can the moves before them. A refused command, an `offer` or a `cancel` doesn't get in the way.
 - An `undo` takes no worker, allows a plain `end`, and doesn't restart the wait before a `skip`.

@@ -110,7 +110,7 @@ player to camp in a territory gets 2 more points, and whoever has the most at th
 ## Trading
 `offer bo 2 adobe, 1 wood for 2 straw` offers bo the first goods in exchange for the second. Each side
 has 6 goods at most, one side may be `nothing`, and no kind of good may appear twice. Commas are
-optional. You can make an offer in anyone's turn, if your wagon holds what you'd give. Nothing is set
+optional, and count as spaces anywhere after the word `offer`. You can make an offer in anyone's turn, if your wagon holds what you'd give. Nothing is set
 aside, so you can offer the same goods to two players. Everyone hears it, and `look` lists it.
 
     Offer 1: ann offers bo 1 wood, 2 adobe for 2 straw, until round 11 ends.
@@ -140,7 +140,7 @@ go back. If your wagon no longer has what you hauled, or room for what you left,
 ## What's proved
 These proofs are about what the rules do with a command that reaches them. Getting it there and
 telling players the answer are only tested, and so is opening a game that an older build saved. The
-proofs don't rule out a panic, and they trust the machine's clock and the store, which is the library
+proofs don't rule out a panic, and they trust the machine's clocks and the store, which is the library
 that saves games. A command that the rules accept can still fail if it can't be saved.
 
 **The rules of play** (game.stet, sites.stet, recipes.stet, buildings.stet and orders.stet)
@@ -185,14 +185,15 @@ The proofs have their own copies of the recipes and prices, so changing one take
 - After an `undo`, or when a turn ends, nobody has anything to take back until there's another move.
 - It allows a plain `end`, and doesn't end the turn, restart the wait before a `skip` or close an offer.
 
-**Turns, seats and saved games** (rooms.stet, state.stet and session.stet)
+**Turns, seats and saved games** (rooms.stet, state.stet, session.stet and capacity.stet)
 - A command to change your game is accepted exactly when your key fits a seat there that hasn't
   retired, and the rules allow it. It's carried out for that seat, and changes no other game.
 - A `gather`, `haul`, `leave` or `build` changes the game by that one move and no more.
 - A turn ends only by its player's `end` or `retire`, or by a `skip` once its time is up. The only
   other turns that pass are those of retired players.
 - Nobody can be skipped until their turn has lasted 5 minutes, or 30 seconds if they were skipped and
-  haven't acted since. The server must have been up for that long too.
+  haven't acted since. That long must also have passed since the waits last began again. Both go by
+  the steady clock, and the date makes no difference to what a player may do.
 - A plain `end` needs a move by its player in that turn, and `end ROUND` needs the current round. Once
   either has been accepted, the same line would be refused if it came next.
 - A connection only acts when it sends a command, and only with the key that it holds. It only gets a
@@ -202,8 +203,9 @@ The proofs have their own copies of the recipes and prices, so changing one take
 - Only the first player can remove a seat, only before the start, and never their own. Just the seat
   with that name goes, and the others keep their order and their keys.
 - Once a game has started, no command takes your seat from you but your own `retire`.
-- `new` opens a game exactly when the server holds fewer than 10,000, and has counted fewer than 50
-  from your address in the last day. The new game is then counted too.
+- `new` opens a game exactly when the server is under its limit on games, can count your address, and
+  has counted fewer than 50 from it in the last day. The new game is then counted too.
+- That limit leaves 640 KB of memory for each game, and is 10,000 from 6,250 MB up.
 - Clearing out old games removes exactly those that haven't changed for 30 days, or for one day if
   they're unstarted or finished.
 
@@ -245,8 +247,14 @@ only tested.
   game waits for the store to accept it.
 - That a move can be taken back after a restart.
 - That the clearing out of old games runs, that an address's count is kept for the whole day, and
-  that the rules are given the right time, uptime and address.
-- The limits on lines and silence, and that clients who never read can't use up the server's memory.
+  that the rules are given the right date, address and limits.
+- That the steady clock keeps real time, and that the waits begin again at each start and each failure
+  to save a command, even one that races a `skip`, and at nothing else.
+- That the games which `new` admits fit in memory. The test plays large games on a full server with
+  64 MB. Games as large as their parts allow were only measured by hand, so do that again if a room
+  can hold more.
+- The limits on lines and silence, also after losing a seat, and that clients who never read can't use
+  up the server's memory.
 
 ## What's checked at run time
 Indexes, sums and the ranges of numbers are checked wherever they aren't proved, as is that a game's
@@ -259,6 +267,8 @@ that it was in the middle of isn't saved.
   of play.
 - **rooms** seats players at a game, and **state** stores the rooms, which **sweeper** expires.
   **offers** keeps a room's open offers, and **openings** counts the games that each address has opened.
+  **capacity** says how many games and addresses fit in memory.
+- **steady_clock** times the wait before a `skip`, and **waits** restarts that when a save fails.
 - **talk** and **session** serve a connection. **protocol** and **orders** read what it sends, and
   **view**, **narration** and **manual** write what it's sent.
 - **secrecy** has only proofs, that what's sent doesn't depend on the unseen land.
