@@ -42,8 +42,9 @@ fn main() {
   options = cli.read<Options>("dusk")
   folder: Path = options.data?.path() else "data"
   with saved_state.Store = database.open_in(folder, saved_state.Options {}) {
-    // The games have been loaded by now, so the time that took isn't counted in any wait.
-    timer = waits.Timer(database.state().latest_turn_start())
-    with Waits = timer { database.upkeep().run(() => serve(options.listen)) }
+    database.upkeep().run(() => {
+      // The games have been loaded by now, so the time that took isn't counted in any wait.
+      with Waits = waits.Timer(database.state().latest_turn_start()) { serve(options.listen) }
+    })
   }
 }
