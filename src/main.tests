@@ -5,6 +5,7 @@ import server/scenarios {
   Checkpoint, DiskFault, checkpoint, close, count_writes_containing, kill, move_clock, power_loss,
   send_sigterm, set_disk_fault, start, stored_rows, wait, write_bytes, write_file,
 }
+import ./manual
 
 with scenarios
 
@@ -87,10 +88,33 @@ test "a client that doesn't open with a command is dropped, but a later slip is 
   })
 }
 
+test "a first line that's a command in the wrong form is forgiven, and so is a slip after it" {
+  with_server(() => {
+    _ = receive("ann")
+    expect send("ann", "new")
+      == "No: that isn't how the command goes. Type `help` to see its form.\n"
+    expect send("ann", "nwe") == "No: that isn't a command. Type `help` for the list.\n"
+    reply = write_bytes("ann", "quit\n", 1s)
+    expect reply.bytes().utf8_lossy() == "Until next dusk.\n" and reply.is_closed()
+  })
+}
+
 test "a line may have 256 bytes, and no more" {
   with_server(() => {
     expect send("ann", "help".pad_end(256)).contains("new NAME")
     expect send("ann", "help".pad_end(257)) == "That line is too long. Goodbye.\n"
+  })
+}
+
+test "a line that never ends isn't answered, and its connection is closed after two minutes" {
+  with_server(() => {
+    began = checkpoint()
+    expect write_bytes("ann", "help", 1s).bytes().utf8_lossy() == "{manual.greeting}\n"
+    wait_until(began, 2m - 2s)
+    expect receive("ann") == ""
+    wait_until(began, 2m + 1s)
+    reply = write_bytes("ann", "", 1s)
+    expect reply.bytes().utf8_lossy() == too_quiet and reply.is_closed()
   })
 }
 
@@ -157,6 +181,22 @@ test "when five players join at once, three get seats" {
   })
 }
 
+test "a full game is refused as full, and once it has started, as started" {
+  with_server(() => {
+    passes = seat_players(["ann", "bo", "cy", "di"])
+    _ = receive("newcomer")
+    join = "join {passes[0].code} ann"
+    expect_refusal("newcomer", join, "that game has four players already.")
+    expect_refusal("ann", "skip", "the game hasn't started. Type `start` when all have come.")
+
+    _ = send("ann", "start 2")
+    _ = receive("bo")
+    for (name, line) in [("newcomer", join[..]), ("ann", "start"), ("bo", "remove zed")] {
+      expect_refusal(name, line, "that game has started.")
+    }
+  })
+}
+
 test "players take turns, and each is shown the land when theirs begins" {
   with_server(() => {
     expect send("ann", "look")
@@ -177,6 +217,60 @@ test "players take turns, and each is shown the land when theirs begins" {
     expect send("bo", "end 1").contains("--- Round 2 of 21: your turn")
     expect receive("ann").starts_with("\nROUND 2. Night takes the ")
   })
+}
+
+test "a move is refused for the turn, then the twilight, then the workers, and then the goods" {
+  with_server(() => {
+    _ = start_game(["ann", "bo", "cy"])
+    (good, rear) = offer("ann", "REAR")
+    dark = place_out_of_sight("ann")
+    expect_refusal("bo", "build observatory at {dark}", "it isn't your turn.")
+    expect_refusal(
+      "ann",
+      "build observatory at {dark}",
+      "workers can only act inside the twilight.",
+    )
+    expect_refusal("ann", "build observatory at {rear}", "you don't have enough free workers.")
+    expect_refusal(
+      "ann",
+      "build hut at {rear}",
+      "your ground there and your wagon don't have the goods for that.",
+    )
+
+    for _ in 0..2 { play("ann", "gather {good} at {rear}") }
+    expect_refusal("ann", "gather glass", "you don't have enough free workers.")
+    expect_refusal("ann", "haul 7 {good}", "you don't have that much on the ground there.")
+  })
+}
+
+fn place_out_of_sight(connection: Str) -> Text {
+  view = send(connection, "look")
+  line = view.lines().first_where(line => line.starts_with("  round ")) else panic("no such place")
+  line.words().get(2) else panic("no name")
+}
+
+test "in the last lap, the view says which territories won't come back" {
+  with_server(() => {
+    names = ["ann", "bo", "cy"]
+    _ = start_game(names)
+    var views = Map<Int, Text>()
+    for round in 1..=14 {
+      _ = receive("ann")
+      views[round] = send("ann", "look")
+      for turn in 0..3 { play(names[(round - 1 + turn) % 3], "end {round}") }
+    }
+
+    expect views[8].lines()[1].ends_with("(goes dark next, back in round 14)")
+    expect views[9].lines()[1].ends_with("(goes dark next, for good)")
+    expect arrivals(views[9]) == ["round 10", "round 11", "round 12", "round 13", "round 14"]
+    expect arrivals(views[10]) == ["round 11", "round 12", "round 13", "round 14", "never"]
+    expect arrivals(views[14]) == ["never", "never", "never", "never", "never"]
+  })
+}
+
+// Returns when the view says that dusk reaches each territory that's out of sight.
+fn arrivals(view: Str) -> List<Text> {
+  view.lines().filter(line => line.starts_with("  ")).map(line => "{line[..12].trim()}")
 }
 
 test "the pages can be read without a seat" {
@@ -1172,6 +1266,15 @@ test "a refused offer takes no number, and one may ask for goods that the other 
 
     news = "Offer 1: ann offers bo nothing for 6 glass, until round 11 ends."
     expect_news("ann", "offer bo nothing for 6 glass", news)
+  })
+}
+
+test "an offer is refused for its name before it's refused for its goods" {
+  with_server(() => {
+    _ = start_game(["ann", "bo", "cy"])
+    expect_refusal("ann", "offer zed 1 glass for nothing", "nobody in this game has that name.")
+    expect_refusal("ann", "offer ann 1 glass for nothing", "you can't make an offer to yourself.")
+    expect_refusal("ann", "offer bo 1 glass for nothing", "you don't have that much in your wagon.")
   })
 }
 

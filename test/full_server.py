@@ -12,6 +12,7 @@ import subprocess
 
 PORT = int(os.environ["PORT"])
 NO_ROOM = "No: the server has no room for another game.\n"
+TOO_MANY = "No: your address has opened too many games today.\n"
 NAMES = [letter * 12 for letter in "abcd"]
 LONG_TERMS = "nothing for 1 charcoal, 1 berries, 1 sprouts, 1 stone, 1 straw, 1 glass"
 CONNECTIONS = 256  # As many as 64 MB allows, which may take half of it.
@@ -153,5 +154,19 @@ async def move_to_a_smaller_server():
         await play_to_the_end(seats[-1])
 
 
-for scene in [crowd_out_a_game, move_to_a_smaller_server]:
+async def meet_both_limits():
+    """An address that has had its games is told so, whether or not the server has room."""
+    with server_with("64M", "limits"):
+        async with Client() as first, Client() as second, Client() as third:
+            for client, games in [(first, 50), (second, 50), (third, 2)]:
+                await client.play(*["new ann"] * games)
+            assert await first.send("new ann") == TOO_MANY
+            assert await third.send("new ann") == NO_ROOM
+
+            await first.play("retire")
+            assert await first.send("new ann") == TOO_MANY
+            assert (await third.play("new ann")).startswith("You are ann")
+
+
+for scene in [crowd_out_a_game, move_to_a_smaller_server, meet_both_limits]:
     asyncio.run(asyncio.wait_for(scene(), 120))
