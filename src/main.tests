@@ -6,66 +6,12 @@ import server/scenarios {
   send_sigterm, set_disk_fault, start, stored_rows, wait, write_bytes, write_file,
 }
 import ./manual
+import ./scenes/client {
+  Pass, gather, good_at_rear, join_game, open_game, pass_in, receive, resume, seat_players, send,
+  send_at, start_game, stock_at, time_since, wait_until, with_server,
+}
 
 with scenarios
-
-fn with_server(scenario: fn()) {
-  scenarios.run(main, settings: ["--listen", "127.0.0.1:8090"], scenario)
-}
-
-// Sends a line on the named connection, which stays open, and returns what arrives.
-fn send(connection: Str, line: Str) -> Text {
-  write_bytes(connection, "{line}\n", 1s).bytes().utf8_lossy()
-}
-
-fn receive(connection: Str) -> Text { write_bytes(connection, "", 1s).bytes().utf8_lossy() }
-
-// What a player needs to come back.
-data Pass { code: Text, key: Text }
-
-fn pass_in(welcome: Str) -> Pass {
-  line = welcome.lines().first_where(line => line.contains(": resume ")) else panic("no key")
-  [.., code, key] = line.words().list() else panic("no key")
-  Pass { code, key }
-}
-
-// Each of these uses a connection that's named after the player.
-fn open_game(name: Str) -> Pass { pass_in(send(name, "new {name}")) }
-
-fn join_game(host: Pass, name: Str) -> Pass { pass_in(send(name, "join {host.code} {name}")) }
-
-fn resume(connection: Str, pass: Pass) -> Text {
-  _ = receive(connection)
-  send(connection, "resume {pass.code} {pass.key}")
-}
-
-// Returns the passes of a game that hasn't started.
-fn seat_players(names: [Str]) -> List<Pass> {
-  var passes: List<Pass> = [open_game(names[0])]
-  for name in names[1..] { passes.push(join_game(passes[0], name)) }
-
-  for name in names { _ = receive(name) }
-  passes
-}
-
-// Starts a game of two laps, in which the first name goes first.
-fn start_game(names: [Str]) -> List<Pass> {
-  passes = seat_players(names)
-  _ = send(names[0], "start 2")
-  for name in names { _ = receive(name) }
-  passes
-}
-
-// The ring is shuffled, so this reads from the view a good that the REAR or the FRONT has to offer,
-// and that place's name.
-fn offer(connection: Str, side: Str) -> (Text, Text) {
-  view = send(connection, "look")
-  line = view.lines().first_where(line => line.starts_with(side)) else panic("no such side")
-  [_, place, _, _, good, ..] = line.words().list() else panic("no stock")
-  (good.trim_suffix(","), place)
-}
-
-fn good_at_rear(connection: Str) -> Text { offer(connection, "REAR").0 }
 
 test "a player is greeted, and opens a game that is saved" {
   with_server(() => {
@@ -222,7 +168,7 @@ test "players take turns, and each is shown the land when theirs begins" {
 test "a move is refused for the turn, then the twilight, then the workers, and then the goods" {
   with_server(() => {
     _ = start_game(["ann", "bo", "cy"])
-    (good, rear) = offer("ann", "REAR")
+    (good, rear) = stock_at("ann", "REAR")
     dark = place_out_of_sight("ann")
     expect_refusal("bo", "build observatory at {dark}", "it isn't your turn.")
     expect_refusal(
@@ -557,11 +503,6 @@ test "goods age while their owner is away, and through a power failure in every 
 
 const not_moved_in_round_2 = "No: you haven't moved this turn. To pass, type `end 2`.\n"
 
-fn gather(connection: Str) {
-  good = good_at_rear(connection)
-  expect send(connection, "gather {good}").contains(" gathers 2 {good} ")
-}
-
 test "an `end` that's sent twice ends one turn, though its player has the next one too" {
   with_server(() => {
     _ = start_game(["ann", "bo"])
@@ -611,7 +552,7 @@ test "a plain `end` needs a move that was accepted, which a restart doesn't forg
     passes = start_game(["ann"])
     expect send("ann", "gather glass").starts_with("No: ")
     expect send("ann", "end") == "No: you haven't moved this turn. To pass, type `end 1`.\n"
-    (good, place) = offer("ann", "FRONT")
+    (good, place) = stock_at("ann", "FRONT")
     expect send("ann", "gather {good} at {place}").starts_with("ann gathers")
     kill()
     start([])
@@ -659,10 +600,6 @@ test "an older build's game opens, and a plain `end` ends just the turn that was
 }
 
 // ## Outages
-
-fn time_since(from: Checkpoint) -> Duration { Duration.from_ms(checkpoint().since - from.since) }
-
-fn wait_until(from: Checkpoint, elapsed: Duration) { wait(elapsed - time_since(from)) }
 
 // Expects that a player can first be skipped this long after the checkpoint.
 fn expect_skip_after(connection: Str, from: Checkpoint, allowed: Duration) {
@@ -737,9 +674,10 @@ fn start_with_ann_and_bo() -> Checkpoint {
   began
 }
 
-fn send_at(from: Checkpoint, elapsed: Duration, connection: Str, line: Str) -> Text {
-  wait_until(from, elapsed)
-  send(connection, line)
+// Returns when the next turn began.
+fn pass_turn(connection: Str, round: Size) -> Checkpoint {
+  expect send(connection, "end {round}").ends_with("It's ann's turn.\n")
+  checkpoint()
 }
 
 test "the wait begins again when a move can't be saved, and is still short for a skipped player" {
@@ -1438,12 +1376,6 @@ test "an offer waits for a turn of its players, and restarts lose neither it nor
     play("bo", "end")
     expect send("cy", "offer bo 1 clay for nothing").starts_with("Offer 2: ")
   })
-}
-
-// Returns when the next turn began.
-fn pass_turn(connection: Str, round: Size) -> Checkpoint {
-  expect send(connection, "end {round}").ends_with("It's ann's turn.\n")
-  checkpoint()
 }
 
 test "trading doesn't put off a skip, and only a skipped player's own trading counts as acting" {
