@@ -3,13 +3,18 @@ import sim
 import tasks
 import server/scenarios {
   Checkpoint, DiskFault, checkpoint, close, count_writes_containing, kill, move_clock, power_loss,
-  send_sigterm, set_disk_fault, start, stored_rows, wait, write_bytes, write_file,
+  send_sigterm, set_disk_fault, start, stored_rows, wait, write_bytes,
 }
 import ./manual
 import ./scenes/client {
-  Pass, gather, good_at_rear, join_game, open_game, pass_in, receive, resume, seat_players, send,
-  send_at, start_game, stock_at, time_since, wait_until, with_server,
+  Pass, gather, good_at_rear, join_game, open_game, pass_in, receive, resume, send, send_at,
+  stock_at, time_since, wait_until, with_server,
 }
+import ./scenes/old_games {
+  before_end_round, before_trading, before_undo, before_undo_with_a_move, in_round_10,
+  wagons_in_round_10,
+}
+import ./scenes/parties { Party, seat_players, start_game }
 
 with scenarios
 
@@ -109,7 +114,7 @@ test "only its key gets a seat back, even after a power failure, and the key isn
     start([])
 
     expect resume("bo again", bo).starts_with("Welcome back, bo.\n")
-    expect resume("thief", Pass { code: ann.code, key: cy.key })
+    expect resume("thief", Pass { ..ann, key: cy.key })
       == "No: that key doesn't fit a seat at that game.\n"
     expect bo.key.size == 32 and bo.key != ann.key
     expect count_writes_containing(bo.code) > 0
@@ -129,9 +134,9 @@ test "when five players join at once, three get seats" {
 
 test "a full game is refused as full, and once it has started, as started" {
   with_server(() => {
-    passes = seat_players(["ann", "bo", "cy", "di"])
+    party = seat_players(["ann", "bo", "cy", "di"])
     _ = receive("newcomer")
-    join = "join {passes[0].code} ann"
+    join = "join {party.code()} ann"
     expect_refusal("newcomer", join, "that game has four players already.")
     expect_refusal("ann", "skip", "the game hasn't started. Type `start` when all have come.")
 
@@ -167,7 +172,7 @@ test "players take turns, and each is shown the land when theirs begins" {
 
 test "a move is refused for the turn, then the twilight, then the workers, and then the goods" {
   with_server(() => {
-    _ = start_game(["ann", "bo", "cy"])
+    party = start_game(["ann", "bo", "cy"])
     (good, rear) = stock_at("ann", "REAR")
     dark = place_out_of_sight("ann")
     expect_refusal("bo", "build observatory at {dark}", "it isn't your turn.")
@@ -183,7 +188,7 @@ test "a move is refused for the turn, then the twilight, then the workers, and t
       "your ground there and your wagon don't have the goods for that.",
     )
 
-    for _ in 0..2 { play("ann", "gather {good} at {rear}") }
+    for _ in 0..2 { party.play("ann", "gather {good} at {rear}") }
     expect_refusal("ann", "gather glass", "you don't have enough free workers.")
     expect_refusal("ann", "haul 7 {good}", "you don't have that much on the ground there.")
   })
@@ -197,13 +202,13 @@ fn place_out_of_sight(connection: Str) -> Text {
 
 test "in the last lap, the view says which territories won't come back" {
   with_server(() => {
-    names = ["ann", "bo", "cy"]
-    _ = start_game(names)
+    party = start_game(["ann", "bo", "cy"])
     var views = Map<Int, Text>()
     for round in 1..=14 {
-      _ = receive("ann")
       views[round] = send("ann", "look")
-      for turn in 0..3 { play(names[(round - 1 + turn) % 3], "end {round}") }
+      for turn in 0..3 {
+        party.play(party.names()[(round - 1 + turn) % 3], "end {round}")
+      }
     }
 
     expect views[8].lines()[1].ends_with("(goes dark next, back in round 14)")
@@ -266,10 +271,10 @@ test "when players skip at once, only the slow one loses a turn" {
 
 test "a retired player's turns pass, their key is void, and a deserted game is removed" {
   with_server(() => {
-    passes = start_game(["ann", "bo"])
+    party = start_game(["ann", "bo"])
     expect send("ann", "retire") == "You no longer have a seat at that game.\n"
     expect receive("bo").starts_with("ann retires from the game.\nIt's bo's turn.\n")
-    expect resume("ann", passes[0]).starts_with("No: that key doesn't fit")
+    expect resume("ann", party.pass("ann")).starts_with("No: that key doesn't fit")
     for round in 2..=14 {
       expect send("bo", "end {round - 1}").contains("--- Round {round} of 14: your turn")
     }
@@ -335,7 +340,7 @@ test "a refused action leaves all that's saved as it was, even that its player w
 
 test "an unused game is kept for 30 days if it's in play, and otherwise for one" {
   with_server(() => {
-    passes = start_game(["ann"])
+    party = start_game(["ann"])
     _ = open_game("bo")
     wait(2h, jumps: 5)
     expect stored_rows("rooms").size == 2
@@ -344,7 +349,7 @@ test "an unused game is kept for 30 days if it's in play, and otherwise for one"
     wait(2h, jumps: 5)
     expect receive("bo")
       == "You no longer have a seat at that game.\nYou've been quiet for too long. Goodbye.\n"
-    expect resume("ann again", passes[0]).starts_with("Welcome back")
+    expect resume("ann again", party.pass("ann")).starts_with("Welcome back")
 
     move_clock(24h)
     wait(2h, jumps: 5)
@@ -402,9 +407,9 @@ test "a game that couldn't be opened isn't one of the address's 50" {
 
 test "one player on three connections has no more workers than on one" {
   with_server(() => {
-    passes = start_game(["ann", "bo"])
+    party = start_game(["ann", "bo"])
     good = good_at_rear("ann")
-    for i in 0..3 { _ = resume("ann {i}", passes[0]) }
+    for i in 0..3 { _ = resume("ann {i}", party.pass("ann")) }
 
     _ = simulate(only: [], () => tasks.map_index(3, i => send("ann {i}", "gather {good}")))
     expect receive("bo").count("ann gathers 2 {good}") == 2
@@ -414,11 +419,11 @@ test "one player on three connections has no more workers than on one" {
 
 test "whatever fails, a move is saved whole or not at all, and a confirmed one is kept" {
   with_server(() => {
-    passes = start_game(["ann"])
+    party = start_game(["ann"])
     good = good_at_rear("ann")
     reply = simulate(() => send("ann", "gather {good}"))
 
-    view = resume("ann again", passes[0])
+    view = resume("ann again", party.pass("ann"))
     was_saved = view.contains("1 worker free") and view.contains("ann has 2 {good}\n")
     was_dropped = view.contains("2 workers free") and not view.contains("ann has")
     expect was_saved or was_dropped
@@ -465,7 +470,7 @@ test "whatever fails, a player who was given a key has a seat, and one who was r
     reply = simulate(() => send("bo", "join {ann.code} bo"))
 
     if reply.contains("You are bo") {
-      expect resume("bo again", pass_in(reply)).starts_with("Welcome back, bo.")
+      expect resume("bo again", pass_in(reply, "bo")).starts_with("Welcome back, bo.")
     }
 
     view = resume("ann again", ann)
@@ -476,7 +481,7 @@ test "whatever fails, a player who was given a key has a seat, and one who was r
 
 test "goods age while their owner is away, and through a power failure in every round" {
   with_server(() => {
-    passes = start_game(["ann", "bo"])
+    party = start_game(["ann", "bo"])
     good = good_at_rear("ann")
     _ = send("ann", "gather {good}")
     _ = send("ann", "retire")
@@ -485,7 +490,7 @@ test "goods age while their owner is away, and through a power failure in every 
     for round in 1..=6 {
       power_loss()
       start([])
-      expect not resume("bo {round}", passes[1]).contains("ann has") or round == 1
+      expect not resume("bo {round}", party.pass("bo")).contains("ann has") or round == 1
       news = send("bo {round}", "end {round}")
     }
 
@@ -549,19 +554,19 @@ test "an `end` that arrives just after a skip doesn't end the next turn, and isn
 
 test "a plain `end` needs a move that was accepted, which a restart doesn't forget" {
   with_server(() => {
-    passes = start_game(["ann"])
+    party = start_game(["ann"])
     expect send("ann", "gather glass").starts_with("No: ")
     expect send("ann", "end") == "No: you haven't moved this turn. To pass, type `end 1`.\n"
     (good, place) = stock_at("ann", "FRONT")
     expect send("ann", "gather {good} at {place}").starts_with("ann gathers")
     kill()
     start([])
-    _ = resume("ann 2", passes[0])
+    _ = resume("ann 2", party.pass("ann"))
     expect send("ann 2", "end").starts_with("\nROUND 2. ")
 
     kill()
     start([])
-    _ = resume("ann 3", passes[0])
+    _ = resume("ann 3", party.pass("ann"))
     expect send("ann 3", "end") == not_moved_in_round_2
     expect send("ann 3", "haul {good}").starts_with("ann hauls")
     expect send("ann 3", "end").starts_with("\nROUND 3. ")
@@ -572,28 +577,21 @@ test "a plain `end` needs a move that was accepted, which a restart doesn't forg
 
 test "the same `end` on three connections at once ends one turn" {
   with_server(() => {
-    passes = start_game(["ann"])
+    party = start_game(["ann"])
     gather("ann")
-    for i in 0..3 { _ = resume("ann {i}", passes[0]) }
+    for i in 0..3 { _ = resume("ann {i}", party.pass("ann")) }
 
     line = each("end", "end 1")
     replies = simulate(only: [], () => tasks.map_index(3, i => send("ann {i}", line)))
     expect replies.count(reply => reply.contains("No: ")) == 2
-    expect resume("ann again", passes[0]).contains("--- Round 2 of 14")
+    expect resume("ann again", party.pass("ann")).contains("--- Round 2 of 14")
   })
 }
 
-// The build from before `end ROUND` saved this, just after ann's `end` in round 1 of a game with
-// bo.
-const old_data: [(Str, [u8])] = embed "../test/old_data/"
-
 test "an older build's game opens, and a plain `end` ends just the turn that was under way" {
-  scenarios.run(main, autostart: false, () => {
-    for (name, contents) in old_data { write_file("data/{name}", contents) }
-    start(["--listen", "127.0.0.1:8090"])
-
-    bo = Pass { code: "pt69nmb8", key: "6d5477fc32ed865c01f6ea952c829535" }
-    expect resume("bo", bo).contains("--- Round 1 of 14: your turn")
+  before_end_round.on_disk(party => {
+    start([])
+    expect resume("bo", party.pass("bo")).contains("--- Round 1 of 14: your turn")
     expect send("bo", "end").contains("--- Round 2 of 14: your turn")
     expect send("bo", "end") == not_moved_in_round_2
   })
@@ -621,32 +619,32 @@ fn outage() -> Checkpoint {
 
 test "after an outage, a player has their whole 5 minutes" {
   with_server(() => {
-    passes = start_game(["ann", "bo"])
+    party = start_game(["ann", "bo"])
     wait(4m)
     restart = outage()
-    _ = resume("bo again", passes[1])
+    _ = resume("bo again", party.pass("bo"))
     expect_skip_after("bo again", restart, 5m)
   })
 }
 
 test "after an outage, a player who was skipped has their whole 30 seconds" {
   with_server(() => {
-    passes = start_game(["ann", "bo"])
+    party = start_game(["ann", "bo"])
     wait(5m)
     for line in ["skip", "end 1", "end 2"] { _ = send("bo", line) }
     wait(4m)
     restart = outage()
-    _ = resume("bo again", passes[1])
+    _ = resume("bo again", party.pass("bo"))
     expect_skip_after("bo again", restart, 30s)
   })
 }
 
 test "a clock that's only put right after the server has started doesn't shorten the wait" {
   with_server(() => {
-    passes = start_game(["ann", "bo"])
+    party = start_game(["ann", "bo"])
     restart = outage()
     move_clock(1h)
-    _ = resume("bo again", passes[1])
+    _ = resume("bo again", party.pass("bo"))
     expect_skip_after("bo again", restart, 5m)
   })
 }
@@ -764,25 +762,24 @@ test "changing the date in a turn makes its wait no shorter and no longer" {
 
 test "a date that's put back while the server is down doesn't lengthen the wait" {
   with_server(() => {
-    passes = start_game(["ann", "bo"])
+    party = start_game(["ann", "bo"])
     wait(1m)
     send_sigterm()
     move_clock(each(-2h, -4m))
     start([])
     restart = checkpoint()
-    _ = resume("bo again", passes[1])
+    _ = resume("bo again", party.pass("bo"))
     expect send_at(restart, 4m + 55s, "bo again", "skip") == too_soon
     expect send_at(restart, 5m + 5s, "bo again", "skip").starts_with("bo stops waiting for ann.\n")
   })
 }
 
 test "a turn that an older build dated has the usual wait, whatever the date is now" {
-  scenarios.run(main, autostart: false, () => {
-    for (name, contents) in round_1 { write_file("data/{name}", contents) }
+  before_undo.on_disk(party => {
     move_clock(24h * each(-3650, 3650))
-    start(["--listen", "127.0.0.1:8090"])
+    start([])
     restart = checkpoint()
-    resume_pair()
+    party.take_seats()
     expect_skip_after("bo", restart, 5m)
   })
 }
@@ -828,7 +825,7 @@ test "a skip is accepted just when the whole wait has passed since it last began
   set_time_limit(120s)
   with_server(() => {
     cy = open_game("cy")
-    passes = seat_players(["ann", "bo"])
+    party = seat_players(["ann", "bo"])
     _ = send("bo", "start 4")
     var began = checkpoint(), round = 1, is_absent = was_skipped
     if was_skipped {
@@ -869,10 +866,8 @@ test "a skip is accepted just when the whole wait has passed since it last began
           move_clock(1m * shift)
           start([])
           began = checkpoint()
-          for (name, pass) in [("ann", passes[0]), ("bo", passes[1]), ("cy", cy)] {
-            close(name)
-            _ = resume(name, pass)
-          }
+          party.reconnect()
+          Party { passes: [cy] }.reconnect()
         }
         :next_turn => {
           // She ends each even round and leads the next, and then he has two turns.
@@ -925,30 +920,30 @@ const unseated = "You no longer have a seat at that game.\n"
 
 test "a removed seat's name and place are free again, and its key and connections are cut off" {
   with_server(() => {
-    passes = seat_players(["ann", "bo", "cy", "di"])
-    _ = resume("bo's phone", passes[1])
+    party = seat_players(["ann", "bo", "cy", "di"])
+    _ = resume("bo's phone", party.pass("bo"))
     news = "ann removes bo. Players: ann, cy, di.\n"
     expect send("ann", "remove BO") == news
     for name in ["cy", "di"] { expect receive(name) == news }
     for name in ["bo", "bo's phone"] { expect receive(name) == unseated }
 
-    new_bo = pass_in(send("newcomer", "join {passes[0].code} bo"))
+    new_bo = pass_in(send("newcomer", "join {party.code()} bo"), "bo")
     expect receive("ann") == "bo joins. Players: ann, cy, di, bo.\n"
     for name in ["bo", "bo's phone"] {
       expect receive(name) == ""
       expect send(name, "start").starts_with("No: you aren't in a game.")
     }
 
-    expect resume("bo", passes[1]) == "No: that key doesn't fit a seat at that game.\n"
+    expect resume("bo", party.pass("bo")) == "No: that key doesn't fit a seat at that game.\n"
     power_loss()
     start([])
-    expect resume("old bo", passes[1]) == "No: that key doesn't fit a seat at that game.\n"
+    expect resume("old bo", party.pass("bo")) == "No: that key doesn't fit a seat at that game.\n"
     expect resume("new bo", new_bo).starts_with("Welcome back, bo.\n")
 
     _ = send("new bo", "start")
-    for (name, pass) in [("ann", passes[0]), ("cy", passes[2]), ("di", passes[3]), ("bo", new_bo)] {
-      expect resume("{name} again", pass).contains("--- Round 1 of 21: your turn")
-      _ = send("{name} again", "end 1")
+    for pass in [party.pass("ann"), party.pass("cy"), party.pass("di"), new_bo] {
+      expect resume("{pass.name} again", pass).contains("--- Round 1 of 21: your turn")
+      _ = send("{pass.name} again", "end 1")
     }
 
     expect receive("old bo") == ""
@@ -957,7 +952,7 @@ test "a removed seat's name and place are free again, and its key and connection
 
 test "only the first player can remove a seat, which has to be another's, and before the start" {
   with_server(() => {
-    passes = seat_players(["ann", "bo", "cy"])
+    party = seat_players(["ann", "bo", "cy"])
     saved = stored_rows("rooms")
     expect send("bo", "remove cy") == "No: only the first player in the list may remove another.\n"
     expect send("ann", "remove ann").starts_with("No: you can't remove yourself.")
@@ -968,7 +963,7 @@ test "only the first player can remove a seat, which has to be another's, and be
     _ = send("ann", "retire")
     _ = receive("bo")
     expect send("bo", "remove cy") == "bo removes cy. Players: bo.\n"
-    _ = join_game(passes[0], "di")
+    _ = join_game(party.pass("ann"), "di")
     _ = send("bo", "start")
     expect send("bo", "remove di") == "No: that game has started.\n"
   })
@@ -976,17 +971,17 @@ test "only the first player can remove a seat, which has to be another's, and be
 
 test "a player who starts the game as they're being removed either plays in it or doesn't start it" {
   with_server(() => {
-    passes = seat_players(["ann", "bo"])
+    party = seat_players(["ann", "bo"])
     lines = [("ann", "remove bo"), ("bo", "start")]
     replies = simulate(only: [], () => tasks.map(lines, ((name, line)) => send(name, line)))
 
-    view = resume("ann again", passes[0])
+    view = resume("ann again", party.pass("ann"))
     if replies[0].contains("ann removes bo.") {
       expect view.contains("Players: ann. ") and not replies[1].contains("The caravans set out")
       expect (replies[1] + receive("bo")).contains(unseated)
     } else {
       expect replies[0].contains("No: that game has started.") and view.contains("\nbo: 0 points")
-      expect resume("bo again", passes[1]).starts_with("Welcome back, bo.")
+      expect resume("bo again", party.pass("bo")).starts_with("Welcome back, bo.")
     }
   })
 }
@@ -1004,14 +999,14 @@ fn expect_goodbye_after(connection: Str, from: Checkpoint, allowed: Duration) {
 
 test "a player who is removed after a long silence has ten more minutes to join again" {
   with_server(() => {
-    passes = seat_players(["ann", "bo"])
+    party = seat_players(["ann", "bo"])
     wait(11m, jumps: 5)
     _ = send("ann", "remove bo")
     removed = checkpoint()
     expect receive("bo") == unseated
 
     if each(true, false) {
-      expect send_at(removed, 9m, "bo", "join {passes[0].code} bo").starts_with("You are bo")
+      expect send_at(removed, 9m, "bo", "join {party.code()} bo").starts_with("You are bo")
     } else {
       expect_goodbye_after("bo", removed, 10m)
     }
@@ -1031,7 +1026,7 @@ test "however a seat is lost, ten minutes of silence count from then, or from a 
   (silence, later_line) = (each(5m, 55m), each(none, some(""), some("look")))
   with_server(() => {
     server_started = checkpoint()
-    passes = seat_players(["ann", "bo"])
+    party = seat_players(["ann", "bo"])
     wait(1h - silence, jumps: 5)
     _ = send("bo", "look")
     if loss is :expiry { move_clock(24h) }
@@ -1040,7 +1035,7 @@ test "however a seat is lost, ten minutes of silence count from then, or from a 
     match loss {
       :removal => _ = send("ann", "remove bo")
       :retiring_elsewhere => {
-        _ = resume("bo's phone", passes[1])
+        _ = resume("bo's phone", party.pass("bo"))
         _ = send("bo's phone", "retire")
       }
       :retiring_slowly(lines) => {
@@ -1065,68 +1060,6 @@ test "however a seat is lost, ten minutes of silence count from then, or from a 
 
 // ## Trading
 
-// The build from before trading saved this, in the last turn of round 9 of 21, which is bo's.
-const round_9: [(Str, [u8])] = embed "../test/round_9/"
-
-const traders_code = "kpac7mz5"
-
-const traders: [(Str, Str)] = [
-  ("ann", "f553fe8d42a54f5fa6802265048def09"),
-  ("bo", "2b2826d3484bac4c7261bbf8679bbfd4"),
-  ("cy", "dc1b3cabffbf52747e0d89888fb68c32"),
-]
-
-fn resume_traders() {
-  for (name, key) in traders {
-    expect resume(name, Pass { code: traders_code, key }).starts_with("Welcome back")
-  }
-}
-
-fn restart_and_resume() {
-  for (name, _) in traders { close(name) }
-  start([])
-  resume_traders()
-}
-
-fn in_round_9(scene: fn()) {
-  scenarios.run(main, autostart: false, () => {
-    for (name, contents) in round_9 { write_file("data/{name}", contents) }
-    start(["--listen", "127.0.0.1:8090"])
-    resume_traders()
-    scene()
-  })
-}
-
-// The scene begins as ann's turn does, with the meadow at the rear and the lake at the front. That
-// round goes ann, bo, cy, and the next goes bo, cy, ann.
-fn in_round_10(scene: fn()) {
-  in_round_9(() => {
-    play("bo", "end 9")
-    expect send("ann", "look").ends_with(first_wagons)
-    scene()
-  })
-}
-
-const first_wagons = """
-  ann: 0 points, wagon 5/6 with 1 wood, 4 adobe
-  bo: 0 points, wagon 6/6 with 2 clay, 4 straw
-  cy: 0 points, wagon 2/6 with 2 stone
-
-  """
-
-// Expects the line to be accepted, and discards what everyone hears of it.
-fn play(connection: Str, line: Str) {
-  expect not send(connection, line).contains("No: ")
-  for (name, _) in traders { _ = receive(name) }
-}
-
-fn expect_news(connection: Str, line: Str, news: Str) {
-  expect send(connection, line) == "{news}\n"
-  for (name, _) in traders {
-    if name != connection { expect receive(name) == "{news}\n" }
-  }
-}
-
 fn expect_refusal(connection: Str, line: Str, reason: Str) {
   saved = stored_rows("rooms")
   expect send(connection, line) == "No: {reason}\n"
@@ -1134,16 +1067,17 @@ fn expect_refusal(connection: Str, line: Str, reason: Str) {
 }
 
 test "everyone hears an offer, and `look` ends with the open ones, even after a restart" {
-  in_round_10(() => {
+  in_round_10(party => {
     first = "Offer 1: ann offers bo 1 wood, 2 adobe for 2 straw, until round 11 ends."
-    expect_news("ann", "offer BO 2 adobe 1 wood for 2 straw", first)
+    party.expect_news("ann", "offer BO 2 adobe 1 wood for 2 straw", first)
     second = "Offer 2: bo offers ann 4 straw for nothing, until round 11 ends."
-    expect_news("bo", "offer ann 4 straw for nothing", second)
+    party.expect_news("bo", "offer ann 4 straw for nothing", second)
 
     power_loss()
-    restart_and_resume()
-    for (name, _) in traders {
-      expect send(name, "look").ends_with("{first_wagons}{first}\n{second}\n")
+    start([])
+    party.reconnect()
+    for name in party.names() {
+      expect send(name, "look").ends_with("{wagons_in_round_10}{first}\n{second}\n")
     }
   })
 }
@@ -1166,12 +1100,12 @@ test "a comma may come before or after the name in an offer, and is no space in 
 }
 
 test "an offer replaces its maker's last one to that player, unless it's refused" {
-  in_round_10(() => {
-    play("ann", "offer bo 2 adobe for 1 straw")
+  in_round_10(party => {
+    party.play("ann", "offer bo 2 adobe for 1 straw")
     second = "Offer 2: ann offers bo 1 adobe for 2 straw, until round 11 ends."
-    expect_news("ann", "offer bo 1 adobe for 2 straw", "Offer 1 lapses.\n{second}")
+    party.expect_news("ann", "offer bo 1 adobe for 2 straw", "Offer 1 lapses.\n{second}")
     expect_refusal("ann", "offer bo 5 adobe for 1 straw", "you don't have that much in your wagon.")
-    expect send("ann", "look").ends_with("{first_wagons}{second}\n")
+    expect send("ann", "look").ends_with("{wagons_in_round_10}{second}\n")
 
     expect_refusal("bo", "accept 1", "offer 1 isn't open.")
     for name in ["ann", "cy"] {
@@ -1179,13 +1113,13 @@ test "an offer replaces its maker's last one to that player, unless it's refused
     }
 
     expect_refusal("cy", "cancel 2", "that offer is between two other players.")
-    expect_news("bo", "cancel 2", "bo cancels offer 2.")
+    party.expect_news("bo", "cancel 2", "bo cancels offer 2.")
     expect send("ann", "offer bo 1 adobe for 2 straw").starts_with("Offer 3: ")
   })
 }
 
 test "a refused offer takes no number, and one may ask for goods that the other hasn't got" {
-  in_round_10(() => {
+  in_round_10(party => {
     for line in [
       "offer ann 1 wood for 1 clay",
       "offer zed 1 wood for 1 clay",
@@ -1203,7 +1137,7 @@ test "a refused offer takes no number, and one may ask for goods that the other 
     }
 
     news = "Offer 1: ann offers bo nothing for 6 glass, until round 11 ends."
-    expect_news("ann", "offer bo nothing for 6 glass", news)
+    party.expect_news("ann", "offer bo nothing for 6 glass", news)
   })
 }
 
@@ -1217,17 +1151,17 @@ test "an offer is refused for its name before it's refused for its goods" {
 }
 
 test "an offer lapses when one of its players retires, or when its round ends in any way" {
-  in_round_10(() => {
-    play("ann", "offer bo 1 wood for 1 clay")
-    play("bo", "offer cy 1 clay for 1 stone")
-    play("cy", "offer ann 1 stone for 1 adobe")
+  in_round_10(party => {
+    party.play("ann", "offer bo 1 wood for 1 clay")
+    party.play("bo", "offer cy 1 clay for 1 stone")
+    party.play("cy", "offer ann 1 stone for 1 adobe")
     _ = send("cy", "retire")
     for name in ["ann", "bo"] {
       expect receive(name) == "cy retires from the game.\nOffer 2 lapses.\nOffer 3 lapses.\n"
     }
 
     expect_refusal("ann", "offer cy 1 wood for 1 stone", "that player has retired.")
-    for (name, round) in [("ann", 10), ("bo", 10), ("bo", 11)] { play(name, "end {round}") }
+    for (name, round) in [("ann", 10), ("bo", 10), ("bo", 11)] { party.play(name, "end {round}") }
     expect send("ann", "look")
       .ends_with("Offer 1: ann offers bo 1 wood for 1 clay, until round 11 ends.\n")
 
@@ -1245,30 +1179,32 @@ test "an offer lapses when one of its players retires, or when its round ends in
 }
 
 test "offers lapse in order though a retired player ends their round, and later ones stay" {
-  in_round_10(() => {
-    play("cy", "offer bo 1 stone for 1 clay")
-    play("bo", "offer cy 1 clay for 1 stone")
+  in_round_10(party => {
+    party.play("cy", "offer bo 1 stone for 1 clay")
+    party.play("bo", "offer cy 1 clay for 1 stone")
     for (name, line) in [("ann", "retire"), ("bo", "end 10"), ("cy", "end 10"), ("bo", "end 11")] {
-      play(name, line)
+      party.play(name, line)
     }
 
     expect send("cy", "end 11").starts_with("Offer 1 lapses.\nOffer 2 lapses.\n\nROUND 12. ")
-    play("bo", "offer cy 1 clay for nothing")
-    play("cy", "end 12")
+    party.play("bo", "offer cy 1 clay for nothing")
+    party.play("cy", "end 12")
     expect send("bo", "end 12").starts_with("\nROUND 13. ")
     expect send("cy", "look").ends_with("for nothing, until round 13 ends.\n")
   })
 }
 
 test "an offer in the last round lapses before the results, and there's no trading after them" {
-  in_round_10(() => {
+  in_round_10(party => {
     for round in 10..=20 {
-      for turn in 0..3 { play(traders[(round - 1 + turn) % 3].0, "end {round}") }
+      for turn in 0..3 {
+        party.play(party.names()[(round - 1 + turn) % 3], "end {round}")
+      }
     }
 
     news = "Offer 1: ann offers bo 1 wood for 1 clay, until round 21 ends."
-    expect_news("ann", "offer bo 1 wood for 1 clay", news)
-    for name in ["cy", "ann"] { play(name, "end 21") }
+    party.expect_news("ann", "offer bo 1 wood for 1 clay", news)
+    for name in ["cy", "ann"] { party.play(name, "end 21") }
     expect send("bo", "end 21").starts_with("Offer 1 lapses.\n\nThe last dusk has passed.\n")
     expect send("bo", "look").ends_with("share the win.\n")
     for line in [
@@ -1283,16 +1219,16 @@ test "an offer in the last round lapses before the results, and there's no tradi
 }
 
 test "either of its two players can cancel an offer, in anyone's turn, and its number isn't reused" {
-  in_round_10(() => {
-    play("bo", "offer cy 1 clay for 1 stone")
+  in_round_10(party => {
+    party.play("bo", "offer cy 1 clay for 1 stone")
     expect_refusal("ann", "cancel 1", "that offer is between two other players.")
     name = each("bo", "cy")
-    expect_news(name, "cancel 1", "{name} cancels offer 1.")
+    party.expect_news(name, "cancel 1", "{name} cancels offer 1.")
     expect_refusal(name, "cancel 1", "offer 1 isn't open.")
-    expect send(name, "look").ends_with(first_wagons)
+    expect send(name, "look").ends_with(wagons_in_round_10)
 
     news = "Offer 2: bo offers cy 1 clay for 1 stone, until round 11 ends."
-    expect_news("bo", "offer cy 1 clay for 1 stone", news)
+    party.expect_news("bo", "offer cy 1 clay for 1 stone", news)
   })
 }
 
@@ -1316,10 +1252,10 @@ test "trading needs a started game, and a number that isn't open is repeated, ho
 const not_moved_in_round_10 = "you haven't moved this turn. To pass, type `end 10`."
 
 test "an offer that's accepted twice in its maker's turn is one trade, and isn't her move" {
-  in_round_10(() => {
+  in_round_10(party => {
     offered = "Offer 1: ann offers bo 2 adobe for 2 straw, until round 11 ends."
-    expect_news("ann", "offer bo 2 adobe for 2 straw", offered)
-    for (name, _) in traders { expect send(name, "look").ends_with("\n{offered}\n") }
+    party.expect_news("ann", "offer bo 2 adobe for 2 straw", offered)
+    for name in party.names() { expect send(name, "look").ends_with("\n{offered}\n") }
 
     news = "bo accepts offer 1. (ann's wagon: 1 wood, 2 straw, 2 adobe; "
       + "bo's wagon: 2 clay, 2 straw, 2 adobe)\n"
@@ -1328,29 +1264,29 @@ test "an offer that's accepted twice in its maker's turn is one trade, and isn't
 
     expect send("ann", "look").starts_with("--- Round 10 of 21: your turn, with 2 workers free")
     expect_refusal("ann", "end", not_moved_in_round_10)
-    play("ann", "build hut at lake")
+    party.play("ann", "build hut at lake")
     expect send("ann", "end") == "It's bo's turn.\n"
   })
 }
 
 test "an offer stays open while its taker makes room for it" {
-  in_round_10(() => {
-    play("ann", "offer BO 2 adobe 1 wood for 2 straw")
+  in_round_10(party => {
+    party.play("ann", "offer BO 2 adobe 1 wood for 2 straw")
     expect_refusal("bo", "accept 1", "bo's wagon lacks room for that trade.")
-    play("ann", "end 10")
-    play("bo", "leave 1 clay")
+    party.play("ann", "end 10")
+    party.play("bo", "leave 1 clay")
     news = "bo accepts offer 1. (ann's wagon: 2 straw, 2 adobe; "
       + "bo's wagon: 1 wood, 1 clay, 2 straw, 2 adobe)"
-    expect_news("bo", "accept 1", news)
+    party.expect_news("bo", "accept 1", news)
   })
 }
 
 test "goods that are offered to two players go to the first who accepts" {
-  in_round_10(() => {
-    play("ann", "offer bo 1 wood for 1 clay")
-    play("ann", "offer cy 1 wood for nothing")
+  in_round_10(party => {
+    party.play("ann", "offer bo 1 wood for 1 clay")
+    party.play("ann", "offer cy 1 wood for nothing")
     news = "cy accepts offer 2. (ann's wagon: 4 adobe; cy's wagon: 1 wood, 2 stone)"
-    expect_news("cy", "accept 2", news)
+    party.expect_news("cy", "accept 2", news)
     expect_refusal("bo", "accept 1", "ann's wagon lacks the goods for that trade.")
     expect send("bo", "look")
       .ends_with("2 stone\nOffer 1: ann offers bo 1 wood for 1 clay, until round 11 ends.\n")
@@ -1358,35 +1294,33 @@ test "goods that are offered to two players go to the first who accepts" {
 }
 
 test "an offer waits for a turn of its players, and restarts lose neither it nor the trade" {
-  in_round_10(() => {
-    play("cy", "offer bo 2 stone for 2 clay")
+  in_round_10(party => {
+    party.play("cy", "offer bo 2 stone for 2 clay")
     expect_refusal("bo", "accept 1", "an offer can only be accepted in your turn or its maker's.")
-    kill()
-    restart_and_resume()
+    party.come_back_after_crash()
     expect send("bo", "look")
       .ends_with("Offer 1: cy offers bo 2 stone for 2 clay, until round 11 ends.\n")
 
-    play("ann", "end 10")
-    play("bo", "accept 1")
-    kill()
-    restart_and_resume()
+    party.play("ann", "end 10")
+    party.play("bo", "accept 1")
+    party.come_back_after_crash()
     expect send("bo", "look")
       .ends_with("wagon 6/6 with 2 stone, 4 straw\ncy: 0 points, wagon 2/6 with 2 clay\n")
     expect_refusal("bo", "accept 1", "offer 1 isn't open.")
-    play("bo", "end")
+    party.play("bo", "end")
     expect send("cy", "offer bo 1 clay for nothing").starts_with("Offer 2: ")
   })
 }
 
 test "trading doesn't put off a skip, and only a skipped player's own trading counts as acting" {
-  in_round_9(() => {
+  before_trading.resumed(party => {
     began = pass_turn("bo", 9)
     wait_until(began, 4m)
-    play("ann", "offer bo 2 adobe for 2 straw")
-    play("bo", "accept 1")
-    play("ann", "offer cy 1 wood for 1 stone")
-    play("ann", "offer bo 1 adobe for 1 clay")
-    play("bo", "offer ann 1 clay for nothing")
+    party.play("ann", "offer bo 2 adobe for 2 straw")
+    party.play("bo", "accept 1")
+    party.play("ann", "offer cy 1 wood for 1 stone")
+    party.play("ann", "offer bo 1 adobe for 1 clay")
+    party.play("bo", "offer ann 1 clay for nothing")
     expect_skip_after("cy", began, 5m)
 
     _ = receive("ann")
@@ -1399,28 +1333,28 @@ test "trading doesn't put off a skip, and only a skipped player's own trading co
     )
     _ = send("ann", line)
     _ = send("bo", "cancel 3")
-    play("bo", "end 10")
-    play("cy", "accept 2")
-    play("cy", "end")
-    play("bo", "end 11")
+    party.play("bo", "end 10")
+    party.play("cy", "accept 2")
+    party.play("cy", "end")
+    party.play("bo", "end 11")
     expect_skip_after("cy", pass_turn("cy", 11), if is_accepted { 5m } else { 30s })
   })
 }
 
 test "making or canceling an offer in your own turn isn't a move" {
-  in_round_10(() => {
-    play("bo", "offer ann 1 clay for nothing")
+  in_round_10(party => {
+    party.play("bo", "offer ann 1 clay for nothing")
     for line in ["offer cy 1 wood for nothing", "cancel 1", "cancel 2"] {
-      play("ann", line)
+      party.play("ann", line)
       expect_refusal("ann", "end", not_moved_in_round_10)
     }
   })
 }
 
 test "of the players who reach for the same wood at once, one gets it" {
-  in_round_10(() => {
-    play("ann", "offer bo 1 wood for 1 clay")
-    play("ann", "offer cy 1 wood for nothing")
+  in_round_10(party => {
+    party.play("ann", "offer bo 1 wood for 1 clay")
+    party.play("ann", "offer cy 1 wood for nothing")
     lines = [("ann", "leave wood"), ("bo", "accept 1"), ("cy", "accept 2")]
     replies = simulate(only: [], () => tasks.map(lines, ((name, line)) => send(name, line)))
     expect replies.count(reply => reply.contains("No: ")) == 2
@@ -1432,8 +1366,8 @@ test "of the players who reach for the same wood at once, one gets it" {
 }
 
 test "an offer that's accepted as it's withdrawn or replaced is traded on its own terms, or not" {
-  in_round_10(() => {
-    play("ann", "offer bo 1 adobe for 1 clay")
+  in_round_10(party => {
+    party.play("ann", "offer bo 1 adobe for 1 clay")
     lines = [("ann", each("cancel 1", "offer bo 1 wood for 4 straw")), ("bo", "accept 1")]
     replies = simulate(only: [], () => tasks.map(lines, ((name, line)) => send(name, line)))
 
@@ -1444,14 +1378,14 @@ test "an offer that's accepted as it's withdrawn or replaced is traded on its ow
       expect view.contains("with 1 wood, 1 clay, 3 adobe\n")
       expect view.contains("with 1 clay, 4 straw, 1 adobe\n")
     } else {
-      expect view.contains(first_wagons) and replies[1].contains("No: offer 1 isn't open.")
+      expect view.contains(wagons_in_round_10) and replies[1].contains("No: offer 1 isn't open.")
     }
   })
 }
 
 test "whatever fails, a trade is saved whole or not at all, and trying again doesn't repeat it" {
-  in_round_10(() => {
-    play("ann", "offer cy 1 adobe for 1 stone")
+  in_round_10(party => {
+    party.play("ann", "offer cy 1 adobe for 1 stone")
     reply = simulate(() => send("cy", "accept 1"))
 
     traded = """
@@ -1460,8 +1394,8 @@ test "whatever fails, a trade is saved whole or not at all, and trying again doe
       cy: 0 points, wagon 2/6 with 1 stone, 1 adobe
 
       """
-    view = resume("cy again", Pass { code: traders_code, key: traders[2].1 })
-    was_dropped = view.contains("{first_wagons}Offer 1: ")
+    view = resume("cy again", party.pass("cy"))
+    was_dropped = view.contains("{wagons_in_round_10}Offer 1: ")
     expect was_dropped or view.ends_with(traded)
     if reply.contains("cy accepts") { expect not was_dropped }
     if reply.contains("No: ") { expect was_dropped }
@@ -1473,54 +1407,25 @@ test "whatever fails, a trade is saved whole or not at all, and trying again doe
 
 // ## Taking back a move
 
-// The build from before `undo` saved this as ann and bo started a game, with the forest at the rear
-// and the quarry at the front.
-const round_1: [(Str, [u8])] = embed "../test/round_1/"
-
-const pair_code = "6dd87cue"
-
-const pair: [(Str, Str)] = [
-  ("ann", "8ca7de8d33de6467364186bb905fcaea"),
-  ("bo", "3dd89cd9deff5a0fbef5336ae5b3751b"),
-]
-
 const nothing_to_undo = "there's no move that you can take back."
 
-fn resume_pair() {
-  for (name, key) in pair {
-    expect resume(name, Pass { code: pair_code, key }).starts_with("Welcome back")
-  }
-}
-
-fn with_pair(saved: [(Str, [u8])], scene: fn()) {
-  scenarios.run(main, autostart: false, () => {
-    for (name, contents) in saved { write_file("data/{name}", contents) }
-    start(["--listen", "127.0.0.1:8090"])
-    resume_pair()
-    scene()
-  })
-}
-
-fn both_views() -> List<Text> { pair.map(((name, _)) => send(name, "look")) }
-
-fn expect_undo(taken_back: Str) {
-  news = "ann takes back {taken_back}\n"
-  expect send("ann", "undo") == news and receive("bo") == news
-}
-
 test "a gather that's taken back leaves no trace, and a plain `end` may follow" {
-  with_pair(round_1, () => {
-    views = both_views()
-    play("ann", "gather berries")
-    expect_undo("gathering 2 berries at the forest. (2 workers free)")
-    expect both_views() == views
+  before_undo.resumed(party => {
+    views = party.views()
+    party.play("ann", "gather berries")
+    party.expect_news(
+      "ann",
+      "undo",
+      "ann takes back gathering 2 berries at the forest. (2 workers free)",
+    )
+    expect party.views() == views
     expect send("ann", "end") == "It's bo's turn.\n"
   })
 }
 
 test "an `undo` that's sent twice takes back one move" {
-  with_pair(round_1, () => {
-    play("ann", "gather clay\nhaul clay")
+  before_undo.resumed(party => {
+    party.play("ann", "gather clay\nhaul clay")
     news = "ann takes back hauling 2 clay from the quarry. (wagon: nothing)\n"
     expect send("ann", "undo\nundo") == "{news}No: {nothing_to_undo}\n"
     expect receive("bo") == news
@@ -1532,37 +1437,41 @@ test "an `undo` that's sent twice takes back one move" {
 }
 
 test "after another move, a player may `undo` again" {
-  with_pair(round_1, () => {
-    play("ann", "gather clay\nhaul clay\nleave 1 clay")
-    expect_undo("leaving 1 clay at the forest. (wagon: 2 clay)")
-    play("ann", "leave clay")
-    expect_undo("leaving 2 clay at the forest. (wagon: 2 clay)")
+  before_undo.resumed(party => {
+    party.play("ann", "gather clay\nhaul clay\nleave 1 clay")
+    party.expect_news("ann", "undo", "ann takes back leaving 1 clay at the forest. (wagon: 2 clay)")
+    party.play("ann", "leave clay")
+    party.expect_news("ann", "undo", "ann takes back leaving 2 clay at the forest. (wagon: 2 clay)")
     expect not send("ann", "look").contains("ann has")
   })
 }
 
 test "a refused command doesn't get in the way of `undo`, and a building does" {
-  with_pair(round_1, () => {
-    play("ann", "gather wood\ngather stone")
+  before_undo.resumed(party => {
+    party.play("ann", "gather wood\ngather stone")
     expect_refusal("ann", "gather clay", "you don't have enough free workers.")
     expect_refusal("ann", "undo 1", "that isn't how the command goes. Type `help` to see its form.")
-    play("ann", "look")
-    expect_undo("gathering 2 stone at the quarry. (1 worker free)")
-    play("ann", "build awning at forest")
+    party.play("ann", "look")
+    party.expect_news(
+      "ann",
+      "undo",
+      "ann takes back gathering 2 stone at the quarry. (1 worker free)",
+    )
+    party.play("ann", "build awning at forest")
     expect_refusal("ann", "undo", nothing_to_undo)
   })
 }
 
 test "only a move of your own in this turn can be taken back, though you have two turns in a row" {
-  with_pair(round_1, () => {
+  before_undo.resumed(party => {
     expect_refusal("ann", "undo", nothing_to_undo)
-    play("ann", "gather wood")
+    party.play("ann", "gather wood")
     expect_refusal("bo", "undo", "it isn't your turn.")
-    play("ann", "end")
+    party.play("ann", "end")
     expect_refusal("ann", "undo", "it isn't your turn.")
     expect_refusal("bo", "undo", nothing_to_undo)
 
-    play("bo", "gather stone")
+    party.play("bo", "gather stone")
     expect send("bo", "end").contains("--- Round 2 of 21: your turn")
     expect_refusal("bo", "undo", nothing_to_undo)
     expect send("bo", "end") == not_moved_in_round_2
@@ -1581,41 +1490,39 @@ test "`undo` needs a game that's under way" {
   })
 }
 
-fn restart_pair() {
-  kill()
-  for (name, _) in pair { close(name) }
-  start([])
-  resume_pair()
-}
-
 test "a move can be taken back after a restart, and then stays taken back" {
-  with_pair(round_1, () => {
-    views = both_views()
-    play("ann", "gather wood")
-    restart_pair()
-    expect_undo("gathering 2 wood at the forest. (2 workers free)")
-    restart_pair()
-    expect both_views() == views
+  before_undo.resumed(party => {
+    views = party.views()
+    party.play("ann", "gather wood")
+    party.come_back_after_crash()
+    party.expect_news(
+      "ann",
+      "undo",
+      "ann takes back gathering 2 wood at the forest. (2 workers free)",
+    )
+    party.come_back_after_crash()
+    expect party.views() == views
     expect views[0].contains("2 workers free ---\nREAR  forest offers 6 wood, 6 berries ")
     expect_refusal("ann", "undo", nothing_to_undo)
   })
 }
 
-// The same build saved this, once ann had typed `gather wood` in that game.
-const gathered_wood: [(Str, [u8])] = embed "../test/gathered_wood/"
-
 test "a move that an older build saved can't be taken back, and the next one can" {
-  with_pair(gathered_wood, () => {
+  before_undo_with_a_move.resumed(party => {
     expect_refusal("ann", "undo", nothing_to_undo)
     expect send("ann", "look").contains("ann has 2 wood\n")
-    play("ann", "haul 1 wood")
-    expect_undo("hauling 1 wood from the forest. (wagon: nothing)")
+    party.play("ann", "haul 1 wood")
+    party.expect_news(
+      "ann",
+      "undo",
+      "ann takes back hauling 1 wood from the forest. (wagon: nothing)",
+    )
   })
 }
 
 test "an `undo` doesn't put off a skip, after which the move is final" {
   with_server(() => {
-    _ = seat_players(["ann", "bo"])
+    party = seat_players(["ann", "bo"])
     _ = send("bo", "start")
     began = checkpoint()
     gather("ann")
@@ -1626,36 +1533,34 @@ test "an `undo` doesn't put off a skip, after which the move is final" {
     expect_skip_after("bo", began, 5m)
 
     expect_refusal("bo", "undo", nothing_to_undo)
-    for round in 1..=2 { play("bo", "end {round}") }
+    for round in 1..=2 { party.play("bo", "end {round}") }
     expect_refusal("ann", "undo", nothing_to_undo)
   })
 }
 
 test "an `undo` on three connections at once takes back one move" {
-  with_pair(round_1, () => {
-    play("ann", "gather wood")
-    views = both_views()
-    play("ann", "gather wood")
-    for i in 0..3 {
-      _ = resume("ann {i}", Pass { code: pair_code, key: pair[0].1 })
-    }
+  before_undo.resumed(party => {
+    party.play("ann", "gather wood")
+    views = party.views()
+    party.play("ann", "gather wood")
+    for i in 0..3 { _ = resume("ann {i}", party.pass("ann")) }
 
     replies = simulate(only: [], () => tasks.map_index(3, i => send("ann {i}", "undo")))
     expect replies.count(reply => reply.contains("No: {nothing_to_undo}")) == 2
-    for (name, _) in pair { expect receive(name).count("takes back") == 1 }
-    expect both_views() == views
+    for name in party.names() { expect receive(name).count("takes back") == 1 }
+    expect party.views() == views
   })
 }
 
 test "whatever fails, an `undo` is saved whole or not at all, and trying again takes back no more" {
-  with_pair(round_1, () => {
-    play("ann", "gather wood")
+  before_undo.resumed(party => {
+    party.play("ann", "gather wood")
     undone = send("ann", "look")
-    play("ann", "gather clay")
+    party.play("ann", "gather clay")
     kept = send("ann", "look")
     reply = simulate(() => send("ann", "undo"))
 
-    view = resume("ann again", Pass { code: pair_code, key: pair[0].1 })
+    view = resume("ann again", party.pass("ann"))
     was_dropped = view.ends_with(kept)
     expect was_dropped or view.ends_with(undone)
     if reply.contains("ann takes back") { expect not was_dropped }
@@ -1669,34 +1574,34 @@ test "whatever fails, an `undo` is saved whole or not at all, and trying again t
 // ## Taking back a move among trades
 
 test "accepting an offer is a move, so neither it nor the move before it can be taken back" {
-  in_round_10(() => {
-    play("cy", "offer ann 1 stone for 1 adobe")
-    play("ann", "gather water\naccept 1")
+  in_round_10(party => {
+    party.play("cy", "offer ann 1 stone for 1 adobe")
+    party.play("ann", "gather water\naccept 1")
     expect_refusal("ann", "undo", nothing_to_undo)
   })
 }
 
 test "other trading doesn't get in the way of `undo`, and neither does someone retiring" {
-  in_round_10(() => {
-    play("ann", "leave 1 adobe\noffer bo 1 wood for 1 clay\ncancel 1")
-    play("cy", "offer ann 1 stone for nothing")
+  in_round_10(party => {
+    party.play("ann", "leave 1 adobe\noffer bo 1 wood for 1 clay\ncancel 1")
+    party.play("cy", "offer ann 1 stone for nothing")
     expect_refusal("ann", "accept 1", "offer 1 isn't open.")
-    play("bo", "retire")
+    party.play("bo", "retire")
     expect send("ann", "undo")
       == "ann takes back leaving 1 adobe at the meadow. (wagon: 1 wood, 4 adobe)\n"
   })
 }
 
 test "a trade that someone accepts after a move stands when the move is taken back" {
-  in_round_10(() => {
+  in_round_10(party => {
     (lines, taken_back) = each(
       ("gather water", "gathering 2 water at the lake. (2 workers free)"),
       ("gather water\nhaul 1 water", "hauling 1 water from the lake. (wagon: 1 clay, 4 adobe)"),
       ("leave 2 adobe", "leaving 2 adobe at the meadow. (wagon: 1 clay, 4 adobe)"),
     )
-    play("ann", "offer bo 1 wood for 1 clay\n{lines}")
-    play("bo", "accept 1")
-    expect_news("ann", "undo", "ann takes back {taken_back}")
+    party.play("ann", "offer bo 1 wood for 1 clay\n{lines}")
+    party.play("bo", "accept 1")
+    party.expect_news("ann", "undo", "ann takes back {taken_back}")
     expect send("ann", "look").ends_with("""
       ann: 0 points, wagon 5/6 with 1 clay, 4 adobe
       bo: 0 points, wagon 6/6 with 1 wood, 1 clay, 4 straw
@@ -1707,20 +1612,20 @@ test "a trade that someone accepts after a move stands when the move is taken ba
 }
 
 test "a move can't be taken back once a trade has taken its goods, or their room" {
-  in_round_10(() => {
+  in_round_10(party => {
     lines = each(
       "gather water\nhaul 1 water\noffer cy 1 water for nothing",
       "leave 2 adobe\noffer cy nothing for 2 stone",
     )
-    play("ann", lines)
-    play("cy", "accept 1")
+    party.play("ann", lines)
+    party.play("cy", "accept 1")
     expect_refusal("ann", "undo", nothing_to_undo)
   })
 }
 
 test "goods that are accepted as their haul is taken back end up in just one place" {
-  in_round_10(() => {
-    play("ann", "gather water\nhaul 1 water\noffer cy 1 water for nothing")
+  in_round_10(party => {
+    party.play("ann", "gather water\nhaul 1 water\noffer cy 1 water for nothing")
     lines = [("ann", "undo"), ("cy", "accept 1")]
     replies = simulate(only: [], () => tasks.map(lines, ((name, line)) => send(name, line)))
     expect replies.count(reply => reply.contains("No: ")) == 1

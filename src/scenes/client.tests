@@ -3,8 +3,8 @@
 import server/scenarios { Checkpoint, checkpoint, wait, write_bytes }
 import ../main
 
-pub fn with_server(scenario: fn()) {
-  scenarios.run(main.main, settings: ["--listen", "127.0.0.1:8090"], scenario)
+pub fn with_server(autostart: Bool = true, scene: fn()) {
+  scenarios.run(main.main, autostart: autostart, settings: ["--listen", "127.0.0.1:8090"], scene)
 }
 
 // Sends a line on the named connection, which stays open, and returns what arrives.
@@ -17,39 +17,24 @@ pub fn receive(connection: Str) -> Text { write_bytes(connection, "", 1s).bytes(
 // ## Seats
 
 // What a player needs to come back.
-pub data Pass { code: Text, key: Text }
+pub data Pass { name: Text, code: Text, key: Text }
 
-pub fn pass_in(welcome: Str) -> Pass {
+pub fn pass_in(welcome: Str, name: Str) -> Pass {
   line = welcome.lines().first_where(line => line.contains(": resume ")) else panic("no key")
   [.., code, key] = line.words().list() else panic("no key")
-  Pass { code, key }
+  Pass { name, code, key }
 }
 
 // Each of these uses a connection that's named after the player.
-pub fn open_game(name: Str) -> Pass { pass_in(send(name, "new {name}")) }
+pub fn open_game(name: Str) -> Pass { pass_in(send(name, "new {name}"), name) }
 
-pub fn join_game(host: Pass, name: Str) -> Pass { pass_in(send(name, "join {host.code} {name}")) }
+pub fn join_game(host: Pass, name: Str) -> Pass {
+  pass_in(send(name, "join {host.code} {name}"), name)
+}
 
 pub fn resume(connection: Str, pass: Pass) -> Text {
   _ = receive(connection)
   send(connection, "resume {pass.code} {pass.key}")
-}
-
-// Returns the passes of a game that hasn't started.
-pub fn seat_players(names: [Str]) -> List<Pass> {
-  var passes: List<Pass> = [open_game(names[0])]
-  for name in names[1..] { passes.push(join_game(passes[0], name)) }
-
-  for name in names { _ = receive(name) }
-  passes
-}
-
-// Starts a game of two laps, in which the first name goes first.
-pub fn start_game(names: [Str]) -> List<Pass> {
-  passes = seat_players(names)
-  _ = send(names[0], "start 2")
-  for name in names { _ = receive(name) }
-  passes
 }
 
 // ## Moves
