@@ -6,6 +6,12 @@ import server/scenarios {
   send_sigterm, set_disk_fault, start, stored_rows, wait, write_bytes,
 }
 import ./manual
+import ./scenes/answers {
+  already_started, bad_form, bad_name, expect_refusal, game_full, game_over, no_stock,
+  no_such_player, no_workers, not_in_wagon, not_moved, not_open, not_saved, not_seated, not_started,
+  not_your_offer, not_your_turn, nothing_to_undo, too_long, too_many_games, too_quiet, too_soon,
+  unknown_command, unseated, wrong_key, wrong_round,
+}
 import ./scenes/client {
   Pass, gather, good_at_rear, join_game, open_game, pass_in, receive, resume, send, send_at,
   stock_at, time_since, wait_until, with_server,
@@ -33,18 +39,17 @@ test "a client that doesn't open with a command is dropped, but a later slip is 
     expect stored_rows("rooms").is_empty()
 
     expect send("ann", "\nhelp").contains("new NAME")
-    expect send("ann", "nwe ann") == "No: that isn't a command. Type `help` for the list.\n"
-    expect send("ann", "new a.b") == "No: a name is 1 to 12 letters or digits.\n"
-    expect send("ann", "x".repeat(300)) == "That line is too long. Goodbye.\n"
+    expect send("ann", "nwe ann") == unknown_command
+    expect send("ann", "new a.b") == bad_name
+    expect send("ann", "x".repeat(300)) == too_long
   })
 }
 
 test "a first line that's a command in the wrong form is forgiven, and so is a slip after it" {
   with_server(() => {
     _ = receive("ann")
-    expect send("ann", "new")
-      == "No: that isn't how the command goes. Type `help` to see its form.\n"
-    expect send("ann", "nwe") == "No: that isn't a command. Type `help` for the list.\n"
+    expect send("ann", "new") == bad_form
+    expect send("ann", "nwe") == unknown_command
     reply = write_bytes("ann", "quit\n", 1s)
     expect reply.bytes().utf8_lossy() == "Until next dusk.\n" and reply.is_closed()
   })
@@ -53,7 +58,7 @@ test "a first line that's a command in the wrong form is forgiven, and so is a s
 test "a line may have 256 bytes, and no more" {
   with_server(() => {
     expect send("ann", "help".pad_end(256)).contains("new NAME")
-    expect send("ann", "help".pad_end(257)) == "That line is too long. Goodbye.\n"
+    expect send("ann", "help".pad_end(257)) == too_long
   })
 }
 
@@ -77,7 +82,7 @@ test "a silent connection is closed after 10 minutes, or 12 hours if it has a se
       wait(remaining - 1m, jumps: 5)
       expect receive(name) == ""
       wait(2m)
-      expect receive(name) == "You've been quiet for too long. Goodbye.\n"
+      expect receive(name) == too_quiet
     }
   })
 }
@@ -114,8 +119,7 @@ test "only its key gets a seat back, even after a power failure, and the key isn
     start([])
 
     expect resume("bo again", bo).starts_with("Welcome back, bo.\n")
-    expect resume("thief", Pass { ..ann, key: cy.key })
-      == "No: that key doesn't fit a seat at that game.\n"
+    expect resume("thief", Pass { ..ann, key: cy.key }) == wrong_key
     expect bo.key.size == 32 and bo.key != ann.key
     expect count_writes_containing(bo.code) > 0
     expect count_writes_containing(bo.key) == 0
@@ -128,7 +132,7 @@ test "when five players join at once, three get seats" {
     replies =
       simulate(only: [], () => tasks.map_index(5, i => send("p{i}", "join {ann.code} p{i}")))
     expect replies.count(reply => reply.contains("You are p")) == 3
-    expect replies.count(reply => reply.contains("No: that game has four players")) == 2
+    expect replies.count(reply => reply.contains(game_full)) == 2
   })
 }
 
@@ -137,32 +141,31 @@ test "a full game is refused as full, and once it has started, as started" {
     party = seat_players(["ann", "bo", "cy", "di"])
     _ = receive("newcomer")
     join = "join {party.code()} ann"
-    expect_refusal("newcomer", join, "that game has four players already.")
-    expect_refusal("ann", "skip", "the game hasn't started. Type `start` when all have come.")
+    expect_refusal("newcomer", join, game_full)
+    expect_refusal("ann", "skip", not_started)
 
     _ = send("ann", "start 2")
     _ = receive("bo")
     for (name, line) in [("newcomer", join[..]), ("ann", "start"), ("bo", "remove zed")] {
-      expect_refusal(name, line, "that game has started.")
+      expect_refusal(name, line, already_started)
     }
   })
 }
 
 test "players take turns, and each is shown the land when theirs begins" {
   with_server(() => {
-    expect send("ann", "look")
-      .ends_with("No: you aren't in a game. Use `new`, `join` or `resume`.\n")
+    expect send("ann", "look").ends_with(not_seated)
     ann = open_game("ann")
     _ = join_game(ann, "bo")
-    expect send("bo", "end") == "No: the game hasn't started. Type `start` when all have come.\n"
-    expect send("bo", "end 2").starts_with("No: the game hasn't started.")
+    expect send("bo", "end") == not_started
+    expect send("bo", "end 2") == not_started
     expect send("bo", "start 5") == "No: a game lasts 2, 3 or 4 laps.\n"
     expect send("bo", "start")
       == "The caravans set out, for 21 rounds. Type `rules` to learn how to play.\nIt's ann's turn.\n"
     expect receive("ann").contains("--- Round 1 of 21: your turn, with 2 workers free ---")
-    expect send("cy", "join {ann.code} cy").ends_with("No: that game has started.\n")
+    expect send("cy", "join {ann.code} cy").ends_with(already_started)
 
-    expect send("bo", "end") == "No: it isn't your turn.\n"
+    expect send("bo", "end") == not_your_turn
     expect send("ann", "end 1") == "It's bo's turn.\n"
     expect receive("bo").contains("--- Round 1 of 21: your turn")
     expect send("bo", "end 1").contains("--- Round 2 of 21: your turn")
@@ -175,22 +178,22 @@ test "a move is refused for the turn, then the twilight, then the workers, and t
     party = start_game(["ann", "bo", "cy"])
     (good, rear) = stock_at("ann", "REAR")
     dark = place_out_of_sight("ann")
-    expect_refusal("bo", "build observatory at {dark}", "it isn't your turn.")
+    expect_refusal("bo", "build observatory at {dark}", not_your_turn)
     expect_refusal(
       "ann",
       "build observatory at {dark}",
-      "workers can only act inside the twilight.",
+      "No: workers can only act inside the twilight.\n",
     )
-    expect_refusal("ann", "build observatory at {rear}", "you don't have enough free workers.")
+    expect_refusal("ann", "build observatory at {rear}", no_workers)
     expect_refusal(
       "ann",
       "build hut at {rear}",
-      "your ground there and your wagon don't have the goods for that.",
+      "No: your ground there and your wagon don't have the goods for that.\n",
     )
 
     for _ in 0..2 { party.play("ann", "gather {good} at {rear}") }
-    expect_refusal("ann", "gather glass", "you don't have enough free workers.")
-    expect_refusal("ann", "haul 7 {good}", "you don't have that much on the ground there.")
+    expect_refusal("ann", "gather glass", no_workers)
+    expect_refusal("ann", "haul 7 {good}", "No: you don't have that much on the ground there.\n")
   })
 }
 
@@ -244,7 +247,7 @@ test "a slow player can be skipped after five minutes, and then sooner until the
     _ = start_game(["ann", "bo"])
     expect send("ann", "skip") == "No: it's your own turn. Type `end` to end it.\n"
     wait(290s)
-    expect send("bo", "skip").starts_with("No: a turn may take 5 minutes")
+    expect send("bo", "skip") == too_soon
     wait(10s)
     expect send("bo", "skip").starts_with("bo stops waiting for ann.\nIt's bo's turn.\n")
 
@@ -255,7 +258,7 @@ test "a slow player can be skipped after five minutes, and then sooner until the
 
     for (name, round) in [("ann", 3), ("bo", 3), ("bo", 4)] { _ = send(name, "end {round}") }
     wait(30s)
-    expect send("bo", "skip").starts_with("No: a turn may take 5 minutes")
+    expect send("bo", "skip") == too_soon
   })
 }
 
@@ -272,16 +275,15 @@ test "when players skip at once, only the slow one loses a turn" {
 test "a retired player's turns pass, their key is void, and a deserted game is removed" {
   with_server(() => {
     party = start_game(["ann", "bo"])
-    expect send("ann", "retire") == "You no longer have a seat at that game.\n"
+    expect send("ann", "retire") == unseated
     expect receive("bo").starts_with("ann retires from the game.\nIt's bo's turn.\n")
-    expect resume("ann", party.pass("ann")).starts_with("No: that key doesn't fit")
+    expect resume("ann", party.pass("ann")) == wrong_key
     for round in 2..=14 {
       expect send("bo", "end {round - 1}").contains("--- Round {round} of 14: your turn")
     }
 
     expect send("bo", "end 14").ends_with("ann and bo share the win.\n")
-    expect send("bo", each("end", "end 14", "end 15", "skip", "gather wood"))
-      == "No: the game is over.\n"
+    expect send("bo", each("end", "end 14", "end 15", "skip", "gather wood")) == game_over
 
     _ = send("bo", "retire")
     expect stored_rows("rooms").is_empty()
@@ -295,7 +297,7 @@ test "retiring before the start frees the seat, which the old key doesn't get ba
     _ = resume("ann's phone", ann)
     _ = send("ann", "retire")
     _ = send("newcomer", "join {ann.code} ann")
-    expect send("ann's phone", "start").contains("No: you aren't in a game.")
+    expect send("ann's phone", "start").contains(not_seated)
     expect send("bo", "look").ends_with("Players: bo, ann. Type `start` when all have come.\n")
   })
 }
@@ -306,12 +308,12 @@ test "a key acts for its own seat, after the seats have moved up and its connect
     (bo, _) = (join_game(ann, "bo"), join_game(ann, "cy"))
     _ = send("ann", "retire")
     _ = send("cy", "start")
-    expect send("cy", "end") == "No: it isn't your turn.\n"
+    expect send("cy", "end") == not_your_turn
 
     // Opening another game leaves the first seat waiting, and a wrong key doesn't lose the second.
     _ = open_game("bo")
-    expect resume("bo", Pass { ..bo, key: ann.key }).starts_with("No: that key doesn't fit")
-    expect send("bo", "end").starts_with("No: the game hasn't started.")
+    expect resume("bo", Pass { ..bo, key: ann.key }) == wrong_key
+    expect send("bo", "end") == not_started
     expect receive("cy") == ""
 
     _ = resume("bo", bo)
@@ -347,8 +349,7 @@ test "an unused game is kept for 30 days if it's in play, and otherwise for one"
 
     move_clock(24h * 29)
     wait(2h, jumps: 5)
-    expect receive("bo")
-      == "You no longer have a seat at that game.\nYou've been quiet for too long. Goodbye.\n"
+    expect receive("bo") == "{unseated}{too_quiet}"
     expect resume("ann again", party.pass("ann")).starts_with("Welcome back")
 
     move_clock(24h)
@@ -360,7 +361,7 @@ test "an unused game is kept for 30 days if it's in play, and otherwise for one"
 test "one address can open 50 games a day" {
   with_server(() => {
     for _ in 0..50 { _ = open_game("ann") }
-    expect send("bo", "new bo").ends_with("No: your address has opened too many games today.\n")
+    expect send("bo", "new bo").ends_with(too_many_games)
     expect stored_rows("rooms").size == 50
   })
 }
@@ -369,7 +370,7 @@ test "an address's games count for a day, even once they're gone, or until a res
   with_server(() => {
     for _ in 0..50 { _ = send("ann", "new ann\nretire") }
     wait(2h, jumps: 5)
-    expect send("ann again", "new ann").ends_with("too many games today.\n")
+    expect send("ann again", "new ann").ends_with(too_many_games)
 
     if each(true, false) {
       move_clock(22h)
@@ -387,7 +388,7 @@ test "of ten players at one address who ask for its last two games at once, two 
     expect send("ann", "new ann\n".repeat(48)).count("You are ann") == 48
     replies = simulate(only: [], () => tasks.map_index(10, i => send("p{i}", "new p{i}")))
     expect replies.count(reply => reply.contains("You are p")) == 2
-    expect replies.count(reply => reply.contains("too many games today")) == 8
+    expect replies.count(reply => reply.contains(too_many_games)) == 8
   })
 }
 
@@ -395,13 +396,11 @@ test "a game that couldn't be opened isn't one of the address's 50" {
   with_server(() => {
     _ = open_game("ann")
     set_disk_fault(:full)
-    for _ in 0..49 {
-      expect send("ann", "new ann") == "No: the server couldn't save that. Try again later.\n"
-    }
+    for _ in 0..49 { expect send("ann", "new ann") == not_saved }
 
     set_disk_fault(:ok)
     for _ in 0..49 { expect send("ann", "new ann").starts_with("You are ann") }
-    expect send("ann", "new ann") == "No: your address has opened too many games today.\n"
+    expect send("ann", "new ann") == too_many_games
   })
 }
 
@@ -446,7 +445,7 @@ test "a move that can't be saved isn't announced" {
   with_server(() => {
     _ = start_game(["ann", "bo"])
     set_disk_fault(:full)
-    expect send("ann", "end 1") == "No: the server couldn't save that. Try again later.\n"
+    expect send("ann", "end 1") == not_saved
     expect receive("bo") == ""
 
     set_disk_fault(:ok)
@@ -506,8 +505,6 @@ test "goods age while their owner is away, and through a power failure in every 
 
 // ## Ending a turn
 
-const not_moved_in_round_2 = "No: you haven't moved this turn. To pass, type `end 2`.\n"
-
 test "an `end` that's sent twice ends one turn, though its player has the next one too" {
   with_server(() => {
     _ = start_game(["ann", "bo"])
@@ -515,20 +512,14 @@ test "an `end` that's sent twice ends one turn, though its player has the next o
     _ = send("ann", "end")
     gather("bo")
     reply = send("bo", "end\nend")
-    expect reply.contains("--- Round 2 of 14: your turn") and reply.ends_with(not_moved_in_round_2)
+    expect reply.contains("--- Round 2 of 14: your turn") and reply.ends_with(not_moved(2))
 
-    for round in ["1", "3", "9".repeat(30)] {
-      expect send("bo", "end {round}") == "No: this is round 2.\n"
-    }
+    for round in ["1", "3", "9".repeat(30)] { expect send("bo", "end {round}") == wrong_round(2) }
 
-    for line in ["end 0", "end now"] {
-      expect send("bo", line).starts_with("No: that isn't how the command goes.")
-    }
+    for line in ["end 0", "end now"] { expect send("bo", line) == bad_form }
 
     _ = receive("ann")
-    for line in ["end", "end 1", "end 2"] {
-      expect send("ann", line) == "No: it isn't your turn.\n"
-    }
+    for line in ["end", "end 1", "end 2"] { expect send("ann", line) == not_your_turn }
 
     expect send("bo", "end 2") == "It's ann's turn.\n"
     expect receive("ann").contains("--- Round 2 of 14: your turn")
@@ -545,7 +536,7 @@ test "an `end` that arrives just after a skip doesn't end the next turn, and isn
     expect send("ann", "skip").contains("ann stops waiting for bo.\n")
     _ = receive("bo")
 
-    expect send("bo", "end") == not_moved_in_round_2
+    expect send("bo", "end") == not_moved(2)
     expect send("bo", "look").starts_with("--- Round 2 of 14: your turn, with 2 workers free ---")
     wait(30s)
     expect send("ann", "skip").starts_with("ann stops waiting for bo.\n")
@@ -556,7 +547,7 @@ test "a plain `end` needs a move that was accepted, which a restart doesn't forg
   with_server(() => {
     party = start_game(["ann"])
     expect send("ann", "gather glass").starts_with("No: ")
-    expect send("ann", "end") == "No: you haven't moved this turn. To pass, type `end 1`.\n"
+    expect send("ann", "end") == not_moved(1)
     (good, place) = stock_at("ann", "FRONT")
     expect send("ann", "gather {good} at {place}").starts_with("ann gathers")
     kill()
@@ -567,11 +558,11 @@ test "a plain `end` needs a move that was accepted, which a restart doesn't forg
     kill()
     start([])
     _ = resume("ann 3", party.pass("ann"))
-    expect send("ann 3", "end") == not_moved_in_round_2
+    expect send("ann 3", "end") == not_moved(2)
     expect send("ann 3", "haul {good}").starts_with("ann hauls")
     expect send("ann 3", "end").starts_with("\nROUND 3. ")
     reply = send("ann 3", "end 3\nend 3")
-    expect reply.starts_with("\nROUND 4. ") and reply.ends_with("No: this is round 4.\n")
+    expect reply.starts_with("\nROUND 4. ") and reply.ends_with(wrong_round(4))
   })
 }
 
@@ -593,7 +584,7 @@ test "an older build's game opens, and a plain `end` ends just the turn that was
     start([])
     expect resume("bo", party.pass("bo")).contains("--- Round 1 of 14: your turn")
     expect send("bo", "end").contains("--- Round 2 of 14: your turn")
-    expect send("bo", "end") == not_moved_in_round_2
+    expect send("bo", "end") == not_moved(2)
   })
 }
 
@@ -601,9 +592,9 @@ test "an older build's game opens, and a plain `end` ends just the turn that was
 
 // Expects that a player can first be skipped this long after the checkpoint.
 fn expect_skip_after(connection: Str, from: Checkpoint, allowed: Duration) {
-  expect send(connection, "skip").starts_with("No: a turn may take 5 minutes")
+  expect send(connection, "skip") == too_soon
   wait_until(from, allowed - 1s)
-  expect send(connection, "skip").starts_with("No: a turn may take 5 minutes")
+  expect send(connection, "skip") == too_soon
   wait_until(from, allowed)
   (name, _) = connection.cut(' ')
   expect send(connection, "skip").starts_with("{name} stops waiting for ann.\n")
@@ -660,9 +651,6 @@ test "a turn that begins an hour after the server's start has the usual 5 minute
 
 // ## Commands that can't be saved
 
-const too_soon = "No: a turn may take 5 minutes, or 30 seconds for a player who was just skipped.\n"
-const not_saved = "No: the server couldn't save that. Try again later.\n"
-
 // Returns when ann's first turn began.
 fn start_with_ann_and_bo() -> Checkpoint {
   _ = seat_players(["ann", "bo"])
@@ -709,8 +697,7 @@ test "the wait begins again when a move can't be saved, and is still short for a
 test "a command that the rules refuse doesn't restart the wait" {
   with_server(() => {
     began = start_with_ann_and_bo()
-    expect send_at(began, 4m + 50s, "ann", "gather glass")
-      == "No: there's none of that to gather there.\n"
+    expect send_at(began, 4m + 50s, "ann", "gather glass") == no_stock
     expect send("bo", "skip") == too_soon
     expect send_at(began, 5m + 5s, "bo", "skip").starts_with("bo stops waiting for ann.\n")
   })
@@ -856,7 +843,7 @@ test "a skip is accepted just when the whole wait has passed since it last began
         }
         :refusal(is_disk_full) => {
           if is_disk_full { set_disk_fault(:full, optional: true) }
-          expect send("ann", "gather glass").ends_with("none of that to gather there.\n")
+          expect send("ann", "gather glass").ends_with(no_stock)
           set_disk_fault(:ok)
         }
         :trading => expect attempt(:offer, cy).contains("bo offers ann")
@@ -916,8 +903,6 @@ test "a skip that races a move which can't be saved isn't accepted, however soon
 
 // ## Removing a seat
 
-const unseated = "You no longer have a seat at that game.\n"
-
 test "a removed seat's name and place are free again, and its key and connections are cut off" {
   with_server(() => {
     party = seat_players(["ann", "bo", "cy", "di"])
@@ -931,13 +916,13 @@ test "a removed seat's name and place are free again, and its key and connection
     expect receive("ann") == "bo joins. Players: ann, cy, di, bo.\n"
     for name in ["bo", "bo's phone"] {
       expect receive(name) == ""
-      expect send(name, "start").starts_with("No: you aren't in a game.")
+      expect send(name, "start") == not_seated
     }
 
-    expect resume("bo", party.pass("bo")) == "No: that key doesn't fit a seat at that game.\n"
+    expect resume("bo", party.pass("bo")) == wrong_key
     power_loss()
     start([])
-    expect resume("old bo", party.pass("bo")) == "No: that key doesn't fit a seat at that game.\n"
+    expect resume("old bo", party.pass("bo")) == wrong_key
     expect resume("new bo", new_bo).starts_with("Welcome back, bo.\n")
 
     _ = send("new bo", "start")
@@ -956,8 +941,8 @@ test "only the first player can remove a seat, which has to be another's, and be
     saved = stored_rows("rooms")
     expect send("bo", "remove cy") == "No: only the first player in the list may remove another.\n"
     expect send("ann", "remove ann").starts_with("No: you can't remove yourself.")
-    expect send("ann", "remove zed") == "No: nobody in this game has that name.\n"
-    expect send("ann", "remove").starts_with("No: that isn't how the command goes.")
+    expect send("ann", "remove zed") == no_such_player
+    expect send("ann", "remove") == bad_form
     expect stored_rows("rooms") == saved
 
     _ = send("ann", "retire")
@@ -965,7 +950,7 @@ test "only the first player can remove a seat, which has to be another's, and be
     expect send("bo", "remove cy") == "bo removes cy. Players: bo.\n"
     _ = join_game(party.pass("ann"), "di")
     _ = send("bo", "start")
-    expect send("bo", "remove di") == "No: that game has started.\n"
+    expect send("bo", "remove di") == already_started
   })
 }
 
@@ -980,15 +965,13 @@ test "a player who starts the game as they're being removed either plays in it o
       expect view.contains("Players: ann. ") and not replies[1].contains("The caravans set out")
       expect (replies[1] + receive("bo")).contains(unseated)
     } else {
-      expect replies[0].contains("No: that game has started.") and view.contains("\nbo: 0 points")
+      expect replies[0].contains(already_started) and view.contains("\nbo: 0 points")
       expect resume("bo again", party.pass("bo")).starts_with("Welcome back, bo.")
     }
   })
 }
 
 // ## Silence after losing a seat
-
-const too_quiet = "You've been quiet for too long. Goodbye.\n"
 
 fn expect_goodbye_after(connection: Str, from: Checkpoint, allowed: Duration) {
   wait_until(from, allowed - 2s)
@@ -1060,12 +1043,6 @@ test "however a seat is lost, ten minutes of silence count from then, or from a 
 
 // ## Trading
 
-fn expect_refusal(connection: Str, line: Str, reason: Str) {
-  saved = stored_rows("rooms")
-  expect send(connection, line) == "No: {reason}\n"
-  expect stored_rows("rooms") == saved
-}
-
 test "everyone hears an offer, and `look` ends with the open ones, even after a restart" {
   in_round_10(party => {
     first = "Offer 1: ann offers bo 1 wood, 2 adobe for 2 straw, until round 11 ends."
@@ -1094,8 +1071,8 @@ test "a comma may come before or after the name in an offer, and is no space in 
     )
     news = "Offer 1: ann offers bo nothing for {goods}, until round 2 ends.\n"
     expect send("ann", line) == news and receive("bo") == news
-    expect_refusal("ann", "new a,b", "a name is 1 to 12 letters or digits.")
-    expect_refusal("bo", "accept 1,", "an offer's number is a whole number, from 1 up.")
+    expect_refusal("ann", "new a,b", bad_name)
+    expect_refusal("bo", "accept 1,", "No: an offer's number is a whole number, from 1 up.\n")
   })
 }
 
@@ -1104,15 +1081,15 @@ test "an offer replaces its maker's last one to that player, unless it's refused
     party.play("ann", "offer bo 2 adobe for 1 straw")
     second = "Offer 2: ann offers bo 1 adobe for 2 straw, until round 11 ends."
     party.expect_news("ann", "offer bo 1 adobe for 2 straw", "Offer 1 lapses.\n{second}")
-    expect_refusal("ann", "offer bo 5 adobe for 1 straw", "you don't have that much in your wagon.")
+    expect_refusal("ann", "offer bo 5 adobe for 1 straw", not_in_wagon)
     expect send("ann", "look").ends_with("{wagons_in_round_10}{second}\n")
 
-    expect_refusal("bo", "accept 1", "offer 1 isn't open.")
+    expect_refusal("bo", "accept 1", not_open("1"))
     for name in ["ann", "cy"] {
-      expect_refusal(name, "accept 2", "only the player who got an offer may accept it.")
+      expect_refusal(name, "accept 2", "No: only the player who got an offer may accept it.\n")
     }
 
-    expect_refusal("cy", "cancel 2", "that offer is between two other players.")
+    expect_refusal("cy", "cancel 2", not_your_offer)
     party.expect_news("bo", "cancel 2", "bo cancels offer 2.")
     expect send("ann", "offer bo 1 adobe for 2 straw").starts_with("Offer 3: ")
   })
@@ -1144,9 +1121,13 @@ test "a refused offer takes no number, and one may ask for goods that the other 
 test "an offer is refused for its name before it's refused for its goods" {
   with_server(() => {
     _ = start_game(["ann", "bo", "cy"])
-    expect_refusal("ann", "offer zed 1 glass for nothing", "nobody in this game has that name.")
-    expect_refusal("ann", "offer ann 1 glass for nothing", "you can't make an offer to yourself.")
-    expect_refusal("ann", "offer bo 1 glass for nothing", "you don't have that much in your wagon.")
+    expect_refusal("ann", "offer zed 1 glass for nothing", no_such_player)
+    expect_refusal(
+      "ann",
+      "offer ann 1 glass for nothing",
+      "No: you can't make an offer to yourself.\n",
+    )
+    expect_refusal("ann", "offer bo 1 glass for nothing", not_in_wagon)
   })
 }
 
@@ -1160,7 +1141,7 @@ test "an offer lapses when one of its players retires, or when its round ends in
       expect receive(name) == "cy retires from the game.\nOffer 2 lapses.\nOffer 3 lapses.\n"
     }
 
-    expect_refusal("ann", "offer cy 1 wood for 1 stone", "that player has retired.")
+    expect_refusal("ann", "offer cy 1 wood for 1 stone", "No: that player has retired.\n")
     for (name, round) in [("ann", 10), ("bo", 10), ("bo", 11)] { party.play(name, "end {round}") }
     expect send("ann", "look")
       .ends_with("Offer 1: ann offers bo 1 wood for 1 clay, until round 11 ends.\n")
@@ -1213,7 +1194,7 @@ test "an offer in the last round lapses before the results, and there's no tradi
       "accept 1",
       "cancel 1",
     ] {
-      expect_refusal("bo", line, "the game is over.")
+      expect_refusal("bo", line, game_over)
     }
   })
 }
@@ -1221,10 +1202,10 @@ test "an offer in the last round lapses before the results, and there's no tradi
 test "either of its two players can cancel an offer, in anyone's turn, and its number isn't reused" {
   in_round_10(party => {
     party.play("bo", "offer cy 1 clay for 1 stone")
-    expect_refusal("ann", "cancel 1", "that offer is between two other players.")
+    expect_refusal("ann", "cancel 1", not_your_offer)
     name = each("bo", "cy")
     party.expect_news(name, "cancel 1", "{name} cancels offer 1.")
-    expect_refusal(name, "cancel 1", "offer 1 isn't open.")
+    expect_refusal(name, "cancel 1", not_open("1"))
     expect send(name, "look").ends_with(wagons_in_round_10)
 
     news = "Offer 2: bo offers cy 1 clay for 1 stone, until round 11 ends."
@@ -1237,19 +1218,17 @@ test "trading needs a started game, and a number that isn't open is repeated, ho
     _ = seat_players(["ann", "bo"])
     huge = "9".repeat(240)
     for line in ["offer bo nothing for 1 wood", "accept 1", "cancel 1", "cancel {huge}"] {
-      expect send("ann", line).starts_with("No: the game hasn't started.")
+      expect send("ann", line) == not_started
     }
 
     _ = send("ann", "start")
     for number in ["1", "9223372036854775807", "9223372036854775808", huge] {
       for line in ["accept {number}", "cancel {number}", "cancel 00{number}"] {
-        expect_refusal("ann", line, "offer {number} isn't open.")
+        expect_refusal("ann", line, not_open(number))
       }
     }
   })
 }
-
-const not_moved_in_round_10 = "you haven't moved this turn. To pass, type `end 10`."
 
 test "an offer that's accepted twice in its maker's turn is one trade, and isn't her move" {
   in_round_10(party => {
@@ -1259,11 +1238,11 @@ test "an offer that's accepted twice in its maker's turn is one trade, and isn't
 
     news = "bo accepts offer 1. (ann's wagon: 1 wood, 2 straw, 2 adobe; "
       + "bo's wagon: 2 clay, 2 straw, 2 adobe)\n"
-    expect send("bo", "accept 1\naccept 1") == "{news}No: offer 1 isn't open.\n"
+    expect send("bo", "accept 1\naccept 1") == news + not_open("1")
     for name in ["ann", "cy"] { expect receive(name) == news }
 
     expect send("ann", "look").starts_with("--- Round 10 of 21: your turn, with 2 workers free")
-    expect_refusal("ann", "end", not_moved_in_round_10)
+    expect_refusal("ann", "end", not_moved(10))
     party.play("ann", "build hut at lake")
     expect send("ann", "end") == "It's bo's turn.\n"
   })
@@ -1272,7 +1251,7 @@ test "an offer that's accepted twice in its maker's turn is one trade, and isn't
 test "an offer stays open while its taker makes room for it" {
   in_round_10(party => {
     party.play("ann", "offer BO 2 adobe 1 wood for 2 straw")
-    expect_refusal("bo", "accept 1", "bo's wagon lacks room for that trade.")
+    expect_refusal("bo", "accept 1", "No: bo's wagon lacks room for that trade.\n")
     party.play("ann", "end 10")
     party.play("bo", "leave 1 clay")
     news = "bo accepts offer 1. (ann's wagon: 2 straw, 2 adobe; "
@@ -1287,7 +1266,7 @@ test "goods that are offered to two players go to the first who accepts" {
     party.play("ann", "offer cy 1 wood for nothing")
     news = "cy accepts offer 2. (ann's wagon: 4 adobe; cy's wagon: 1 wood, 2 stone)"
     party.expect_news("cy", "accept 2", news)
-    expect_refusal("bo", "accept 1", "ann's wagon lacks the goods for that trade.")
+    expect_refusal("bo", "accept 1", "No: ann's wagon lacks the goods for that trade.\n")
     expect send("bo", "look")
       .ends_with("2 stone\nOffer 1: ann offers bo 1 wood for 1 clay, until round 11 ends.\n")
   })
@@ -1296,7 +1275,11 @@ test "goods that are offered to two players go to the first who accepts" {
 test "an offer waits for a turn of its players, and restarts lose neither it nor the trade" {
   in_round_10(party => {
     party.play("cy", "offer bo 2 stone for 2 clay")
-    expect_refusal("bo", "accept 1", "an offer can only be accepted in your turn or its maker's.")
+    expect_refusal(
+      "bo",
+      "accept 1",
+      "No: an offer can only be accepted in your turn or its maker's.\n",
+    )
     party.come_back_after_crash()
     expect send("bo", "look")
       .ends_with("Offer 1: cy offers bo 2 stone for 2 clay, until round 11 ends.\n")
@@ -1306,7 +1289,7 @@ test "an offer waits for a turn of its players, and restarts lose neither it nor
     party.come_back_after_crash()
     expect send("bo", "look")
       .ends_with("wagon 6/6 with 2 stone, 4 straw\ncy: 0 points, wagon 2/6 with 2 clay\n")
-    expect_refusal("bo", "accept 1", "offer 1 isn't open.")
+    expect_refusal("bo", "accept 1", not_open("1"))
     party.play("bo", "end")
     expect send("cy", "offer bo 1 clay for nothing").starts_with("Offer 2: ")
   })
@@ -1346,7 +1329,7 @@ test "making or canceling an offer in your own turn isn't a move" {
     party.play("bo", "offer ann 1 clay for nothing")
     for line in ["offer cy 1 wood for nothing", "cancel 1", "cancel 2"] {
       party.play("ann", line)
-      expect_refusal("ann", "end", not_moved_in_round_10)
+      expect_refusal("ann", "end", not_moved(10))
     }
   })
 }
@@ -1378,7 +1361,7 @@ test "an offer that's accepted as it's withdrawn or replaced is traded on its ow
       expect view.contains("with 1 wood, 1 clay, 3 adobe\n")
       expect view.contains("with 1 clay, 4 straw, 1 adobe\n")
     } else {
-      expect view.contains(wagons_in_round_10) and replies[1].contains("No: offer 1 isn't open.")
+      expect view.contains(wagons_in_round_10) and replies[1].contains(not_open("1"))
     }
   })
 }
@@ -1407,8 +1390,6 @@ test "whatever fails, a trade is saved whole or not at all, and trying again doe
 
 // ## Taking back a move
 
-const nothing_to_undo = "there's no move that you can take back."
-
 test "a gather that's taken back leaves no trace, and a plain `end` may follow" {
   before_undo.resumed(party => {
     views = party.views()
@@ -1427,7 +1408,7 @@ test "an `undo` that's sent twice takes back one move" {
   before_undo.resumed(party => {
     party.play("ann", "gather clay\nhaul clay")
     news = "ann takes back hauling 2 clay from the quarry. (wagon: nothing)\n"
-    expect send("ann", "undo\nundo") == "{news}No: {nothing_to_undo}\n"
+    expect send("ann", "undo\nundo") == "{news}{nothing_to_undo}"
     expect receive("bo") == news
 
     view = send("ann", "look")
@@ -1449,8 +1430,8 @@ test "after another move, a player may `undo` again" {
 test "a refused command doesn't get in the way of `undo`, and a building does" {
   before_undo.resumed(party => {
     party.play("ann", "gather wood\ngather stone")
-    expect_refusal("ann", "gather clay", "you don't have enough free workers.")
-    expect_refusal("ann", "undo 1", "that isn't how the command goes. Type `help` to see its form.")
+    expect_refusal("ann", "gather clay", no_workers)
+    expect_refusal("ann", "undo 1", bad_form)
     party.play("ann", "look")
     party.expect_news(
       "ann",
@@ -1466,27 +1447,27 @@ test "only a move of your own in this turn can be taken back, though you have tw
   before_undo.resumed(party => {
     expect_refusal("ann", "undo", nothing_to_undo)
     party.play("ann", "gather wood")
-    expect_refusal("bo", "undo", "it isn't your turn.")
+    expect_refusal("bo", "undo", not_your_turn)
     party.play("ann", "end")
-    expect_refusal("ann", "undo", "it isn't your turn.")
+    expect_refusal("ann", "undo", not_your_turn)
     expect_refusal("bo", "undo", nothing_to_undo)
 
     party.play("bo", "gather stone")
     expect send("bo", "end").contains("--- Round 2 of 21: your turn")
     expect_refusal("bo", "undo", nothing_to_undo)
-    expect send("bo", "end") == not_moved_in_round_2
+    expect send("bo", "end") == not_moved(2)
   })
 }
 
 test "`undo` needs a game that's under way" {
   with_server(() => {
     _ = seat_players(["ann"])
-    expect_refusal("ann", "undo", "the game hasn't started. Type `start` when all have come.")
+    expect_refusal("ann", "undo", not_started)
     _ = send("ann", "start 2")
     for round in 1..=13 { _ = send("ann", "end {round}") }
     gather("ann")
     _ = send("ann", "end")
-    expect_refusal("ann", "undo", "the game is over.")
+    expect_refusal("ann", "undo", game_over)
   })
 }
 
@@ -1546,7 +1527,7 @@ test "an `undo` on three connections at once takes back one move" {
     for i in 0..3 { _ = resume("ann {i}", party.pass("ann")) }
 
     replies = simulate(only: [], () => tasks.map_index(3, i => send("ann {i}", "undo")))
-    expect replies.count(reply => reply.contains("No: {nothing_to_undo}")) == 2
+    expect replies.count(reply => reply.contains(nothing_to_undo)) == 2
     for name in party.names() { expect receive(name).count("takes back") == 1 }
     expect party.views() == views
   })
@@ -1585,7 +1566,7 @@ test "other trading doesn't get in the way of `undo`, and neither does someone r
   in_round_10(party => {
     party.play("ann", "leave 1 adobe\noffer bo 1 wood for 1 clay\ncancel 1")
     party.play("cy", "offer ann 1 stone for nothing")
-    expect_refusal("ann", "accept 1", "offer 1 isn't open.")
+    expect_refusal("ann", "accept 1", not_open("1"))
     party.play("bo", "retire")
     expect send("ann", "undo")
       == "ann takes back leaving 1 adobe at the meadow. (wagon: 1 wood, 4 adobe)\n"
@@ -1632,7 +1613,7 @@ test "goods that are accepted as their haul is taken back end up in just one pla
 
     _ = receive("bo")
     view = send("bo", "look")
-    was_traded = replies[0].contains("No: {nothing_to_undo}")
+    was_traded = replies[0].contains(nothing_to_undo)
     expect view.contains("ann has {if was_traded { 1 } else { 2 }} water\n")
     expect view.contains("cy: 0 points, wagon 3/6 with 2 stone, 1 water\n") == was_traded
     expect view.contains("ann: 0 points, wagon 5/6 with 1 wood, 4 adobe\n")
