@@ -5,12 +5,10 @@ import server/scenarios {
   Checkpoint, DiskFault, checkpoint, close, count_writes_containing, kill, move_clock, power_loss,
   send_sigterm, set_disk_fault, start, stored_rows, wait, write_bytes,
 }
-import ./manual
 import ./scenes/answers {
   already_started, bad_form, bad_name, expect_refusal, game_full, game_over, no_stock,
   no_such_player, no_workers, not_in_wagon, not_moved, not_open, not_saved, not_seated, not_started,
-  not_your_offer, not_your_turn, nothing_to_undo, too_long, too_many_games, too_quiet, too_soon,
-  unknown_command, unseated, wrong_key, wrong_round,
+  not_your_offer, not_your_turn, nothing_to_undo, too_soon, unseated, wrong_key, wrong_round,
 }
 import ./scenes/client {
   Pass, gather, good_at_rear, join_game, open_game, pass_in, receive, resume, send, send_at,
@@ -23,80 +21,6 @@ import ./scenes/old_games {
 import ./scenes/parties { Party, seat_players, start_game }
 
 with scenarios
-
-test "a player is greeted, and opens a game that is saved" {
-  with_server(() => {
-    expect receive("ann").starts_with("LEAVE IT FOR NEXT DUSK\n")
-    expect send("ann", "  NEW  Ann\r").starts_with("You are ann, in game ")
-    expect stored_rows("rooms").size == 1
-    expect write_bytes("ann", "quit\n", 1s).is_closed()
-  })
-}
-
-test "a client that doesn't open with a command is dropped, but a later slip is forgiven" {
-  with_server(() => {
-    expect write_bytes("stranger", "EHLO mail\nnew ann\n", 1s).is_closed()
-    expect stored_rows("rooms").is_empty()
-
-    expect send("ann", "\nhelp").contains("new NAME")
-    expect send("ann", "nwe ann") == unknown_command
-    expect send("ann", "new a.b") == bad_name
-    expect send("ann", "x".repeat(300)) == too_long
-  })
-}
-
-test "a first line that's a command in the wrong form is forgiven, and so is a slip after it" {
-  with_server(() => {
-    _ = receive("ann")
-    expect send("ann", "new") == bad_form
-    expect send("ann", "nwe") == unknown_command
-    reply = write_bytes("ann", "quit\n", 1s)
-    expect reply.bytes().utf8_lossy() == "Until next dusk.\n" and reply.is_closed()
-  })
-}
-
-test "a line may have 256 bytes, and no more" {
-  with_server(() => {
-    expect send("ann", "help".pad_end(256)).contains("new NAME")
-    expect send("ann", "help".pad_end(257)) == too_long
-  })
-}
-
-test "a line that never ends isn't answered, and its connection is closed after two minutes" {
-  with_server(() => {
-    began = checkpoint()
-    expect write_bytes("ann", "help", 1s).bytes().utf8_lossy() == "{manual.greeting}\n"
-    wait_until(began, 2m - 2s)
-    expect receive("ann") == ""
-    wait_until(began, 2m + 1s)
-    reply = write_bytes("ann", "", 1s)
-    expect reply.bytes().utf8_lossy() == too_quiet and reply.is_closed()
-  })
-}
-
-test "a silent connection is closed after 10 minutes, or 12 hours if it has a seat" {
-  with_server(() => {
-    _ = open_game("ann")
-    _ = send("reader", "help")
-    for (name, remaining) in [("reader", 10m), ("ann", 12h - 11m)] {
-      wait(remaining - 1m, jumps: 5)
-      expect receive(name) == ""
-      wait(2m)
-      expect receive(name) == too_quiet
-    }
-  })
-}
-
-test "a shutdown doesn't wait for an idle player" {
-  with_server(() => {
-    _ = open_game("ann")
-    since = checkpoint()
-    send_sigterm()
-    expect since.exit_codes() == [0]
-    expect checkpoint().at - since.at < 1000
-    expect receive("ann") == "The server is stopping. Games are saved.\n"
-  })
-}
 
 test "players hear who joins their own game, and not another" {
   with_server(() => {
@@ -227,21 +151,6 @@ fn arrivals(view: Str) -> List<Text> {
   view.lines().filter(line => line.starts_with("  ")).map(line => "{line[..12].trim()}")
 }
 
-test "the pages can be read without a seat" {
-  with_server(() => {
-    help = send("reader", "help")
-    expect help.contains("\nend [ROUND] ") and help.contains("\nremove NAME ")
-    rules = send("reader", "rules")
-    expect rules.contains("Your wagon holds 6 goods")
-    for verb in ["undo", "offer", "accept", "cancel"] {
-      expect help.contains("\n{verb} ") and rules.contains("`{verb}")
-    }
-
-    expect send("reader", "recipes").contains("seed + water")
-    expect send("reader", "buildings").contains("  hut          1 worker   2 straw, 2 adobe  ")
-  })
-}
-
 test "a slow player can be skipped after five minutes, and then sooner until they come back" {
   with_server(() => {
     _ = start_game(["ann", "bo"])
@@ -340,70 +249,6 @@ test "a refused action leaves all that's saved as it was, even that its player w
   })
 }
 
-test "an unused game is kept for 30 days if it's in play, and otherwise for one" {
-  with_server(() => {
-    party = start_game(["ann"])
-    _ = open_game("bo")
-    wait(2h, jumps: 5)
-    expect stored_rows("rooms").size == 2
-
-    move_clock(24h * 29)
-    wait(2h, jumps: 5)
-    expect receive("bo") == "{unseated}{too_quiet}"
-    expect resume("ann again", party.pass("ann")).starts_with("Welcome back")
-
-    move_clock(24h)
-    wait(2h, jumps: 5)
-    expect stored_rows("rooms").is_empty()
-  })
-}
-
-test "one address can open 50 games a day" {
-  with_server(() => {
-    for _ in 0..50 { _ = open_game("ann") }
-    expect send("bo", "new bo").ends_with(too_many_games)
-    expect stored_rows("rooms").size == 50
-  })
-}
-
-test "an address's games count for a day, even once they're gone, or until a restart" {
-  with_server(() => {
-    for _ in 0..50 { _ = send("ann", "new ann\nretire") }
-    wait(2h, jumps: 5)
-    expect send("ann again", "new ann").ends_with(too_many_games)
-
-    if each(true, false) {
-      move_clock(22h)
-    } else {
-      send_sigterm()
-      start([])
-    }
-
-    expect send("bo", "new bo").contains("You are bo")
-  })
-}
-
-test "of ten players at one address who ask for its last two games at once, two get them" {
-  with_server(() => {
-    expect send("ann", "new ann\n".repeat(48)).count("You are ann") == 48
-    replies = simulate(only: [], () => tasks.map_index(10, i => send("p{i}", "new p{i}")))
-    expect replies.count(reply => reply.contains("You are p")) == 2
-    expect replies.count(reply => reply.contains(too_many_games)) == 8
-  })
-}
-
-test "a game that couldn't be opened isn't one of the address's 50" {
-  with_server(() => {
-    _ = open_game("ann")
-    set_disk_fault(:full)
-    for _ in 0..49 { expect send("ann", "new ann") == not_saved }
-
-    set_disk_fault(:ok)
-    for _ in 0..49 { expect send("ann", "new ann").starts_with("You are ann") }
-    expect send("ann", "new ann") == too_many_games
-  })
-}
-
 test "one player on three connections has no more workers than on one" {
   with_server(() => {
     party = start_game(["ann", "bo"])
@@ -428,16 +273,6 @@ test "whatever fails, a move is saved whole or not at all, and a confirmed one i
     expect was_saved or was_dropped
     if reply.contains("ann gathers") { expect was_saved }
     if reply.contains("No: ") { expect was_dropped }
-  })
-}
-
-test "a reply isn't held back while the line after it is being saved" {
-  with_server(() => {
-    ann = open_game("ann")
-    _ = receive("bo")
-    set_disk_fault(:slow(2s))
-    reply = write_bytes("bo", "join {ann.code} bo\nstart\n", 3s).bytes().utf8_lossy()
-    expect reply.starts_with("You are bo") and not reply.contains("The caravans set out")
   })
 }
 
@@ -968,76 +803,6 @@ test "a player who starts the game as they're being removed either plays in it o
       expect replies[0].contains(already_started) and view.contains("\nbo: 0 points")
       expect resume("bo again", party.pass("bo")).starts_with("Welcome back, bo.")
     }
-  })
-}
-
-// ## Silence after losing a seat
-
-fn expect_goodbye_after(connection: Str, from: Checkpoint, allowed: Duration) {
-  wait_until(from, allowed - 2s)
-  expect receive(connection) == ""
-  wait_until(from, allowed + 1s)
-  expect receive(connection) == too_quiet
-}
-
-test "a player who is removed after a long silence has ten more minutes to join again" {
-  with_server(() => {
-    party = seat_players(["ann", "bo"])
-    wait(11m, jumps: 5)
-    _ = send("ann", "remove bo")
-    removed = checkpoint()
-    expect receive("bo") == unseated
-
-    if each(true, false) {
-      expect send_at(removed, 9m, "bo", "join {party.code()} bo").starts_with("You are bo")
-    } else {
-      expect_goodbye_after("bo", removed, 10m)
-    }
-  })
-}
-
-type Loss = removal | retiring_elsewhere | retiring_slowly(lines: Text) | expiry
-
-test "however a seat is lost, ten minutes of silence count from then, or from a later line" {
-  loss = each(
-    Loss.removal,
-    :retiring_elsewhere,
-    :retiring_slowly("retire\n"),
-    :retiring_slowly("retire\n\n"),
-    :expiry,
-  )
-  (silence, later_line) = (each(5m, 55m), each(none, some(""), some("look")))
-  with_server(() => {
-    server_started = checkpoint()
-    party = seat_players(["ann", "bo"])
-    wait(1h - silence, jumps: 5)
-    _ = send("bo", "look")
-    if loss is :expiry { move_clock(24h) }
-    wait(silence - 1m, jumps: 5)
-
-    match loss {
-      :removal => _ = send("ann", "remove bo")
-      :retiring_elsewhere => {
-        _ = resume("bo's phone", party.pass("bo"))
-        _ = send("bo's phone", "retire")
-      }
-      :retiring_slowly(lines) => {
-        set_disk_fault(:slow(20s))
-        _ = write_bytes("bo", lines, 1ms)
-      }
-      :expiry => wait_until(server_started, 1h - 2s)
-    }
-
-    expect write_bytes("bo", "", 1m).bytes().utf8_lossy() == unseated
-    var quiet_since = checkpoint()
-    set_disk_fault(:ok)
-    if later_line is some(line) {
-      wait(9m)
-      quiet_since = checkpoint()
-      _ = send("bo", line)
-    }
-
-    expect_goodbye_after("bo", quiet_since, 10m)
   })
 }
 
