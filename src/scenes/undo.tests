@@ -1,17 +1,15 @@
-// These tests run the real main on a simulated network, disk and clock.
+// Scenes of taking back a move.
 import tasks
 import server/scenarios
-import ./scenes/answers {
+import ./answers {
   bad_form, expect_refusal, game_over, no_workers, not_moved, not_open, not_started, not_your_turn,
   nothing_to_undo,
 }
-import ./scenes/client { gather, receive, resume, send, with_server }
-import ./scenes/old_games { before_undo, before_undo_with_a_move, in_round_10 }
-import ./scenes/parties { seat_players }
+import ./client { gather, receive, resume, send, with_server }
+import ./old_games { before_undo, before_undo_with_a_move, in_round_10 }
+import ./parties { seat_players }
 
 with scenarios
-
-// ## Taking back a move
 
 test "a gather that's taken back leaves no trace, and a plain `end` may follow" {
   before_undo.resumed(party => {
@@ -94,6 +92,8 @@ test "`undo` needs a game that's under way" {
   })
 }
 
+// ## Restarts, races and failures
+
 test "a move can be taken back after a restart, and then stays taken back" {
   before_undo.resumed(party => {
     views = party.views()
@@ -157,7 +157,7 @@ test "whatever fails, an `undo` is saved whole or not at all, and trying again t
   })
 }
 
-// ## Taking back a move among trades
+// ## Among trades
 
 test "accepting an offer is a move, so neither it nor the move before it can be taken back" {
   in_round_10(party => {
