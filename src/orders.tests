@@ -1,9 +1,11 @@
-import ./protocol
+import ./protocol { action_in }
 
-fn obey(edit game: Game, line: Str) -> Move {
-  :act(:order(order)) = protocol.parse(line) else panic("that isn't an order")
-  move = order.to_move(game, 0)
-  game.play(0, move)
+// Makes the move for the player whose turn it is.
+pub fn obey(edit game: Game, line: Str) -> Move {
+  :order(order) = action_in(line) else panic("that isn't an order")
+  player = game.current_player()
+  move = order.to_move(game, player)
+  game.play(player, move)
   move
 }
 
@@ -48,15 +50,6 @@ test "an order in the dark gets the same refusal, whatever the weather has made 
 
   game.end_turn(0)
   expect obey(edit game, "haul 2 adobe from quarry") == :haul(3, 2, :adobe)
-}
-
-test "an order that can't be read is told why" {
-  expect protocol.parse("gather gold") fails :no_such_good
-  expect protocol.parse("gather wood at moon") fails :no_such_place
-  expect protocol.parse(
-    each("haul 0 wood", "leave -1 wood", "haul 99999999999999999999 wood")
-  ) fails :bad_count
-  expect protocol.parse(each("gather", "haul 2", "leave 2 wood forest")) fails :bad_arguments
 }
 
 test "no words make an order panic" (verb: protocol.Verb, rest: List<u8>, count: Int) {

@@ -1,3 +1,9 @@
+// For other modules' tests.
+pub fn action_in(line: Str) -> Action {
+  :act(action) = parse(line) else panic("that isn't an action")
+  action
+}
+
 test "each action is read as the one that was typed" {
   for (line, action) in [
     ("remove Bo", Action.remove("bo")),
@@ -34,6 +40,15 @@ test "an action with a word too many or too few is refused, and isn't guessed at
   expect parse(each("cancel 0", "cancel 00", "cancel -1", "accept bo")) fails :bad_offer_number
   expect parse(each("start 1", "start 5", "start two")) fails :bad_laps
   expect parse("build castle at lake") fails :no_such_building
+}
+
+test "an order that can't be read is told why" {
+  expect parse("gather gold") fails :no_such_good
+  expect parse("gather wood at moon") fails :no_such_place
+  expect parse(
+    each("haul 0 wood", "leave -1 wood", "haul 99999999999999999999 wood")
+  ) fails :bad_count
+  expect parse(each("gather", "haul 2", "leave 2 wood forest")) fails :bad_arguments
 }
 
 test "an offer is read with or without commas, whatever the other player is called" {
