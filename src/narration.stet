@@ -10,33 +10,36 @@ pub fn start(game: Game) -> List<Text> {
 
 // `game` is as the move has left it.
 pub fn move(game: Game, name: Name, made: Move) -> Text {
-  match made {
-    :gather(place, good) =>
-      "{name} gathers {load} {good.name} at the {game.name_of(place)}. {free_workers(game)}"
-    :haul(place, count, good) =>
-      "{name} hauls {count} {good.name} from the {game.name_of(place)}. {wagon(game)}"
-    :leave(count, good) => "{name} leaves {count} {good.name} at the {game.name_of(ring.rear(game.round))}. {wagon(game)}"
-    :build(place, building) => {
-      built = "{name} builds the {game.name_of(place)} {building.name()}"
-      points = game.score(game.current_player()).with_noun("point", "points")
-      "{built}{if building is :camp(_) { ", and has {points}" } else { "" }}. {free_workers(game)}"
-    }
-  }
+  "{name} {verb(made).does} {details(game, made)}"
 }
 
 // `game` is as taking the move back has left it.
 pub fn undo(game: Game, name: Name, undone: Move) -> Text {
-  what: Text = match undone {
-    :gather(place, good) =>
-      "gathering {load} {good.name} at the {game.name_of(place)}. {free_workers(game)}"
-    :haul(place, count, good) =>
-      "hauling {count} {good.name} from the {game.name_of(place)}. {wagon(game)}"
-    :leave(count, good) =>
-      "leaving {count} {good.name} at the {game.name_of(ring.rear(game.round))}. {wagon(game)}"
-    :build(_, _) => panic("building is final")
-  }
+  "{name} takes back {verb(undone).doing} {details(game, undone)}"
+}
 
-  "{name} takes back {what}"
+data Verb { does: Str, doing: Str }
+
+table verb(made: Move) -> Verb {
+  :gather(_, _)  => Verb { does: "gathers", doing: "gathering" }
+  :haul(_, _, _) => Verb { does: "hauls", doing: "hauling" }
+  :leave(_, _)   => Verb { does: "leaves", doing: "leaving" }
+  :build(_, _)   => Verb { does: "builds", doing: "building" }
+}
+
+// What follows the verb: the goods or the building, the place, and what the player now has.
+fn details(game: Game, made: Move) -> Text {
+  match made {
+    :gather(place, good) => "{load} {good.name} at the {game.name_of(place)}. {free_workers(game)}"
+    :haul(place, count, good) => "{count} {good.name} from the {game.name_of(place)}. {wagon(game)}"
+    :leave(count, good) =>
+      "{count} {good.name} at the {game.name_of(ring.rear(game.round))}. {wagon(game)}"
+    :build(place, building) => {
+      built = "the {game.name_of(place)} {building.name()}"
+      points = game.score(game.current_player()).with_noun("point", "points")
+      "{built}{if building is :camp(_) { ", and has {points}" } else { "" }}. {free_workers(game)}"
+    }
+  }
 }
 
 fn free_workers(game: Game) -> Text { "({game.workers.with_noun("worker", "workers")} free)" }

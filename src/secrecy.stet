@@ -176,9 +176,7 @@ pub proof fn news_of_a_move_tells_nothing(a: Game, b: Game, name: Name, move: Mo
   require look_alike(a, b, none)
 
   claim narration.move(a, name, move) == narration.move(b, name, move)
-  claim if move is not :build(_, _) {
-    narration.undo(a, name, move) == narration.undo(b, name, move)
-  }
+  claim narration.undo(a, name, move) == narration.undo(b, name, move)
 }
 
 pub proof fn other_news_tells_nothing(a: Game, b: Game, names: List<Name>) {
