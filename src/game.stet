@@ -726,7 +726,7 @@ spec fn is_veiled(caravan: Caravan, seen: Caravan, round: Size, is_own: Bool) ->
 // refused.
 pub fn Game.after_move(self, player: Size, move: Move) -> Game? {
   claim if result is some(after) {
-    after.is_move_after(self, move) and after.is_a_move_after(self)
+    after.is_move_after(self, move) and after.has_had_one_move_since(self)
   }
 
   var game = copy self
@@ -742,11 +742,12 @@ pub fn Game.after_turn(self) -> Game? {
   game
 }
 
-// The player whose turn it is has made one legal move.
-pub spec fn Game.is_a_move_after(self, before: Game) -> Bool {
+// The player whose turn it is has made one legal move, whichever that was.
+pub spec fn Game.has_had_one_move_since(self, before: Game) -> Bool {
   any move: Move { @is_move_after(before, move) }
 }
 
+// That move was legal, and it's all that has happened.
 pub spec fn Game.is_move_after(self, before: Game, move: Move) -> Bool {
   is_legal(before, before.current_player(), move) and @differs_by(before, move)
 }

@@ -444,7 +444,7 @@ pub spec fn Room.carries_on(self, before: Room) -> Bool {
   game = @game else return before.game is none
   was = before.game else return game.is_new(@seats.size, game.laps) and @last_move is none
   (identical(game, was)
-      or game.is_a_move_after(was)
+      or game.has_had_one_move_since(was)
       or @has_taken_back(before)
       or game.is_turns_after(was)
       or any offer in before.offers.open { @has_carried_out(before, offer) })
