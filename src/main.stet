@@ -44,7 +44,7 @@ fn main() {
   with saved_state.Store = database.open_in(folder, saved_state.Options {}) {
     database.upkeep().run(() => {
       // The games have been loaded by now, so the time that took isn't counted in any wait.
-      with Waits = waits.Timer(database.state().latest_turn_start()) { serve(options.listen) }
+      with Waits = waits.Timer(database.state().latest_reading()) { serve(options.listen) }
     })
   }
 }

@@ -9,7 +9,7 @@ import ./offers { Offer, Offers, Reference }
 import ./orders { Order }
 import ./refusal { Refusal }
 import ./ring { Terrain }
-import ./steady_clock { SteadyTime }
+import ./steady_clock { Reading, SteadyTime, first_reading }
 import ./tickets { KeyHash }
 import ./trades { Lack, Terms, Trade }
 
@@ -45,7 +45,7 @@ pub type Room {
   seats: List<Seat> = [],
   pub readonly game: Game? = none,
   pub readonly news: News = News.new(),
-  turn_began: Moment = Moment.epoch(),  // By the steady clock.
+  pub readonly turn_began: Reading = first_reading,
   // Whether this turn has had a move. The default is for games that were saved without this.
   has_moved: Bool = true,
   last_used: Moment = Moment.epoch(),
@@ -68,8 +68,6 @@ pub fn Room.player_with(self, key_hash: KeyHash) -> Size {
 }
 
 pub fn Room.names(self) -> List<Name> { @seats.map(seat => seat.name) }
-
-pub fn Room.turn_start(self) -> Moment { @turn_began }
 
 pub fn Room.is_deserted(self) -> Bool {
   claim result == not any seat in @seats { seat.presence is :present | :absent }
@@ -114,7 +112,7 @@ pub fn Room.act(edit self, player: Size, action: Action, now: Moment, steady: St
   // for the trades that they've offered.
   claim if old @game is some(game)
       and not has_turn(game, player)
-      and steady.now - old @turn_began < 30s {
+      and steady.reading.since(old @turn_began) < 30s {
     @is_undisturbed(old self, player, action)
   }
 
@@ -122,7 +120,8 @@ pub fn Room.act(edit self, player: Size, action: Action, now: Moment, steady: St
   // it began and since the waits were restarted.
   claim if old @game is some(game)
       and not has_turn(game, player)
-      and steady.now - max(old @turn_began, steady.restarted) < (old self).wait_for_skip(game) {
+      and steady.reading.since(max(old @turn_began, steady.waits_restarted))
+        < (old self).wait_for_skip(game) {
     @is_undisturbed(old self, player, action)
   }
 
@@ -226,7 +225,7 @@ fn Room.start(edit self, laps: Laps, steady: SteadyTime) {
 }
 
 fn Room.begin_turn(edit self, steady: SteadyTime) {
-  @turn_began = steady.now
+  @turn_began = steady.reading
   @has_moved = false
   @last_move = none
 }
@@ -268,7 +267,7 @@ fn Room.end_turn(edit self, player: Size, steady: SteadyTime) {
   claim if fails { identical(@game, old @game) }
   claim if succeeds and old @game is some(was) { identical(@game, passed_on(was, @seats)) }
   claim if succeeds {
-    @turn_began == steady.now and not @has_moved and not @is_stalled()
+    @turn_began == steady.reading and not @has_moved and not @is_stalled()
   }
 
   claim if succeeds { @last_move is none }
@@ -311,7 +310,9 @@ fn Room.skip(edit self, player: Size, steady: SteadyTime) {
   late = game.current_player()
   if late == player { fail Refusal.own_turn }
   allowed = if @seats[late].presence is :absent { absent_turn_time } else { turn_time }
-  if steady.now - max(@turn_began, steady.restarted) < allowed { fail Refusal.too_soon }
+  if steady.reading.since(max(@turn_began, steady.waits_restarted)) < allowed {
+    fail Refusal.too_soon
+  }
 
   @seats[late].presence = :absent
   @news.add("{@seats[player].name} stops waiting for {@seats[late].name}.")
@@ -541,8 +542,8 @@ pub spec fn Room.allows(self, player: Size, action: Action, steady: SteadyTime) 
     :end_turn(some(round)) => has_turn(game, player) and round - 1 == game.round
     :skip => not game.is_over()
       and not has_turn(game, player)
-      and steady.now - @turn_began >= @wait_for_skip(game)
-      and steady.now - steady.restarted >= @wait_for_skip(game)
+      and steady.reading.since(@turn_began) >= @wait_for_skip(game)
+      and steady.reading.since(steady.waits_restarted) >= @wait_for_skip(game)
     :retire => true
   }
 }
@@ -604,7 +605,8 @@ pub spec fn has_acted(
     else => if is_move { none } else { before.last_move }
   }
 
-  is_new_turn = after.turn_began == steady.now and not after.has_moved and after.last_move is none
+  is_new_turn =
+    after.turn_began == steady.reading and not after.has_moved and after.last_move is none
   is_same_turn = after.turn_began == before.turn_began
     and after.has_moved == (before.has_moved or is_move)
     and after.last_move == last_move

@@ -45,7 +45,9 @@ pub fn Session.run(edit self, command: Command, clock: SteadyClock) -> List<Text
   // A room only gets the action that was asked for, with this connection's own ticket and the
   // same time at which the waits were restarted.
   claim before State.act(_, ticket, action, _, given) {
-    ticket == old @ticket and command == :act(action) and given.restarted == clock.restarted
+    ticket == old @ticket
+      and command == :act(action)
+      and given.waits_restarted == clock.waits_restarted
   }
 
   // An action is only confirmed once the store has saved a change.

@@ -6,7 +6,7 @@ import ./names { Name }
 import ./openings { Openings }
 import ./refusal { Refusal }
 import ./rooms { Action, Room, has_acted, has_joined }
-import ./steady_clock { SteadyTime }
+import ./steady_clock { Reading, SteadyTime, first_reading }
 import ./tickets { KeyHash, Ticket }
 
 pub type State {
@@ -44,14 +44,14 @@ pub fn State.room(self, code: Str) -> Room { @rooms.get(code) else fail Refusal.
 
 pub fn State.news_count(self, code: Str) -> Size? { @rooms.read(code, room => room.news.count) }
 
-// By the steady clock.
-pub fn State.latest_turn_start(self) -> Moment {
+// When the latest turn of any game began.
+pub fn State.latest_reading(self) -> Reading {
   claim every code: Text {
-    if @rooms.row(code) is some(room) { room.turn_start() <= result }
+    if @rooms.row(code) is some(room) { room.turn_began <= result }
   }
 
-  var latest = Moment.epoch()
-  for row in @rooms.all() { latest = max(latest, row.value().turn_start()) }
+  var latest = first_reading
+  for row in @rooms.all() { latest = max(latest, row.value().turn_began) }
   latest
 }
 

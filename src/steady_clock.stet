@@ -1,23 +1,35 @@
 // The clock that the wait before a `skip` goes by. It ticks as time really passes, whatever is done
-// to the date. Its readings are saved with the games, so at each start it carries on from the
-// latest of them, and only the difference between two has any meaning.
+// to the date. Everywhere else, a plain Moment or anything called `now` is the date.
 
-// Only the clock can make one of these, so a date can't be passed for one.
+// Readings are saved with the games, so at each start the clock carries on from the latest of them.
+// Only the difference between two has any meaning.
+pub type Reading = distinct Moment
+
+pub const first_reading = Reading(Moment.epoch())
+
+pub fn Reading.since(self, earlier: Reading) -> Duration { @value - earlier.value }
+
+// What the rules are told of the clock. Only the clock can make one.
 pub type SteadyTime {
-  pub readonly now: Moment,
-  pub readonly restarted: Moment,  // When the wait last began again in every game.
+  pub readonly reading: Reading,
+  pub readonly waits_restarted: Reading,  // When the wait last began again in every game.
 }
 
-pub type SteadyClock { origin: Moment, started: MonotonicTime, pub readonly restarted: Moment }
+pub type SteadyClock {
+  origin: Reading,
+  started: MonotonicTime,
+  pub readonly waits_restarted: Reading,
+}
 
-pub fn SteadyClock.new(origin: Moment) -> SteadyClock {
-  SteadyClock { origin, started: Clock.monotonic(), restarted: origin }
+pub fn SteadyClock.new(origin: Reading) -> SteadyClock {
+  SteadyClock { origin, started: Clock.monotonic(), waits_restarted: origin }
 }
 
 pub fn SteadyClock.read(self) -> SteadyTime {
   claim Clock.now never called
 
-  SteadyTime { now: @origin + (Clock.monotonic() - @started), restarted: @restarted }
+  reading = Reading(@origin.value + (Clock.monotonic() - @started))
+  SteadyTime { reading, waits_restarted: @waits_restarted }
 }
 
-pub fn SteadyClock.restart_waits(edit self) { @restarted = @read().now }
+pub fn SteadyClock.restart_waits(edit self) { @waits_restarted = @read().reading }

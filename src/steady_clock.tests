@@ -1,4 +1,4 @@
 // For tests of the rules: that long after a server's first start.
 pub fn after(elapsed: Duration) -> SteadyTime {
-  SteadyTime { now: Moment.epoch() + elapsed, restarted: Moment.epoch() }
+  SteadyTime { reading: Reading(first_reading.value + elapsed), waits_restarted: first_reading }
 }

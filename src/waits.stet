@@ -4,7 +4,7 @@
 // A command that's being saved may yet fail. So a `skip` goes to the store alone, after the
 // commands that came before it, and before those that come after.
 import tasks
-import ./steady_clock { SteadyClock }
+import ./steady_clock { Reading, SteadyClock }
 
 const became_oldest = tasks.Notify.new()
 
@@ -18,7 +18,7 @@ pub type Timer {
   unfinished: List<Int> = [],
 }
 
-pub fn Timer.new(origin: Moment) -> Timer { Timer { steady: SteadyClock(origin) } }
+pub fn Timer.new(origin: Reading) -> Timer { Timer { steady: SteadyClock(origin) } }
 
 pub fn Timer.clock(self) -> SteadyClock { @steady }
 
