@@ -268,7 +268,7 @@ that it was in the middle of isn't saved.
 - **rooms** seats players at a game, and **state** stores the rooms, which **sweeper** expires.
   **offers** keeps a room's open offers, and **openings** counts the games that each address has opened.
   **capacity** says how many games and addresses fit in memory.
-- **steady_clock** times the wait before a `skip`, and **waits** restarts that when a save fails.
+- **steady_clock** times the wait before a `skip`, and **saves** restarts that when a save fails.
 - **talk** and **session** serve a connection. **protocol** and **orders** read what it sends, and
   **view**, **narration** and **manual** write what it's sent.
 - **secrecy** has only proofs, that what's sent doesn't depend on the unseen land.

@@ -7,12 +7,13 @@ import system
 import tasks
 import server/listener
 import server/saved_state
+import ./saves { SaveQueue, Saves }
 import ./secrecy  // This is only here to be proved.
 import ./session { Session }
 import ./state { database, State }
+import ./steady_clock { Steady, SteadyClock }
 import ./sweeper
 import ./talk
-import ./waits { Waits }
 
 // Nothing but a player's command acts in a room, and nothing but that or the sweeper saves a
 // change.
@@ -44,7 +45,9 @@ fn main() {
   with saved_state.Store = database.open_in(folder, saved_state.Options {}) {
     database.upkeep().run(() => {
       // The games have been loaded by now, so the time that took isn't counted in any wait.
-      with Waits = waits.Timer(database.state().latest_reading()) { serve(options.listen) }
+      with Steady = SteadyClock(database.state().latest_reading()), Saves = SaveQueue() {
+        serve(options.listen)
+      }
     })
   }
 }

@@ -15,6 +15,10 @@ pub type SteadyTime {
   pub readonly waits_restarted: Reading,  // When the wait last began again in every game.
 }
 
+// The server's one clock. When the waits were restarted is kept here and not in the store, since
+// that happens when the store has failed.
+pub shared port Steady = SteadyClock { clock, restart_waits }
+
 pub type SteadyClock {
   origin: Reading,
   started: MonotonicTime,
@@ -24,6 +28,9 @@ pub type SteadyClock {
 pub fn SteadyClock.new(origin: Reading) -> SteadyClock {
   SteadyClock { origin, started: Clock.monotonic(), waits_restarted: origin }
 }
+
+// Returns a copy, which keeps the same time but can't restart the server's waits.
+pub fn SteadyClock.clock(self) -> SteadyClock { self }
 
 pub fn SteadyClock.read(self) -> SteadyTime {
   claim Clock.now never called

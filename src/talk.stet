@@ -5,9 +5,10 @@ import server/listener
 import ./manual
 import ./protocol { Command }
 import ./refusal { Refusal }
+import ./saves { Save, Saves }
 import ./session { Session }
 import ./state { database }
-import ./waits { Waits }
+import ./steady_clock { Steady }
 
 const max_line_size = 256
 const unseated_timeout = 10m
@@ -80,24 +81,32 @@ fn respond(edit session: Session, line: [u8], is_first_line: Bool) -> Reply {
         lines: ["No: that isn't a command. Connect again, and begin with `help`."],
         is_last: true,
       }
-      Refusal(reason) => Reply { lines: ["No: {reason.message()}"] }
+      Refusal(reason) => Reply { lines: [refuse(reason)] }
       error.Error(failure) => Reply { lines: [describe_trouble(failure)] }
     }
   }
 }
 
+// Returns the reply, which may be a refusal. This only fails if the store does.
 fn run(edit session: Session, command: Command) -> List<Text> {
-  if not command.is_change() { return session.run(command, Waits.clock()) }
-  save = Waits.begin_save(is_skip: command is :act(:skip))
-  save.wait_in_line()
-  lines = session.run(command, Waits.clock()) catch Refusal(reason) {
-    save.settle()
-    fail reason
-  }
+  save = line_up(command)
+  lines = session.run(command, Steady.clock()) catch Refusal(reason) { [refuse(reason)] }
 
-  save.settle()
+  // If the store fails or this task is stopped, the save is dropped without being settled. That's
+  // what restarts the wait before a `skip`.
+  if take save is some(finished) { finished.settle() }
   lines
 }
+
+// Waits until the command may go to the store. Returns none if it has nothing to save.
+fn line_up(command: Command) -> Save? {
+  if not command.is_change() { return none }
+  save = Saves.add(is_skip: command is :act(:skip))
+  save.wait_in_line()
+  save
+}
+
+fn refuse(reason: Refusal) -> Text { "No: {reason.message()}" }
 
 fn describe_trouble(failure: error.Error) -> Text {
   Log.line("can't save a change: {failure}")
