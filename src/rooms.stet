@@ -50,7 +50,8 @@ pub type Room {
   has_moved: Bool = true,
   last_used: Moment = Moment.epoch(),
   pub readonly offers: Offers = Offers.new(),
-  // This turn's last move, unless that was an `accept` or an `undo`.
+  // This turn's last move, unless that was an `accept` or an `undo`. Only `begin_turn` and
+  // `note_move` set this and `has_moved`, which are two fields because games are saved that way.
   last_move: Move? = none,
 }
 
@@ -203,6 +204,13 @@ pub fn Room.act(edit self, player: Size, action: Action, now: Moment, steady: St
   }
 }
 
+// This takes the game and not the room, so that its caller can change both.
+fn under_way(any_game: Game?) -> edit Game fails Refusal {
+  edit game = any_game else fail Refusal.not_started
+  if game.is_over() { fail Refusal.game_over }
+  game
+}
+
 fn Room.remove(edit self, player: Size, name: Name) {
   if @game is not none { fail Refusal.already_started }
   if player != 0 { fail Refusal.not_host }
@@ -230,29 +238,34 @@ fn Room.begin_turn(edit self, steady: SteadyTime) {
   @last_move = none
 }
 
-fn Room.play(edit self, player: Size, order: Order) {
-  edit game = @game else fail Refusal.not_started
-  move = order.to_move(game, player)
-  game.play(player, move)
-  @news.add(narration.move(game, @seats[player].name, move))
+// Every move allows a plain `end`, and makes the one before it final. `move` is none for an
+// `accept` or an `undo`, which the game has no way to take back.
+fn Room.note_move(edit self, move: Move?) {
   @has_moved = true
   @last_move = move
 }
 
+fn Room.play(edit self, player: Size, order: Order) {
+  edit game = under_way(edit @game)
+  move = order.to_move(game, player)
+  game.play(player, move)
+  @news.add(narration.move(game, @seats[player].name, move))
+  @note_move(move)
+}
+
 fn Room.undo(edit self, player: Size) {
-  edit game = @game else fail Refusal.not_started
+  edit game = under_way(edit @game)
   game.check_turn(player)
   move = @last_move else fail Refusal.nothing_to_undo
   game.take_back(player, move)
   @news.add(narration.undo(game, @seats[player].name, move))
-  @has_moved = true
-  @last_move = none
+  @note_move(none)
 }
 
 // A player may have two turns in a row. So that an `end` which is repeated or late can't end the
 // second, it has to name the round or follow a move.
 fn Room.end_own_turn(edit self, player: Size, round: Round?, steady: SteadyTime) {
-  game = @game else fail Refusal.not_started
+  game = under_way(@game)
   game.check_turn(player)
   current = game.round + 1
   if round is none and not @has_moved { fail Refusal.not_moved(current) }
@@ -279,7 +292,7 @@ fn Room.end_turn(edit self, player: Size, steady: SteadyTime) {
   }
 
   names = @names()
-  edit game = @game else fail Refusal.not_started
+  edit game = under_way(edit @game)
   var finishing = player
   spec first = game
   loop {
@@ -305,8 +318,7 @@ fn Room.end_turn(edit self, player: Size, steady: SteadyTime) {
 }
 
 fn Room.skip(edit self, player: Size, steady: SteadyTime) {
-  game = @game else fail Refusal.not_started
-  if game.is_over() { fail Refusal.game_over }
+  game = under_way(@game)
   late = game.current_player()
   if late == player { fail Refusal.own_turn }
   allowed = if @seats[late].presence is :absent { absent_turn_time } else { turn_time }
@@ -333,17 +345,11 @@ fn Room.retire(edit self, player: Size, steady: SteadyTime) {
 
 // ## Trading
 
-fn Room.game_under_way(self) -> read Game {
-  game = @game else fail Refusal.not_started
-  if game.is_over() { fail Refusal.game_over }
-  game
-}
-
 fn Room.offer(edit self, maker: Size, to: Name, terms: Terms) {
   claim succeeds == (old self).may_offer(maker, to, terms)
   claim if succeeds { has_updated_offers(old self, self, maker, :offer(to, terms)) }
 
-  game = @game_under_way()
+  game = under_way(@game)
   taker = @seats.find_where(seat => seat.name == to) else fail Refusal.no_such_player
   if taker == maker { fail Refusal.offer_to_self }
   if @seats[taker].presence is :retired { fail Refusal.has_retired }
@@ -373,8 +379,7 @@ fn Room.accept(edit self, player: Size, reference: Reference) {
   }
 
   names = @names()
-  edit game = @game else fail Refusal.not_started
-  if game.is_over() { fail Refusal.game_over }
+  edit game = under_way(edit @game)
   offer = @offers.get(reference)
   if player != offer.trade.taker { fail Refusal.not_taker }
 
@@ -387,10 +392,7 @@ fn Room.accept(edit self, player: Size, reference: Reference) {
 
   @offers.close(offer.number)
   @news.add(narration.acceptance(game, offer, names))
-  if player == game.current_player() {
-    @has_moved = true
-    @last_move = none
-  }
+  if player == game.current_player() { @note_move(none) }
 }
 
 fn Room.cancel(edit self, player: Size, reference: Reference) {
@@ -399,7 +401,7 @@ fn Room.cancel(edit self, player: Size, reference: Reference) {
     has_updated_offers(old self, self, player, :cancel(reference))
   }
 
-  _ = @game_under_way()
+  _ = under_way(@game)
   offer = @offers.get(reference)
   if not offer.trade.involves(player) { fail Refusal.not_your_offer }
 
