@@ -81,88 +81,38 @@ pub fn Room.has_expired(self, now: Moment) -> Bool {
 
 // `now` is the date, which only says when the room expires.
 pub fn Room.act(edit self, player: Size, action: Action, now: Moment, steady: SteadyTime) {
-  // The date makes no difference to what a player may do.
+  // **The rules.** These say when an action is accepted, which the date has no part in, and all
+  // that it changes. The claims after them are about harm that must never happen, whatever the
+  // rules say.
   claim succeeds == (old self).allows(player, action, steady)
   claim if succeeds { has_acted(old self, self, player, action, now, steady) }
   claim if succeeds { @carries_on(old self) }
 
-  // Whatever the others do, a player has the game to themselves for 30 seconds of each turn, but
-  // for the trades that they've offered.
-  claim if old @game is some(game)
-      and not has_turn(game, player)
-      and steady.reading.since(old @turn_began) < 30s {
-    @is_undisturbed(old self, player, action)
-  }
-
-  // Nobody else can take a player's turn from them until their whole wait has passed, both since
-  // it began and since the waits were restarted.
-  claim if old @game is some(game)
-      and not has_turn(game, player)
-      and steady.reading.since(max(old @turn_began, steady.waits_restarted))
-        < (old self).wait_for_skip(game) {
-    @is_undisturbed(old self, player, action)
-  }
-
-  // An `end` that has been accepted would be refused if it came again, however much later.
-  claim if succeeds and action is :end_turn(_) {
-    every later: SteadyTime { not @allows(player, action, later) }
-  }
-
-  // Only a player's own move makes a plain `end` from them acceptable, so one that's held up while
-  // the others play can't end their next turn either.
-  claim if succeeds {
-    every anyone: Size {
-      if @allows(anyone, :end_turn(none), steady)
-          and not (old self).allows(anyone, :end_turn(none), steady) {
-        anyone == player and action is :order(_) | :undo | :accept(_)
-      }
-    }
-  }
-
-  // After an `undo`, or once the turn has passed, nobody has anything to take back.
-  claim if succeeds and (action is :undo or not @is_in_turn_of(old self)) {
-    every anyone: Size, later: SteadyTime { not @allows(anyone, :undo, later) }
-  }
-
-  // Once the game has started, a key goes on fitting its seat unless its own player retires.
-  claim if old @game is not none {
-    every anyone: Size, key_hash: KeyHash {
-      if (old self).is_key_of(anyone, key_hash) and not @is_key_of(anyone, key_hash) {
-        anyone == player and action is :retire
-      }
-    }
-  }
-
-  // The game is never left waiting for someone who has retired.
+  // **Seats.** Nobody else takes a player's seat, and nobody waits for one who has retired.
+  claim if old @game is not none { keeps_seats(old self, self, player, action) }
   claim if succeeds and old @game is not none and not (old self).is_stalled() { not @is_stalled() }
 
-  // A wagon only changes by its owner's order or `undo`, or by a trade that they offered or are
-  // accepting.
-  claim if succeeds and old @game is some(was) and @game is some(game) {
-    every owner, caravan in was.caravans {
-      game.caravans[owner].wagon == caravan.wagon
-        or (owner == player and has_turn(was, player) and action is :order(_) | :undo)
-        or any offer in old @offers.open {
-          is_accepting(player, action, offer) and (owner == offer.trade.maker or owner == player)
-        }
-    }
-  }
-
-  // Only a player can make an offer in their name, and it has the terms that they gave.
+  // **Turns.** Nobody else takes a player's turn before their wait is over, and an `end` that's
+  // repeated or late doesn't end another.
+  claim if (old self).must_wait(player, steady) { @is_undisturbed(old self, player, action) }
+  claim if succeeds and action is :end_turn(_) { @always_refuses(player, action) }
   claim if succeeds {
-    every offer in @offers.open {
-      (old @offers.open).has(offer)
-        or (offer.trade.maker == player
-          and action == :offer(@seats[offer.trade.taker].name, offer.trade.terms))
-    }
+    only_a_move_allows_end(old self, self, player, action, steady)
   }
 
-  // Once an offer has been accepted or canceled, nobody can accept it.
+  // **Undo.** After one, or once the turn has passed, nobody has anything to take back.
+  claim if succeeds and (action is :undo or not @is_in_turn_of(old self)) {
+    every anyone: Size { @always_refuses(anyone, :undo) }
+  }
+
+  // **Trading.** Nothing is done to a player's wagon or in their name unless they agreed to it, and
+  // no offer outlasts its answer, its round or its players.
+  claim if succeeds { wagons_change_by_consent(old self, self, player, action) }
+  claim if succeeds { new_offers_are_as_typed(old self, self, player, action) }
   claim if succeeds and action is :accept(reference) | :cancel(reference) {
     every anyone: Size { not @allows(anyone, :accept(reference), steady) }
   }
 
-  // No offer is left open after its round or the game, or with someone who has retired.
   claim if succeeds and (old self).has_only_live_offers() { @has_only_live_offers() }
 
   @last_used = now

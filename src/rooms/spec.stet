@@ -244,7 +244,7 @@ spec fn Room.has_taken_back(self, before: Room) -> Bool {
     and @last_move is none
 }
 
-// ## What must hold whatever the action
+// ## What any saved change may do
 
 // What holds across any change to a room, whoever makes it.
 pub spec fn Room.carries_on(self, before: Room) -> Bool {
@@ -276,6 +276,25 @@ spec fn Room.has_true_last_move(self, before: Room) -> Bool {
       or any offer in before.offers.open { @has_carried_out(before, offer) })
 }
 
+// ## Harm that must never happen
+
+// A key goes on fitting its seat unless its own player retires.
+spec fn keeps_seats(before: Room, after: Room, player: Size, action: Action) -> Bool {
+  every anyone: Size, key_hash: KeyHash {
+    if before.is_key_of(anyone, key_hash) and not after.is_key_of(anyone, key_hash) {
+      anyone == player and action is :retire
+    }
+  }
+}
+
+// It isn't this player's turn, and the whole wait hasn't passed, both since the turn began and
+// since the waits were restarted.
+spec fn Room.must_wait(self, player: Size, steady: SteadyTime) -> Bool {
+  @game is some(game)
+    and not has_turn(game, player)
+    and steady.reading.since(max(@turn_began, steady.waits_restarted)) < @wait_for_skip(game)
+}
+
 // The game is as it was, unless an offer from the player whose turn it is has been accepted.
 spec fn Room.is_undisturbed(self, before: Room, player: Size, action: Action) -> Bool {
   identical(@game, before.game) or any offer in before.offers.open {
@@ -285,6 +304,52 @@ spec fn Room.is_undisturbed(self, before: Room, player: Size, action: Action) ->
   }
 }
 
+// The action would be refused if it came next, however much later.
+spec fn Room.always_refuses(self, player: Size, action: Action) -> Bool {
+  every later: SteadyTime { not @allows(player, action, later) }
+}
+
+// Only a player's own move makes a plain `end` from them acceptable, so one that's held up while
+// the others play can't end their next turn.
+spec fn only_a_move_allows_end(
+  before: Room,
+  after: Room,
+  player: Size,
+  action: Action,
+  steady: SteadyTime,
+) -> Bool {
+  every anyone: Size {
+    if after.allows(anyone, :end_turn(none), steady)
+        and not before.allows(anyone, :end_turn(none), steady) {
+      anyone == player and action is :order(_) | :undo | :accept(_)
+    }
+  }
+}
+
+// A wagon only changes by its owner's order or `undo`, or by a trade that they offered or are
+// accepting.
+spec fn wagons_change_by_consent(before: Room, after: Room, player: Size, action: Action) -> Bool {
+  was = before.game else return true
+  game = after.game else return true
+  every owner, caravan in was.caravans {
+    game.caravans[owner].wagon == caravan.wagon
+      or (owner == player and has_turn(was, player) and action is :order(_) | :undo)
+      or any offer in before.offers.open {
+        is_accepting(player, action, offer) and (owner == offer.trade.maker or owner == player)
+      }
+  }
+}
+
+// Only a player can make an offer in their name, and it has the terms that they gave.
+spec fn new_offers_are_as_typed(before: Room, after: Room, player: Size, action: Action) -> Bool {
+  every offer in after.offers.open {
+    before.offers.open.has(offer)
+      or (offer.trade.maker == player
+        and action == :offer(after.seats[offer.trade.taker].name, offer.trade.terms))
+  }
+}
+
+// No offer is open after its round or the game, or with someone who has retired.
 spec fn Room.has_only_live_offers(self) -> Bool {
   every offer in @offers.open {
     @game is some(game)
