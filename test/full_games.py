@@ -1,46 +1,24 @@
 #!/usr/bin/env python3
 """Plays the largest games on the built server: as many as one address may open, all at once, each
 with four players and four laps, as many offers as can be open, and slips that are taken back. Then it
-restarts the server, and checks that it kept the results."""
+kills and restarts the server, and checks that it kept the results."""
 import asyncio
-import os
-import re
-import subprocess
 
-PORT = int(os.environ["PORT"])
+from harness import Client, code_of, run, running_server, seat_in
+
 GAMES = 50
 NAMES = ["ann", "bo", "cy", "di"]
 CAMPS = ["observatory", "inn", "house", "hut", "tent"]
 
 
-def start_server():
-    command = [os.environ["PROGRAM"], "--listen", f"127.0.0.1:{PORT}", "--data", "games"]
-    server = subprocess.Popen(command, stdout=subprocess.PIPE)
-    assert server.stdout.readline().startswith(b"listening on")
-    return server
-
-
-class Player:
+class Player(Client):
+    forbidden = Client.forbidden + "|fell behind|isn't your turn"
     trades_heard = 0
 
-    async def connect(self, first_line, address="127.0.0.1"):
-        self.reader, self.writer = await asyncio.open_connection(
-            "127.0.0.1", PORT, local_addr=(address, 0)
-        )
-        self.send(first_line)
-        return self
-
-    def send(self, *lines):
-        self.writer.write("".join(line + "\n" for line in lines).encode())
-
-    async def wait_for(self, pattern):
-        while True:
-            line = (await self.reader.readline()).decode()
-            assert line, "the server hung up"
-            assert not re.search("Trouble|couldn't save|fell behind|isn't your turn", line), line
-            self.trades_heard += " accepts offer " in line
-            if found := re.search(pattern, line):
-                return found
+    async def read_line(self):
+        line = await super().read_line()
+        self.trades_heard += " accepts offer " in line
+        return line
 
     async def trade(self, name):
         """Answers the offers in the view, and asks each of the others for wood."""
@@ -77,41 +55,38 @@ class Player:
 
 
 async def play_game():
-    players = [await Player().connect(f"new {NAMES[0]}")]
-    code, key = (await players[0].wait_for(r"resume (\w+) (\w+)")).groups()
+    players = [await Player.connect()]
+    seat = seat_in(await players[0].ask(f"new {NAMES[0]}", "To come back"))
     for name in NAMES[1:]:
-        players.append(await Player().connect(f"join {code} {name}"))
-        await players[-1].wait_for("You are")
+        players.append(await Player.connect())
+        await players[-1].ask(f"join {code_of(seat)} {name}", "You are")
 
     players[0].send("start 4")
     results = await asyncio.gather(*(player.play(name) for player, name in zip(players, NAMES)))
     assert all(each == results[0] for each in results), results
     assert any(int(points) > 0 for _, points in results[0]), results
     assert len({player.trades_heard for player in players}) == 1 and players[0].trades_heard > 0
-    return f"resume {code} {key}", results[0]
+    return seat, results[0]
 
 
 async def main():
-    server = start_server()
-    try:
+    with running_server("games"):
         games = await asyncio.gather(*(play_game() for _ in range(GAMES)))
 
         # That address has had its games for the day, and another hasn't.
         for address, wanted in [("127.0.0.1", "No: your address"), ("127.0.0.2", "You are eve")]:
-            latecomer = await Player().connect("new eve", address)
+            latecomer = await Player.connect(address)
+            latecomer.send("new eve")
             assert (await latecomer.wait_for("^(No:|You are).*"))[0].startswith(wanted)
 
-        server.kill()
-        server.wait()
-
-        server = start_server()
-        for resume, results in games:
-            assert await (await Player().connect(resume)).results() == results
+    with running_server("games") as server:
+        for seat, results in games:
+            player = await Player.connect()
+            player.send(seat)
+            assert await player.results() == results
 
         server.terminate()
         assert server.wait(10) == 0
-    finally:
-        server.kill()
 
 
-asyncio.run(asyncio.wait_for(main(), 240))
+run(main(), 240)
