@@ -1,59 +1,78 @@
 # Leave It for Next Dusk
 
-A settlement game for one to four players, on a slowly turning planet. Whatever you abandon passes
-through night and day before your caravan finds it again. It's a TCP server, and you play it with
-any line-by-line client.
+This is a settlement game for one to four players, on a slowly turning planet. Only the twilight is
+livable, and whatever you abandon passes through night and day before your caravan finds it again.
+So clay may come back as brick, and seed as a harvest. You build camps from what comes back, and the
+best camps win. The program is a TCP server, and you play with any line-by-line client.
+
+## A first turn
+Build the server and start it. It saves its games in the folder `data`.
 
     stet build
     tmp/main --listen 127.0.0.1:7000 --data data
 
-Then each player connects, as with `nc 127.0.0.1 7000`. One types `new NAME` and passes on the code,
-the others type `join CODE NAME`, and anyone types `start`. Games are saved in the data folder, and
-the `resume` line that you're given brings you back to your seat.
+It logs a few notes about its new data, and prints `listening on 127.0.0.1:7000`. Connect from another
+terminal with `nc 127.0.0.1 7000`, and type the lines that are marked `>` here, without the mark.
+
+Your game's code and key will differ. The ring of territories is shuffled for each game, so the
+places and their goods will differ too. In place of `clay` and `stone`, type the two goods that your
+own REAR line offers.
+
+    LEAVE IT FOR NEXT DUSK
+    Type `new NAME` to open a game, `rules` to learn it, or `help` for all the commands.
+    > new ann
+    You are ann, in game w29fqkg8.
+    To come back, keep this to yourself: resume w29fqkg8 0597cec360e83b2ff89dd4a8440b4060
+    Others can join with: join w29fqkg8 NAME
+    ann joins. Players: ann.
+    > start
+    The caravans set out, for 21 rounds. Type `rules` to learn how to play.
+    It's ann's turn.
+    --- Round 1 of 21: your turn, with 2 workers free ---
+    REAR  quarry offers 4 clay, 4 stone (goes dark next, back in round 7)
+    FRONT meadow offers 4 seed, 4 berries
+    Out of sight, and when dusk reaches it:
+      round 2   marsh (clay, water)     afternoon
+      round 3   cliffs (wood, stone)    noon
+      round 4   lake (water, stone)     dawn
+      round 5   grove (wood, seed)      midnight
+      round 6   forest (wood, berries)  nightfall
+    ann: 0 points, wagon 0/6 with nothing
+    > gather clay
+    ann gathers 2 clay at the quarry. (1 worker free)
+    > gather stone
+    ann gathers 2 stone at the quarry. (0 workers free)
+    > haul 1 stone
+    ann hauls 1 stone from the quarry. (wagon: 1 stone)
+    > end 1
+
+    ROUND 2. Night takes the quarry, and dusk reaches the marsh.
+    It's ann's turn.
+
+The server then shows the land for round 2, with `you left 2 clay, 1 stone` beside the quarry.
+
+## Playing with friends
+The others connect and type `join CODE NAME`, and then anyone types `start`. The `resume` line that
+you're given brings you back to your seat, even after the server has restarted.
 
 If someone's connection drops before they've seen that line, nobody holds their seat. Until the game
 starts, the first player in the list can free any other seat with `remove NAME`. That's whoever
 opened the game, until they retire. The removed seat's key never works again. If the seat that
-nobody holds is the first, the others open another game.
+nobody holds is the first, the others open another game. Once the game has started, such a seat can't
+be removed, so the others have to wait and `skip` it in every round.
+
+A slow player can be skipped after 5 minutes, or 30 seconds if they were skipped and haven't acted
+since. A player who retires can still win with the camps that they built, but can't see the results.
 
 The server is for friends on a network that they trust. Nothing is encrypted, so anyone who can read
 your traffic can take your seat. Wrong codes aren't limited, so a stranger who can connect could
 keep guessing until they join a game that hasn't started.
 
-## Running the server
-A slow player can be skipped after 5 minutes, or 30 seconds if they were skipped and haven't acted
-since. That wait begins again in every game when the server starts, and whenever it fails to save a
-player's command or can't tell whether it did. The server doesn't notice trouble that no command ran
-into, or that it was paused, so a player can be skipped for that time.
-
-Those waits are time that has really passed, whatever is done to the machine's date. But games expire
-by the date, 30 days after their last change, or one day if they're unstarted or finished. **A date
-that's far ahead removes games for good,** at the next hourly sweep, and putting it right doesn't
-bring them back. An address's 50 games a day go by the date too.
-
-The server's memory is the machine's or its container's, unless you set less, as in `STET_MEMORY=256M`.
-It holds one game for each 640 KB of that, up to 10,000, and then answers `new` with "No: the server has
-no room for another game." That leaves room for every game to grow as large as a game can, which is
-about 120 KB, and to be saved while all the connections are busy.
-
-| Memory | Games | Connections, at most | Addresses that opened a game in the last day |
-|-|-|-|-|
-| 64 MB | 102 | 256 | 1,024 |
-| 256 MB | 409 | 1,024 | 4,096 |
-| 1 GB | 1,638 | 4,096 | 16,384 |
-| 6,250 MB | 10,000 | 25,000 | 100,000 |
-
-Once the server is counting that many addresses, `new` from any other gets the same answer, until
-a sweep or a restart forgets some.
-
-Give it at least 64 MB. With less, it runs by the same rules, but may run out of memory when it's
-full and busy. So may a server that starts with more saved games than its limit. It keeps them all and
-lets them be played, and only refuses `new` until enough have gone.
-
 ## How to play
 Dusk moves around a ring of seven territories, one each round, for three laps (`start 2` and
 `start 4` change that). Two are in the twilight: the **front**, fresh from the day, and the **rear**,
-which goes dark next. In your turn you have two workers, and one more for each of your camps there.
+which goes dark next. Everyone starts with nothing, and has one turn a round. In your turn you have
+two workers, and one more for each of your camps in the twilight.
 
 | Command | What it does |
 |-|-|
@@ -87,9 +106,9 @@ What's on your ground at nightfall freezes, thaws and bakes out of sight, and is
 | bake | sand + charcoal | glass | kiln | no change |
 
 Each spell of weather works on what the last one left. So seed and water come back as a harvest, but
-charcoal from today's heat can't melt sand until the next lap.
+charcoal from today's heat can't melt sand until the next lap. This is what ann finds in the game above.
 
-    ROUND 7. Night takes the forest, and dusk reaches the quarry.
+    ROUND 7. Night takes the grove, and dusk reaches the quarry.
       ann left 2 clay, 1 stone in the open.
         freeze  1 stone -> 1 sand
         bake    2 clay -> 2 adobe
@@ -107,11 +126,12 @@ player to camp in a territory gets 2 more points, and whoever has the most at th
 | inn | 2 | 3 brick, 3 grain, 2 wine | 13 |
 | observatory | 3 | 4 brick, 3 glass, 2 wine | 20 |
 
-## Trading
+### Trading
 `offer bo 2 adobe, 1 wood for 2 straw` offers bo the first goods in exchange for the second. Each side
 has 6 goods at most, one side may be `nothing`, and no kind of good may appear twice. Commas are
-optional, and count as spaces anywhere after the word `offer`. You can make an offer in anyone's turn, if your wagon holds what you'd give. Nothing is set
-aside, so you can offer the same goods to two players. Everyone hears it, and `look` lists it.
+optional, and count as spaces anywhere after the word `offer`. You can make an offer in anyone's
+turn, if your wagon holds what you'd give. Nothing is set aside, so you can offer the same goods to
+two players. Everyone hears it, and `look` lists it.
 
     Offer 1: ann offers bo 1 wood, 2 adobe for 2 straw, until round 11 ends.
     bo accepts offer 1. (ann's wagon: 2 straw; bo's wagon: 1 wood, 2 adobe)
@@ -123,7 +143,7 @@ worker, and in your own turn it's a move. Trading never restarts the wait before
 Either of the two can `cancel 1` at any time. Otherwise the offer lapses when the next round or the
 game ends, when either of them retires, or when ann makes bo another.
 
-## Taking back a slip
+### Taking back a slip
 `undo` takes back your last move in this turn, if that was a `gather`, `haul` or `leave`. Your wagon,
 your ground, the stock and your free workers are then as they were before it. Everyone hears it.
 
@@ -137,138 +157,107 @@ the wait before a `skip`.
 If someone has accepted your offer since the move, that trade stands, and only the move's own goods
 go back. If your wagon no longer has what you hauled, or room for what you left, `undo` is refused.
 
+## Looking after a server
+The wait before a `skip` begins again in every game when the server starts, and whenever it fails to
+save a player's command or can't tell whether it did. The server doesn't notice trouble that no
+command ran into, or that it was paused, so a player can be skipped for that time.
+
+That wait is time that has really passed, whatever is done to the machine's date. But games expire by
+the date, 30 days after their last change, or one day if they're unstarted or finished. **A date
+that's far ahead removes games for good,** at the next hourly sweep. One address may open 50 games a
+day, and that goes by the date too.
+
+If the saved data is cut short after a crash, the server still starts, with games at an earlier
+round, and only its log says so.
+
+Give the server at least 64 MB. It uses the machine's or its container's memory, unless you set less,
+as in `STET_MEMORY=256M`. It holds one game for each 640 KB, up to 10,000, which leaves room for each
+to grow to the largest that a game can be, about 120 KB.
+
+| Memory | Games | Connections, at most | Addresses that opened a game in the last day |
+|-|-|-|-|
+| 64 MB | 102 | 256 | 1,024 |
+| 256 MB | 409 | 1,024 | 4,096 |
+| 1 GB | 1,638 | 4,096 | 16,384 |
+| 6,250 MB | 10,000 | 25,000 | 100,000 |
+
+At the limit on games, `new` gets "No: the server has no room for another game." So does `new` from a
+further address at the limit on those, until a sweep or a restart forgets some. A server that starts
+with more saved games than its limit keeps them all, and only refuses `new`. Such a server, or one
+with under 64 MB, may run out of memory when it's full and busy.
+
 ## What's proved
-These proofs are about what the rules do with a command that reaches them. Getting it there and
-telling players the answer are only tested, and so is opening a game that an older build saved. The
-proofs don't rule out a panic, and they trust the machine's clocks and the store, which is the library
-that saves games. A command that the rules accept can still fail if it can't be saved.
+The proofs are about what the rules do with a command that reaches them. They don't rule out a panic,
+and they trust the machine's clocks and the store, which is the library that saves games. A command
+that the rules accept can still fail if it can't be saved. `stet prove --list-claims` has every claim.
 
-**The rules of play** (game.stet, sites.stet, recipes.stet, buildings.stet and orders.stet)
-- Workers act only inside the twilight, and no move changes anything outside it.
-- A move is accepted exactly when it's legal, and one that's refused leaves the game as it was.
-- The move is the one that was asked for, with a missing place or count filled in as NOTES.md says.
-- Trades aside, only the player whose turn it is can move, and a move never touches another player's
-  goods. Nobody has two turns in a round. Nobody uses more workers than they have, or overloads a wagon.
-- A move takes goods only from where it says, and puts them only where it says. It creates none, and
-  never lowers a score.
-- Buildings take the goods and workers that are listed above, and camps score the points. Any other
-  shelter can replace a shelter, but only a better camp can replace a camp. The highest score wins.
-- Players start with nothing. A territory starts with 2 of each of its goods for each player and 2
-  more, and grows back to that once a lap, in the dark.
-- Whatever anyone leaves at the rear is frozen, thawed and baked, once each and in that order, before
-  it comes back. Goods that stay in the twilight aren't changed.
-- Each spell of weather gives exactly what the table of recipes says, and never more goods than it
-  found. No piece is used twice, and no kind of good is an ingredient of two recipes.
+- **Moves.** A move is accepted exactly when it's legal, does just what was asked, and changes nothing
+  outside the twilight. It never touches another player's goods, and no wagon ever holds over 6.
+- **Weather and scores.** What's left at the rear is frozen, thawed and baked, once each and in that
+  order, exactly as the recipes above say. No piece is used twice, and no kind of good is an ingredient
+  of two recipes. Buildings cost and score what's listed above, and the highest score wins. The proofs
+  have their own copies of the recipes and prices, so changing one takes two edits.
+- **Trading.** An `offer`, `accept` or `cancel` succeeds exactly when the rules allow it. A trade moves
+  just the goods in the offer, once at most. An offer closes exactly when it's accepted, is canceled or
+  lapses. A wagon only changes by its owner's move, or by a trade that they offered or accepted.
+- **Taking back.** An `undo` is accepted exactly when the rules allow it, and sends back just the last
+  move's goods and worker. Nobody then has anything to take back until there's another move.
+- **Turns.** A turn ends only by its player's `end` or `retire`, or by a `skip` after the whole wait,
+  and the only others that pass are retired players'. The date makes no difference to what a player
+  may do. An `end` that has been accepted would be refused if it came next.
+- **Seats.** A connection acts only with the key that it holds, for that key's seat and in no other
+  game. Only the first player can remove a seat, and only before the start. After that, no command
+  takes your seat but your own `retire`.
+- **Saving and limits.** A command saves one change at most, and none if it's refused. `new` opens a
+  game exactly when it's within the limits on games, on addresses and on the games that were counted
+  from its address. A sweep removes exactly the games that have expired.
+- **The unseen land.** Whether a move, an `undo` or any trading succeeds, and what a move, an `undo` or
+  a trade does in the twilight, don't depend on what has happened in the dark. Nor do a player's view
+  and the lines that announce a move, an `undo`, a trade, a turn, a round and the results. That leaves
+  out what may be known, which is the ring, the camps and their founders, and in your view, what you
+  left and your shelters. It says nothing of how long a reply takes.
 
-The proofs have their own copies of the recipes and prices, so changing one takes two edits.
-
-**Trading** (game.stet, offers.stet and rooms.stet)
-- A wagon only changes by its owner's move in their own turn, or by a trade that they offered or
-  accepted. No wagon ever holds over 6 goods.
-- An offer only opens by its maker's `offer`, with the terms that they gave and the next number. It
-  never changes, and once it has closed it never opens again.
-- An `offer`, `accept` or `cancel` succeeds exactly when the rules above allow it.
-- A trade moves just the goods in the offer, both ways, and closes it. It makes and destroys none, and
-  changes no other wagon, no ground and no workers. One that's refused leaves the game as it was.
-- An offer closes exactly when it's accepted, canceled or replaced, when one of its players retires,
-  or when the round that it names ends. It names the next round, unless it's made in the last.
-- Trading doesn't end a turn or restart the wait before a `skip`. The only trading that counts as a
-  move is an `accept` in your own turn.
-
-**Taking back a move** (game.stet and rooms.stet)
-- An `undo` is accepted exactly when it's your turn, your last move in it was a `gather`, `haul` or
-  `leave`, and your wagon still has what you hauled, or room for what you left. One that's refused
-  leaves the game as it was.
-- It sends back just that move's goods, and frees just its worker. Right after the move, it's always
-  accepted, and leaves the game as it was before the move. If a trade came in between, it leaves the
-  game as if there had only been the trade.
-- After an `undo`, or when a turn ends, nobody has anything to take back until there's another move.
-- It allows a plain `end`, and doesn't end the turn, restart the wait before a `skip` or close an offer.
-
-**Turns, seats and saved games** (rooms.stet, state.stet, session.stet and capacity.stet)
-- A command to change your game is accepted exactly when your key fits a seat there that hasn't
-  retired, and the rules allow it. It's carried out for that seat, and changes no other game.
-- A `gather`, `haul`, `leave` or `build` changes the game by that one move and no more.
-- A turn ends only by its player's `end` or `retire`, or by a `skip` once its time is up. The only
-  other turns that pass are those of retired players.
-- Nobody can be skipped until their turn has lasted 5 minutes, or 30 seconds if they were skipped and
-  haven't acted since. That long must also have passed since the waits last began again. Both go by
-  the steady clock, and the date makes no difference to what a player may do.
-- A plain `end` needs a move by its player in that turn, and `end ROUND` needs the current round. Once
-  either has been accepted, the same line would be refused if it came next.
-- A connection only acts when it sends a command, and only with the key that it holds. It only gets a
-  key by `new`, `join` or `resume`, and `resume` gives it the one that was typed.
-- A command saves one change at most. If it's refused, the store has accepted none.
-- Joining adds one seat to a game that hasn't started, and opening a game never replaces another.
-- Only the first player can remove a seat, only before the start, and never their own. Just the seat
-  with that name goes, and the others keep their order and their keys.
-- Once a game has started, no command takes your seat from you but your own `retire`.
-- `new` opens a game exactly when the server is under its limit on games, can count your address, and
-  has counted fewer than 50 from it in the last day. The new game is then counted too.
-- That limit leaves 640 KB of memory for each game, and is 10,000 from 6,250 MB up.
-- Clearing out old games removes exactly those that haven't changed for 30 days, or for one day if
-  they're unstarted or finished.
-
-Two rules are proved of every change that's saved, so they also bind code that's added later.
-- A started game keeps its players and keys. It changes only by one legal move, by taking back the
-  last one, by the legal trade of an open offer, or by going on to a later turn.
-- A game with two or more players left is only removed once it has expired.
-
-Those two alone wouldn't stop new code from acting for the wrong player, passing over turns, or
-changing goods on the ground as a turn passes.
-
-**The unseen land** (secrecy.stet). These are the same whatever has happened in the dark, given the
-same ring, the same camps and the same player first to camp in each territory:
-- Whether a `gather`, `haul`, `leave` or `build` is refused and why, or else what it does in the twilight.
-- Whether an `undo`, `offer`, `accept` or `cancel` succeeds, what a trade or an `undo` does, and
-  whether it's the turn, the goods or the room that stops one.
-- The lines that announce a move, an `undo`, a trade, a turn, a round and the results.
-- A player's view, if they left the same goods beside the same shelters.
-
-That says nothing of how long a reply takes. That the server sends nothing else about the land is
-only tested.
+Two rules are proved of every change that's saved, so they also bind code that's added later. A started
+game keeps its players and keys, and changes only by one legal move, by taking back the last one, by
+the trade of an open offer or by going on to a later turn. And a game with two or more players left is
+only removed once it has expired. Those two alone wouldn't stop new code from acting for the wrong
+player, passing over turns, or changing goods on the ground as a turn passes.
 
 ## What's only tested
-- Reading a line as a command, including an offer's terms, and passing every command on to the rules.
-- That `new` and `join` hand out a key that fits the new seat and no other. Keys are 16 random bytes,
-  and nothing proves that they can't be guessed.
-- That a removed seat's key is refused from then on, and that its connections are told and hear
-  nothing more.
-- That the text is right: the view, the news, the pages, and the steps by which goods are said to
-  have changed. So is when lapses are announced, whose wagon a refused trade names, which goods each
-  terrain offers, and the shuffling of the ring.
-- That older builds' games open. Those from before trading have no offers, and those from before
-  `undo` have nothing to take back. In those from before `end` needed a move, the turn that was under
-  way counts as having one.
-- That each player is shown their own view, and that news reaches the right players, and only once
-  the change is saved.
-- That a confirmed move, offer or trade survives a crash, a power failure or a race, and that a
-  change which fails is undone. The store does both. It's only proved that a command to change your
-  game waits for the store to accept it.
-- That a move can be taken back after a restart.
-- That the clearing out of old games runs, that an address's count is kept for the whole day, and
-  that the rules are given the right date, address and limits.
-- That the steady clock keeps real time, and that the waits begin again at each start and each failure
-  to save a command, even one that races a `skip`, and at nothing else.
-- That the games which `new` admits fit in memory. The test plays large games on a full server with
-  64 MB. Games as large as their parts allow were only measured by hand, so do that again if a room
-  can hold more.
-- The limits on lines and silence, also after losing a seat, and that clients who never read can't use
-  up the server's memory.
+Everything else is only tested, and that includes the following.
+- A line is read as the right command and passed on to the rules, with the right date, address and limits.
+- The text is right, including the steps by which goods are said to have changed, when lapses are
+  announced and whose wagon a refused trade names. So are each terrain's goods and the shuffled ring.
+- Each player is shown their own view, and is sent nothing else about the land. News reaches the right
+  players, and only once the change is saved.
+- `new` and `join` hand out a key that fits the new seat and no other, and a removed seat's key and
+  connections are cut off. Keys are 16 random bytes, and nothing proves that they can't be guessed.
+- A confirmed move, offer or trade survives a crash, a power failure or a race, and a change that fails
+  is undone. The store does both. A move can be taken back after a restart, and older builds' games open.
+- The sweep runs, and an address's count is kept for the whole day.
+- The steady clock, which times a wait, keeps real time. The waits begin again at each start and each
+  failure to save a command, even one that races a `skip`, and at nothing else.
+- The limits on lines and silence are kept, and clients who never read can't use up the memory.
+- The games that `new` admits fit in memory. The test plays large games on a full server with 64 MB.
+  The largest possible games were only measured by hand, so do that again if a room can hold more.
 
-## What's checked at run time
-Indexes, sums and the ranges of numbers are checked wherever they aren't proved, as is that a game's
-ring has the territory that a move names, that an offer's terms are well formed, and that the ground
-still has the goods that an `undo` takes from it. If one fails, that connection ends, and a change
-that it was in the middle of isn't saved.
+Some things are checked as the server runs. Those are indexes, sums and ranges wherever they aren't
+proved, that a ring has the territory that a move names, that an offer's terms are well formed, and
+that the ground still has the goods that an `undo` takes from it. If a check fails, that connection
+ends, and a change that it was in the middle of isn't saved.
 
 ## The code
+These are all in src/. `stet prove` checks the proofs, and `stet test --scripts` runs the tests.
 - **game**, **sites**, **recipes**, **ring**, **buildings**, **goods** and **trades** are the rules
   of play.
-- **rooms** seats players at a game, and **state** stores the rooms, which **sweeper** expires.
-  **offers** keeps a room's open offers, and **openings** counts the games that each address has opened.
-  **capacity** says how many games and addresses fit in memory.
-- **steady_clock** times the wait before a `skip`, and **saves** restarts that when a save fails.
+- **rooms** seats players at a game. Its parts in rooms/ are the lobby, turns, trading, and the spec
+  that its claims use. **offers** and **news** keep a room's open offers and what it has been told.
+- **state** stores the rooms, which **sweeper** expires. **openings** counts the games that each
+  address has opened, and **capacity** says how many games and addresses fit in memory.
+- **steady_clock** times the wait before a `skip`. **saves** lines up the commands that are being
+  saved, and restarts that wait when one fails.
 - **talk** and **session** serve a connection. **protocol** and **orders** read what it sends, and
   **view**, **narration** and **manual** write what it's sent.
 - **secrecy** has only proofs, that what's sent doesn't depend on the unseen land.
+- **scenes/** tests the whole server on a simulated network, disk and clock. Beside src/, test/ has
+  the scripts that run the built server, and the games that older builds saved.
