@@ -7,7 +7,12 @@ pub type Reading = distinct Moment
 
 pub const first_reading = Reading(Moment.epoch())
 
-pub fn Reading.since(self, earlier: Reading) -> Duration { @value - earlier.value }
+pub fn Reading.since(self, earlier: Reading) -> Duration {
+  // The wait before a `skip` and its claims both use this, so they wouldn't notice a slip in it.
+  claim earlier.value + result == @value
+
+  @value - earlier.value
+}
 
 // What the rules are told of the clock. Only the clock can make one.
 pub type SteadyTime {
